@@ -1,0 +1,30 @@
+// A player's or a spectator's connection, which only listens to the channel that its token names.
+import shared_state
+import server/listener { Connection }
+import ./channel { FollowerId }
+import ./hub { Shared }
+
+unique type Follower { token: Text, id: FollowerId } cleanup leave(token, id)
+
+fn leave(token: Str, id: FollowerId) {
+  shared_state.change(Shared, (state, _) => state.leave(token, id))
+}
+
+pub fn serve(edit connection: Connection, token: Str) {
+  id = shared_state.change(Shared, (state, _) => state.join(token))
+    else return connection.send("error bad_token\n")
+  follower = Follower { token, id }
+  loop {
+    delivery = shared_state.change(Shared, (state, _) => state.collect(token, follower.id))
+    for chunk in delivery.chunks { connection.send(chunk.bytes) }
+    if delivery.is_last { return }
+
+    connection.mark_idle()
+    woken_by = connection.wait_for_input_or(
+      hub.changes_to(token),
+      forever,
+      () => shared_state.read(Shared, state => state.has_delivery(token, id)),
+    )
+    if woken_by is :input { return connection.send("error only_host_sends\n") }
+  }
+}

@@ -1,0 +1,47 @@
+// A host's connection. The game lasts as long as it does.
+import codec
+import shared_state
+import server/config
+import server/listener { Connection }
+import ./channel { Channel }
+import ./hub { Shared }
+import ./lines
+import ./requests { Setup }
+import ./terrain { Terrain }
+
+// However the host's connection ends, dropping this closes the channel.
+unique type OpenChannel { token: Text } cleanup close_channel(token)
+
+fn close_channel(token: Str) {
+  shared_state.change(Shared, (state, tx) => state.close(edit tx, token))
+}
+
+fn open_channel(greeting: Str) -> OpenChannel {
+  token = codec.hex(Random.bytes(16))
+  shared_state.change(Shared, (state, _) => state.open(token, Channel(greeting)))
+  OpenChannel { token }
+}
+
+pub fn serve(edit connection: Connection, setup: Setup) {
+  map = read_map(edit connection, setup) else return connection.send("error bad_map\n")
+  if not config.has_memory_for_growth() { fail listener.EndReason.full }
+  channels = setup.teams.map(team => open_channel(lines.greeting(team, setup.teams, map)))
+  for i, team in setup.teams { connection.send("team {team} {channels[i].token}\n") }
+  connection.send("ok\n")
+
+  connection.idle_timeout = forever  // A turn may take hours. TCP keepalive drops a dead host.
+  loop {
+    connection.mark_idle()
+    _ = connection.read_line(requests.max_line_size)
+    connection.send("error bad_line\n")
+  }
+}
+
+fn read_map(edit connection: Connection, setup: Setup) -> Terrain? {
+  var walls = List<Bool>()
+  for _ in 0..setup.height {
+    walls.append(try requests.parse_row(connection.read_line(requests.max_line_size), setup.width))
+  }
+
+  Terrain { width: setup.width, height: setup.height, walls }
+}

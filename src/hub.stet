@@ -1,0 +1,57 @@
+// What the connections share: a channel for each audience of each game, found by its token.
+import shared_state { SharedState, Table, Tx, Visitor }
+import tasks
+import ./channel { Channel, Delivery, FollowerId }
+
+const channel_changed = tasks.Notify.new()
+
+pub shared port Shared = SharedState<Hub>
+
+pub type Hub { channels: Table<Text, Channel> = Table() }
+
+fn Hub.visit_tables(edit self, edit visitor: Visitor) {
+  @channels.visit_with_rows(edit visitor, Channel.visit_tables)
+}
+
+pub fn new() -> SharedState<Hub> { shared_state.new(Hub {}, Hub.visit_tables) }
+
+// What a channel's followers wait on.
+pub fn changes_to(token: Str) -> tasks.Notify { channel_changed.derive_from_text(token) }
+
+// ## For hosts
+
+pub fn Hub.open(edit self, token: Str, take opened: Channel) { @channels.put(token, opened) }
+
+pub fn Hub.close(edit self, edit tx: Tx, token: Str) {
+  edit closing = @channels.get_to_edit(token) else return  // A cleanup may run twice.
+  closing.close()
+  tx.wake_all(changes_to(token))
+  @remove_if_abandoned(token)
+}
+
+// ## For followers
+
+// Returns none if no channel has this token.
+pub fn Hub.join(edit self, token: Str) -> FollowerId? {
+  edit joined = @channels.get_to_edit(token) else return none
+  joined.join()
+}
+
+pub fn Hub.has_delivery(self, token: Str, follower: FollowerId) -> Bool {
+  @channels.at(token).has_delivery(follower)
+}
+
+pub fn Hub.collect(edit self, token: Str, follower: FollowerId) -> Delivery {
+  @channels.at_to_edit(token).collect(follower)
+}
+
+pub fn Hub.leave(edit self, token: Str, follower: FollowerId) {
+  edit left = @channels.get_to_edit(token) else return  // A cleanup may run twice.
+  left.leave(follower)
+  @remove_if_abandoned(token)
+}
+
+// Nothing outlives the connections that use it, so hosting again and again can't fill the broker.
+fn Hub.remove_if_abandoned(edit self, token: Str) {
+  if @channels.at(token).is_abandoned() { @channels.remove(token) }
+}

@@ -1,0 +1,30 @@
+// fog-broker --listen HOST:PORT
+//
+// Copies each event of a strategy game to the teams that can see it. README.md has the protocol.
+
+import cli
+import net
+import tasks
+import server/listener
+import ./hub { Shared }
+import ./talk
+
+data Options is cli.Cli {
+  listen: net.Address,  // where hosts, players and spectators connect
+}
+
+// The exit code is 2 for a bad option, and 1 for any other failure.
+fn main() {
+  Options { listen: address } = cli.read<Options>("fog-broker")
+  with Shared = hub.new() {
+    has_listened = listener.serve(
+      address.host,
+      address.port,
+      talk.options,
+      port => Console.line("listening on {address.line_with_port(port)}"),
+      connection => talk.handle_connection(edit connection),
+      talk.send_goodbye,
+    )
+    if not has_listened { tasks.quit(1) }
+  }
+}

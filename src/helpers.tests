@@ -1,6 +1,12 @@
+import ./sight { Range }
 import ./terrain { Terrain, Tile }
+import ./units { Unit }
 
 pub fn tile(x: Int, y: Int) -> Tile { Tile { x, y } }
+
+pub fn scout(team: Str, x: Int, y: Int, range: Range) -> Unit {
+  Unit { team, kind: "scout", at: tile(x, y), range }
+}
 
 pub fn map_of(picture: Str) -> Terrain {
   rows = picture.lines()

@@ -1,9 +1,5 @@
 import random
-import ./helpers { map_of, model_sees, tile }
-
-fn scout(team: Str, x: Int, y: Int, range: Range) -> Unit {
-  Unit { team, kind: "scout", at: tile(x, y), range }
-}
+import ./helpers { map_of, model_sees, scout }
 
 test "a unit stays in sight until the last of its watchers has gone" {
   var units = Units(map_of("......"))

@@ -1,0 +1,109 @@
+// The whole truth about a game, and how much of it each audience may know.
+import ./terrain { Terrain, Tile }
+import ./units { Unit, Units }
+
+pub type Audience = team(Text) | spectators
+
+pub type World {
+  pub readonly units: Units,
+  friends: Map<Text, Set<Text>>,  // for each team, itself and its allies
+}
+
+// Whether `team` sees through the units of `other`.
+pub spec fn World.has_sight_of(self, team: Str, other: Str) -> Bool {
+  @friends.get(team) is some(friends) and friends.has(other)
+}
+
+pub spec fn World.is_visible(self, audience: Audience, tile: Tile) -> Bool {
+  match audience {
+    :spectators => true
+    :team(team) => @friends.get(team) is some(friends) and @units.is_in_sight_of(friends, tile)
+  }
+}
+
+// Where the unit is, if it exists and the audience can see it.
+pub spec fn World.visible_position(self, audience: Audience, name: Str) -> Tile? {
+  unit = @units.by_name.get(name) else return none
+  if @is_visible(audience, unit.at) { unit.at } else { none }
+}
+
+pub fn World.new(take map: Terrain, teams: [Text]) -> World {
+  claim result.units.by_name.is_empty()
+  claim every team: Text {
+    every other: Text {
+      result.has_sight_of(team, other) == (teams.has(team) and other == team)
+    }
+  }
+
+  var friends = Map<Text, Set<Text>>()
+  for i, team in teams {
+    invariant every each: Text { friends.has(each) == teams[..i].has(each) }
+    invariant every each, own in friends {
+      every other: Text { own.has(other) == (other == each) }
+    }
+
+    friends[team] = Set.of([team])
+  }
+
+  World { units: Units(map), friends }
+}
+
+pub fn World.has_team(self, team: Str) -> Bool { @friends.has(team) }
+
+pub fn World.are_allies(self, a: Str, b: Str) -> Bool {
+  a != b and @friends.get(a) is some(friends) and friends.has(b)
+}
+
+pub fn World.sees_tile(self, audience: Audience, tile: Tile) -> Bool {
+  claim result == @is_visible(audience, tile)
+
+  match audience {
+    :spectators => true
+    :team(team) => @units.sees_tile(@friends[team], tile)
+  }
+}
+
+pub fn World.seen_unit(self, audience: Audience, name: Str) -> read Unit? {
+  claim result?.at == @visible_position(audience, name)
+  claim result is none or result == @units.by_name.get(name)
+
+  if audience is :team(team) and not @units.sees_unit(@friends[team], name) { return none }
+  @units.by_name.get(name)
+}
+
+// Adds or replaces a unit, or removes it if `after` is none. Returns the other units that may have
+// entered or left someone's sight.
+pub fn World.put(edit self, name: Str, after: Unit?) -> List<Text> {
+  claim @units.by_name.get(name) == after
+  claim identical(@friends, old @friends)
+  claim every audience: Audience {
+    every other: Text {
+      other == name
+        or result.has(other)
+        or @visible_position(audience, other) == (old self).visible_position(audience, other)
+    }
+  }
+
+  @units.put(name, after)
+}
+
+pub fn World.set_alliance(edit self, a: Str, b: Str, are_allied: Bool) {
+  require a != b
+
+  // Sight is shared or withdrawn both ways, and no other pair of teams is affected.
+  claim every team: Text {
+    every other: Text {
+      is_the_pair = (team == a and other == b) or (team == b and other == a)
+      @has_sight_of(team, other)
+        == if is_the_pair { are_allied } else { (old self).has_sight_of(team, other) }
+    }
+  }
+
+  if are_allied {
+    @friends[a].add(b)
+    @friends[b].add(a)
+  } else {
+    @friends[a].swap_remove(b)
+    @friends[b].swap_remove(a)
+  }
+}

@@ -1,0 +1,120 @@
+// One audience's stream. Every notice passes through `View.tell`, whose callers have to prove that
+// it gives nothing away.
+import ./notice { Effect, Notice, is_orderly, may_follow, shown_position }
+import ./terrain { Tile }
+import ./world { Audience, World }
+
+pub type View {
+  pub readonly audience: Audience,
+  pub readonly sent: ProofOnly<List<Notice>> = proof_only([]),
+  pub readonly unsent: List<Notice> = [],
+  shown: Map<Text, Tile> = Map(),
+}
+  claim is_orderly(@sent + @unsent)
+  claim every name: Text { @shown.get(name) == shown_position(@sent + @unsent, name) }
+
+// The notice is true of the world, and holds no position that the audience can't see.
+spec fn may_be_told(truth: World, audience: Audience, told: Notice) -> Bool {
+  match told {
+    :appear(name, unit) =>
+      truth.units.by_name.get(name) == unit and truth.is_visible(audience, unit.at)
+    :step(name, to) => truth.visible_position(audience, name) == to
+    :disappear(name, _) => truth.visible_position(audience, name) is none
+    :effect(effect) => truth.is_visible(audience, effect.at)
+      and if effect.source is some(name) {
+        truth.visible_position(audience, name) is not none
+      } else {
+        true
+      }
+    :alliance(a, b, _) => if audience is :team(team) { team == a or team == b } else { true }
+  }
+}
+
+// The stream shows this unit where it is if the audience can see it, and otherwise doesn't show it.
+pub spec fn View.is_right_about(self, truth: World, name: Str) -> Bool {
+  @shown.get(name) == truth.visible_position(@audience, name)
+}
+
+pub spec fn View.is_current(self, truth: World) -> Bool {
+  every name: Text { @is_right_about(truth, name) }
+}
+
+pub fn View.new(take audience: Audience) -> View { View { audience } }
+
+pub fn View.take_unsent(edit self) -> List<Notice> {
+  claim result == old @unsent and @sent == old @sent + result and @unsent.is_empty()
+  claim @audience == old @audience and identical(@shown, old @shown)
+
+  @sent = proof_only(@sent + @unsent)
+  replace(edit @unsent, [])
+}
+
+fn View.tell(edit self, truth: World, take told: Notice) {
+  proved require may_be_told(truth, @audience, told)
+  proved require may_follow(@sent + @unsent, told)
+
+  match told {
+    :appear(name, unit) => @shown[name] = unit.at
+    :step(name, to) => @shown[name] = to
+    :disappear(name, _) => @shown.swap_remove(name)
+    :effect(_) | :alliance(_, _, _) => {}
+  }
+
+  prove @sent + (@unsent + [told]) == (@sent + @unsent) + [told]
+  @unsent.push(told)
+}
+
+// Tells the audience whatever has changed in its sight of one unit.
+pub fn View.update(edit self, truth: World, name: Str) {
+  claim @audience == old @audience and @is_right_about(truth, name)
+  claim every other: Text {
+    other == name or @shown.get(other) == (old @shown).get(other)
+  }
+
+  before = @shown.get(name)
+  if truth.seen_unit(@audience, name) is some(unit) {
+    if before is none {
+      @tell(truth, :appear(name, unit))
+    } else if before != unit.at {
+      @tell(truth, :step(name, unit.at))
+    }
+  } else if before is not none {
+    @tell(truth, :disappear(name, if truth.units.by_name.has(name) { :fog } else { :removed }))
+  }
+}
+
+pub fn View.update_all(edit self, truth: World, names: [Text]) {
+  proved require every name: Text { names.has(name) or @is_right_about(truth, name) }
+  claim @audience == old @audience and @is_current(truth)
+
+  for i, name in names {
+    invariant @audience == old @audience
+    invariant every each: Text { names[i..].has(each) or @is_right_about(truth, each) }
+
+    @update(truth, name)
+  }
+}
+
+// An effect whose source is hidden looks just like one that has none.
+pub fn View.relay_effect(edit self, truth: World, effect: Effect) {
+  proved require @is_current(truth)
+  claim @audience == old @audience and @is_current(truth)
+  claim @unsent.size == old @unsent.size + Int(truth.is_visible(@audience, effect.at))
+
+  if not truth.sees_tile(@audience, effect.at) { return }
+  sees_source = effect.source is some(name) and @shown.has(name)
+  @tell(truth, :effect(if sees_source { effect } else { Effect { ..effect, source: none } }))
+}
+
+// An alliance is kept from the teams that aren't in it.
+pub fn View.relay_alliance(edit self, truth: World, a: Str, b: Str, are_allied: Bool) {
+  proved require every name: Text {
+    truth.units.by_name.has(name) or @is_right_about(truth, name)
+  }
+
+  claim @audience == old @audience and @is_current(truth)
+
+  is_outsider = @audience is :team(team) and team != a and team != b
+  if not is_outsider { @tell(truth, :alliance(a, b, are_allied)) }
+  @update_all(truth, truth.units.by_name.keys())
+}

@@ -1,0 +1,119 @@
+// Applies a host's events to the world, and trims each one for each audience.
+import ./notice { Effect, Notice }
+import ./sight
+import ./terrain { Terrain, Tile }
+import ./units { Unit }
+import ./view { View }
+import ./world { Audience, World }
+
+const max_units = 1000
+
+pub type Event =
+  | spawn(name: Text, unit: Unit)
+  | move(name: Text, path: List<Tile>)
+  | remove(name: Text)
+  | effect(Effect)
+  | alliance(a: Text, b: Text, are_allied: Bool)
+
+pub type Refusal =
+  | unknown_team
+  | unknown_unit
+  | unit_exists
+  | too_many_units
+  | off_map
+  | same_team
+  | already_allied
+  | not_allied
+
+pub type Game { pub readonly truth: World, pub readonly views: List<View> }
+  // Between events, each stream shows exactly the units that its audience can see, where they are.
+  claim every each in @views { each.is_current(@truth) }
+
+// The views are in the order of `teams`, and then comes the spectators'.
+pub fn Game.new(take map: Terrain, teams: [Text]) -> Game {
+  audiences = teams.map(team => Audience.team(team)) + [Audience.spectators]
+  Game { truth: World(map, teams), views: audiences.map(audience => View(audience)) }
+}
+
+pub fn Game.apply(edit self, event: Event) {
+  claim if fails { identical(self, old self) }
+  claim if succeeds and event is :alliance(a, b, are_allied) {
+    @truth.has_sight_of(a, b) == are_allied and @truth.has_sight_of(b, a) == are_allied
+  }
+
+  if refusal(@truth, event) is some(reason) { fail reason }
+  match event {
+    :spawn(name, unit) => @put(name, unit)
+    :move(name, path) => {
+      // Sight is worked out at every step, both of the unit and by it.
+      for at in path { @put(name, Unit { ..@truth.units.by_name[name], at }) }
+    }
+    :remove(name) => @put(name, none)
+    :effect(effect) => {
+      for edit each in @views { each.relay_effect(@truth, effect) }
+    }
+    :alliance(a, b, are_allied) => {
+      @truth.set_alliance(a, b, are_allied)
+      for edit each in @views { each.relay_alliance(@truth, a, b, are_allied) }
+    }
+  }
+}
+
+// Returns what each view has been told since the last call.
+pub fn Game.take_notices(edit self) -> List<List<Notice>> {
+  var notices = List<List<Notice>>()
+  for edit each in @views { notices.push(each.take_unsent()) }
+  notices
+}
+
+fn Game.put(edit self, name: Str, unit: Unit?) {
+  changed = [Text(name)] + @truth.put(name, unit)
+  for edit each in @views { each.update_all(@truth, changed) }
+}
+
+// The host is the referee, so an event is refused only if the broker can't make sense of it.
+fn refusal(truth: World, event: Event) -> Refusal? {
+  map = truth.units.map
+  by_name = truth.units.by_name
+  match event {
+    :spawn(name, unit) => {
+      if not truth.has_team(unit.team) { return :unknown_team }
+      if by_name.has(name) { return :unit_exists }
+      if by_name.size >= max_units { return :too_many_units }
+      if not map.has(unit.at) { return :off_map }
+    }
+    :move(name, path) => {
+      if not by_name.has(name) { return :unknown_unit }
+      if not path.all(tile => map.has(tile)) { return :off_map }
+    }
+    :remove(name) => if not by_name.has(name) { return :unknown_unit }
+    :effect(effect) => {
+      if effect.source is some(name) and not by_name.has(name) { return :unknown_unit }
+      if not map.has(effect.at) { return :off_map }
+    }
+    :alliance(a, b, are_allied) => {
+      if not truth.has_team(a) or not truth.has_team(b) { return :unknown_team }
+      if a == b { return :same_team }
+      if truth.are_allies(a, b) == are_allied {
+        return if are_allied { :already_allied } else { :not_allied }
+      }
+    }
+  }
+
+  none
+}
+
+// What the claims come to for a player, with none of the bookkeeping.
+pub proof fn a_team_is_shown_what_it_sees(game: Game, stream: View, team: Text, name: Text) {
+  require any each in game.views { identical(each, stream) }
+  require stream.audience == :team(team), game.truth.units.by_name.has(name)
+
+  spec target = game.truth.units.by_name[name].at
+  spec is_seen = any eye in game.truth.units.by_name.values() {
+    game.truth.has_sight_of(team, eye.team)
+      and sight.is_in_sight(game.truth.units.map, eye.at, eye.range, target)
+  }
+
+  spec shown = notice.shown_position(stream.sent + stream.unsent, name)
+  claim if is_seen { shown == target } else { shown is none }
+}

@@ -1,5 +1,6 @@
 // Writes the lines that players and spectators receive.
-import ./terrain { Terrain }
+import ./notice { Notice }
+import ./terrain { Terrain, Tile }
 
 // The part of a game that's no secret and never changes.
 pub fn greeting(team: Str, teams: [Text], map: Terrain) -> Text {
@@ -15,3 +16,34 @@ pub fn greeting(team: Str, teams: [Text], map: Terrain) -> Text {
 
   text
 }
+
+// Each notice gets a line, except that a unit's consecutive steps share one.
+pub fn of_notices(notices: [Notice]) -> Text {
+  var text = ""
+  for i, each in notices {
+    if each is :step(name, to)
+        and i > 0
+        and notices[i - 1] is :step(previous, _)
+        and previous == name {
+      _ = text.pop()
+      text.add(" {of_tile(to)}\n")
+    } else {
+      text.add(of_notice(each))
+    }
+  }
+
+  text
+}
+
+fn of_notice(told: Notice) -> Text {
+  match told {
+    :appear(name, unit) => "appear {name} {unit.team} {unit.kind} {of_tile(unit.at)} {unit.range}\n"
+    :step(name, to) => "move {name} {of_tile(to)}\n"
+    :disappear(name, cause) => "disappear {name} {cause.name}\n"
+    :effect(effect) => "effect {of_tile(effect.at)} {effect.source else "?"} {effect.label}\n"
+    :alliance(a, b, true) => "ally {a} {b}\n"
+    :alliance(a, b, false) => "unally {a} {b}\n"
+  }
+}
+
+fn of_tile(tile: Tile) -> Text { "{tile.x},{tile.y}" }

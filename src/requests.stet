@@ -1,10 +1,15 @@
 // Reads the lines that clients send. Every number's range and every name's spelling is checked
 // here.
-import ./terrain { Side }
+import ./game { Event }
+import ./notice { Effect }
+import ./sight { Range }
+import ./terrain { Coordinate, Side, Tile }
+import ./units { Unit }
 
 pub const max_line_size = 1024
 const max_teams = 16
 const max_name_size = 40
+const max_steps = 64
 
 pub data Setup { width: Side, height: Side, teams: List<Text> }
 
@@ -28,6 +33,52 @@ pub fn parse_opening(line: [u8]) -> Opening? {
 pub fn parse_row(line: [u8], width: Side) -> List<Bool>? {
   if line.size != width or not line.all(tile => tile is '.' | '#') { return none }
   line.map(tile => tile == '#')
+}
+
+pub fn parse_event(line: [u8]) -> Event? {
+  // With a control character, such as CR, part of a label could pass for a line of its own.
+  if line.any(byte => byte < ' ') { return none }
+  text = try line.utf8()
+  words = text.words().list()
+  match words {
+    ["spawn", name, team, kind, at, range] => :spawn(try parse_name(name), Unit {
+      team: try parse_name(team),
+      kind: try parse_name(kind),
+      at: try parse_tile(at),
+      range: try Range.of(try range.parse_digits(10)),
+    })
+    ["move", name, _, ..] => :move(try parse_name(name), try parse_path(words[2..]))
+    ["remove", name] => :remove(try parse_name(name))
+    ["effect", at, source, _, ..] => :effect(Effect {
+      at: try parse_tile(at),
+      source: if source == "?" { none } else { try parse_name(source) },
+      label: after_words(text, 3),
+    })
+    ["ally", a, b] => :alliance(try parse_name(a), try parse_name(b), true)
+    ["unally", a, b] => :alliance(try parse_name(a), try parse_name(b), false)
+    else => none
+  }
+}
+
+fn after_words(text: Str, count: Size) -> Str {
+  var rest = text.trim()
+  for _ in 0..count { rest = rest[rest.find_or_end(' ')..].trim_start() }
+  rest
+}
+
+fn parse_path(words: [Str]) -> List<Tile>? {
+  if words.size > max_steps { return none }
+  var path = List<Tile>()
+  for word in words { path.push(try parse_tile(word)) }
+  path
+}
+
+fn parse_tile(word: Str) -> Tile? {
+  (x, y) = word.cut(',')
+  Tile {
+    x: try Coordinate.of(try x.parse_digits(10)),
+    y: try Coordinate.of(try y?.parse_digits(10)),
+  }
 }
 
 fn parse_teams(words: [Str]) -> List<Text>? {

@@ -1,3 +1,5 @@
+import ./helpers { scout, tile }
+
 test "an opening hosts or joins a game" {
   expect parse_opening("host 256 1 red blue")
     == :host(Setup { width: 256, height: 1, teams: ["red", "blue"] })
@@ -21,4 +23,39 @@ test "a game has 1 to 16 teams, with different, plain names" {
 test "a row has a floor or a wall for each column" {
   expect parse_row(".#.", 3) == [false, true, false]
   expect parse_row(each("", "..", "....", ".x.").bytes, 3) is none
+}
+
+test "each event is read" {
+  expect parse_event("spawn a red scout 0,255 400") == :spawn("a", scout("red", 0, 255, 400))
+  expect parse_event(" move  a 1,2 2,2 ") == :move("a", [tile(1, 2), tile(2, 2)])
+  expect parse_event("remove a") == :remove("a")
+  expect parse_event("ally red blue") == :alliance("red", "blue", true)
+  expect parse_event("unally red blue") == :alliance("red", "blue", false)
+}
+
+test "an effect's label is the rest of its line" {
+  expect parse_event("effect  1,2 a  hit  for 3 ⚔ ")
+    == :effect(Effect { at: tile(1, 2), source: "a", label: "hit  for 3 ⚔" })
+  expect parse_event("effect 1,2 ? rain")
+    == :effect(Effect { at: tile(1, 2), source: none, label: "rain" })
+}
+
+test "a malformed event isn't read" {
+  expect parse_event("move a {each("", "1", "1,", ",1", "1,2,3", "-1,0", "256,0", "1,1 x")}")
+    is none
+  expect parse_event("spawn {each("a red scout 0,0 401", "? red scout 0,0 1", "a red")}") is none
+  expect parse_event("effect 1,2 {each("a", "a hit\rend")}") is none
+  expect parse_event(concat(["effect 1,2 a ", [0xff]])) is none
+}
+
+test "a move has at most 64 steps" {
+  expect parse_event("move a{" 1,1".repeat(64)}") is not none
+  expect parse_event("move a{" 1,1".repeat(65)}") is none
+}
+
+test "no line makes a parser panic" (rest: List<u8>) {
+  line =
+    concat([each("host 1 1 ", "spawn ", "move a ", "effect 1,1 ", "effect 1,1 ? ").bytes, rest])
+  _ = parse_opening(line)
+  _ = parse_event(line)
 }

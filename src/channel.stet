@@ -1,6 +1,8 @@
 // Carries one audience's stream to its followers. Each has an outbox, so nobody waits for a slow
 // one.
 import shared_state { Queue, Table, Visitor }
+import ./lines
+import ./notice { Notice }
 
 pub type FollowerId = distinct Int
 
@@ -26,6 +28,8 @@ pub fn Channel.new(take greeting: Text) -> Channel { Channel { greeting: Frozen.
 pub fn Channel.visit_tables(edit self, edit visitor: Visitor) {
   @outboxes.visit_with_rows(edit visitor, Outbox.visit_tables)
 }
+
+pub fn Channel.publish(edit self, notices: [Notice]) { @broadcast(lines.of_notices(notices)) }
 
 pub fn Channel.close(edit self) {
   if @is_closed { return }

@@ -1,9 +1,12 @@
-// A host's connection. The game lasts as long as it does.
+// A host's connection. It owns the game, so no other connection can reach what's hidden, and the
+// game lasts as long as it does.
 import codec
 import shared_state
+import tasks
 import server/config
 import server/listener { Connection }
 import ./channel { Channel }
+import ./game { Game }
 import ./hub { Shared }
 import ./lines
 import ./requests { Setup }
@@ -29,12 +32,32 @@ pub fn serve(edit connection: Connection, setup: Setup) {
   for i, team in setup.teams { connection.send("team {team} {channels[i].token}\n") }
   connection.send("ok\n")
 
+  var hosted = Game(map, setup.teams)
   connection.idle_timeout = forever  // A turn may take hours. TCP keepalive drops a dead host.
   loop {
     connection.mark_idle()
-    _ = connection.read_line(requests.max_line_size)
-    connection.send("error bad_line\n")
+    line = connection.read_line(requests.max_line_size) catch :too_long {
+      connection.skip_line()
+      connection.send("error too_long\n")
+      continue
+    }
+
+    if not config.has_memory_for_growth() { fail listener.EndReason.full }
+    connection.send("{play(edit hosted, channels, line)}\n")
+    _ = tasks.yield_now()  // A burst of events mustn't keep followers and other games waiting.
   }
+}
+
+// Applies one event, publishes what each audience may know of it, and returns the host's reply.
+fn play(edit hosted: Game, channels: [OpenChannel], line: [u8]) -> Text {
+  event = requests.parse_event(line) else return "error bad_line"
+  hosted.apply(event) catch refusal { return "error {refusal.name}" }
+  notices = hosted.take_notices()
+  shared_state.change(Shared, (state, tx) => {
+    for i, each in channels { state.publish(edit tx, each.token, notices[i]) }
+  })
+
+  "ok"
 }
 
 fn read_map(edit connection: Connection, setup: Setup) -> Terrain? {

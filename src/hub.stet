@@ -2,6 +2,7 @@
 import shared_state { SharedState, Table, Tx, Visitor }
 import tasks
 import ./channel { Channel, Delivery, FollowerId }
+import ./notice { Notice }
 
 const channel_changed = tasks.Notify.new()
 
@@ -21,6 +22,12 @@ pub fn changes_to(token: Str) -> tasks.Notify { channel_changed.derive_from_text
 // ## For hosts
 
 pub fn Hub.open(edit self, token: Str, take opened: Channel) { @channels.put(token, opened) }
+
+pub fn Hub.publish(edit self, edit tx: Tx, token: Str, notices: [Notice]) {
+  if notices.is_empty() { return }
+  @channels.at_to_edit(token).publish(notices)
+  tx.wake_all(changes_to(token))
+}
 
 pub fn Hub.close(edit self, edit tx: Tx, token: Str) {
   edit closing = @channels.get_to_edit(token) else return  // A cleanup may run twice.

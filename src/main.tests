@@ -36,6 +36,24 @@ fn join(connection: Str, token: Str) -> Text {
   send(connection, "join {token}\n").cut_text(map_lines).1 else panic("no map was sent")
 }
 
+// Sends events that should all be accepted.
+fn play(events: [Str], connection: Str = "host") {
+  expect send(connection, "{events.join("\n")}\n") == "ok\n".repeat(events.size)
+}
+
+// Red's guard in the west room sees the door, and none of the east room, where blue's spy is.
+fn start_guard_and_spy() -> Tokens {
+  tokens = host_game()
+  expect join("red", tokens.red) == "ready\n"
+  expect join("blue", tokens.blue) == "ready\n"
+  play(["spawn guard red tower 3,0 2", "spawn spy blue thief 5,0 0"])
+  expect receive("red") == "appear guard red tower 3,0 2\n"
+  expect receive("blue") == "appear spy blue thief 5,0 0\n"
+  tokens
+}
+
+// ## Connections
+
 test "a token admits a player to its team, and nothing else does" with scenarios {
   with_broker(() => {
     tokens = host_game()
@@ -83,5 +101,76 @@ test "a shutdown tells everyone, and doesn't wait for them" with scenarios {
     expect checkpoint().at - since.at < 1000
     expect receive("host") == "error shutdown\n"
     expect receive("red") == "error shutdown\n"
+  })
+}
+
+// ## Events
+
+test "a move shows only its visible stretch" with scenarios {
+  with_broker(() => {
+    _ = start_guard_and_spy()
+    play(["move spy 5,1 4,1 3,1 2,1 1,1 0,1"])
+    expect receive("red") == "appear spy blue thief 4,1 0\nmove spy 3,1 2,1\ndisappear spy fog\n"
+    expect receive("blue") == "move spy 5,1 4,1 3,1 2,1 1,1 0,1\n"
+  })
+}
+
+test "a moving unit reveals what it passes" with scenarios {
+  with_broker(() => {
+    _ = start_guard_and_spy()
+    play(["move guard 4,1 3,2"])
+    expect receive("red")
+      == "move guard 4,1\nappear spy blue thief 5,0 0\nmove guard 3,2\ndisappear spy fog\n"
+    expect receive("blue") == ""
+  })
+}
+
+test "a shot from the fog has no source" with scenarios {
+  with_broker(() => {
+    _ = start_guard_and_spy()
+    play(["effect 3,0 spy hit 2", "move spy 4,1", "effect 3,0 spy hit 3"])
+    expect receive("red")
+      == "effect 3,0 ? hit 2\nappear spy blue thief 4,1 0\neffect 3,0 spy hit 3\n"
+    expect receive("blue") == "move spy 4,1\n"
+  })
+}
+
+test "a removed unit takes its sight with it, and a removal in the fog goes unseen" with scenarios {
+  with_broker(() => {
+    _ = start_guard_and_spy()
+    play(["move spy 4,1", "remove guard", "remove spy"])
+    expect receive("red")
+      == "appear spy blue thief 4,1 0\ndisappear guard removed\ndisappear spy fog\n"
+    expect receive("blue") == "move spy 4,1\ndisappear spy removed\n"
+  })
+}
+
+test "ending an alliance stops shared sight before the next event" with scenarios {
+  with_broker(() => {
+    _ = start_guard_and_spy()
+    play(["ally red blue", "move spy 6,0"])
+    expect receive("red") == "ally red blue\nappear spy blue thief 5,0 0\nmove spy 6,0\n"
+    play(["unally blue red", "move spy 7,0", "effect 7,0 spy digs"])
+    expect receive("red") == "unally blue red\ndisappear spy fog\n"
+  })
+}
+
+test "a host's mistake gets an error, and the game goes on" with scenarios {
+  with_broker(() => {
+    _ = start_guard_and_spy()
+    expect send("host", "dance\n{"x".repeat(2000)}\nmove spy 4,1 9,1\nmove guard 2,0\n")
+      == "error bad_line\nerror too_long\nerror off_map\nok\n"
+    expect receive("red") == "move guard 2,0\n"
+  })
+}
+
+test "games that are played at once stay apart" with scenarios {
+  with_broker(() => {
+    for i in 0..3 { _ = join("red-{i}", host_game("host-{i}").red) }
+    simulate(
+      only: [],
+      () => tasks.each_index(3, i => play(["spawn a red pawn {i},0 9"], "host-{i}")),
+    )
+    for i in 0..3 { expect receive("red-{i}") == "appear a red pawn {i},0 9\n" }
   })
 }

@@ -3,6 +3,7 @@
 import shared_state { Queue, Table, Visitor }
 import ./lines
 import ./notice { Notice }
+import ./picture { Picture }
 
 pub type FollowerId = distinct Int
 
@@ -18,6 +19,7 @@ fn Outbox.visit_tables(edit self, edit visitor: Visitor) { @chunks.visit(edit vi
 
 pub type Channel {
   greeting: Chunk,
+  so_far: Picture = Picture(),
   outboxes: Table<FollowerId, Outbox> = Table(),
   join_count: Int = 0,
   is_closed: Bool = false,
@@ -26,10 +28,14 @@ pub type Channel {
 pub fn Channel.new(take greeting: Text) -> Channel { Channel { greeting: Frozen.of(greeting) } }
 
 pub fn Channel.visit_tables(edit self, edit visitor: Visitor) {
+  @so_far.visit_tables(edit visitor)
   @outboxes.visit_with_rows(edit visitor, Outbox.visit_tables)
 }
 
-pub fn Channel.publish(edit self, notices: [Notice]) { @broadcast(lines.of_notices(notices)) }
+pub fn Channel.publish(edit self, notices: [Notice]) {
+  for each in notices { @so_far.apply(each) }
+  @broadcast(lines.of_notices(notices))
+}
 
 pub fn Channel.close(edit self) {
   if @is_closed { return }
@@ -47,6 +53,7 @@ fn Channel.broadcast(edit self, take text: Text) {
 pub fn Channel.join(edit self) -> FollowerId {
   var outbox = Outbox {}
   outbox.chunks.push_back(@greeting)
+  outbox.chunks.push_back(Frozen.of(lines.of_notices(@so_far.recap())))
   outbox.chunks.push_back(Frozen.of(if @is_closed { "ready\nend\n" } else { "ready\n" }))
   @join_count += 1
   follower = FollowerId(@join_count)

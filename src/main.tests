@@ -174,3 +174,43 @@ test "games that are played at once stay apart" with scenarios {
     for i in 0..3 { expect receive("red-{i}") == "appear a red pawn {i},0 9\n" }
   })
 }
+
+// ## Joining late
+
+test "a player who joins late is shown only what the team sees now" with scenarios {
+  with_broker(() => {
+    tokens = start_guard_and_spy()
+    close("red")
+    play(["ally red blue", "move guard 2,0", "effect 2,0 ? rain"])
+    expect join("second", tokens.red)
+      == "ally blue red\nappear guard red tower 2,0 2\nappear spy blue thief 5,0 0\nready\n"
+
+    play(["unally blue red"])
+    expect join("third", tokens.red) == "appear guard red tower 2,0 2\nready\n"
+    expect receive("second") == "unally blue red\ndisappear spy fog\n"
+  })
+}
+
+test "notices alternate for players who join while the host is sending" with scenarios {
+  with_broker(() => {
+    tokens = start_guard_and_spy()
+    events = "move spy 4,1\nmove spy 5,0\n".repeat(3) + "move spy 4,1\n"
+    (streams, _) = simulate(
+      only: [],
+      () => tasks.all(
+        () => tasks.map_index(2, i => join("late-{i}", tokens.red)),
+        () => send("host", events),
+      ),
+    )
+
+    for i, stream in streams {
+      about_spy = (stream + receive("late-{i}")).lines()
+        .filter(line => line.contains("spy"))
+        .map(line => Text(line))
+      expect about_spy.size % 2 == 1
+      for at, line in about_spy {
+        expect line == if at % 2 == 0 { "appear spy blue thief 4,1 0" } else { "disappear spy fog" }
+      }
+    }
+  })
+}

@@ -1,5 +1,5 @@
-// Carries one audience's stream to its followers. Each has an outbox, so nobody waits for a slow
-// one.
+// Carries one audience's stream to its followers, after a delay. Each has an outbox, so nobody
+// waits for a slow one.
 import shared_state { Queue, Table, Visitor }
 import ./lines
 import ./notice { Notice }
@@ -10,8 +10,12 @@ pub type FollowerId = distinct Int
 // Whole lines of the stream, which the followers' outboxes share.
 pub type Chunk = Frozen<Text>
 
-// What to send a follower next. If `is_last` is set, its connection ends after that.
-pub data Delivery { chunks: List<Chunk>, is_last: Bool }
+// What to send a follower next. If `is_last` is set, its connection ends after that. Otherwise it
+// has to collect again by `next_due`, since no timer releases what's pending.
+pub data Delivery { chunks: List<Chunk>, is_last: Bool, next_due: MonotonicTime? }
+
+type Content = notices(Frozen<List<Notice>>) | end
+type Pending { due: MonotonicTime, content: Content }
 
 type Outbox { chunks: Queue<Chunk> = Queue() }
 
@@ -19,42 +23,72 @@ fn Outbox.visit_tables(edit self, edit visitor: Visitor) { @chunks.visit(edit vi
 
 pub type Channel {
   greeting: Chunk,
-  so_far: Picture = Picture(),
+  delay: Duration,
+  pending: Queue<Pending> = Queue(),
+  so_far: Picture = Picture(),  // of what has been released
   outboxes: Table<FollowerId, Outbox> = Table(),
   join_count: Int = 0,
-  is_closed: Bool = false,
+  has_host: Bool = true,
 }
 
-pub fn Channel.new(take greeting: Text) -> Channel { Channel { greeting: Frozen.of(greeting) } }
+pub fn Channel.new(take greeting: Text, delay: Duration) -> Channel {
+  Channel { greeting: Frozen.of(greeting), delay }
+}
 
 pub fn Channel.visit_tables(edit self, edit visitor: Visitor) {
+  @pending.visit(edit visitor)
   @so_far.visit_tables(edit visitor)
   @outboxes.visit_with_rows(edit visitor, Outbox.visit_tables)
 }
 
-pub fn Channel.publish(edit self, notices: [Notice]) {
-  for each in notices { @so_far.apply(each) }
-  @broadcast(lines.of_notices(notices))
+pub fn Channel.is_abandoned(self) -> Bool { not @has_host and @outboxes.is_empty() }
+
+fn Channel.has_ended(self) -> Bool { not @has_host and @pending.is_empty() }
+
+fn Channel.next_due(self) -> MonotonicTime? { @pending.first()?.due }
+
+// ## The host's side
+
+pub fn Channel.publish(edit self, notices: Frozen<List<Notice>>, now: MonotonicTime) {
+  @pending.push_back(Pending { due: now + @delay, content: :notices(notices) })
+  @release_due(now)
 }
 
-pub fn Channel.close(edit self) {
-  if @is_closed { return }
-  @is_closed = true
-  @broadcast("end\n")
+// The end of the game is delayed too, so a host that leaves doesn't hurry the stream.
+pub fn Channel.close(edit self, now: MonotonicTime) {
+  if not @has_host { return }
+  @has_host = false
+  @pending.push_back(Pending { due: now + @delay, content: :end })
+  @release_due(now)
 }
 
-pub fn Channel.is_abandoned(self) -> Bool { @is_closed and @outboxes.is_empty() }
+fn Channel.release_due(edit self, now: MonotonicTime) {
+  while @pending.first() is some(first) and first.due <= now {
+    match first.content {
+      :notices(notices) => {
+        for each in notices { @so_far.apply(each) }
+        @broadcast(lines.of_notices(notices))
+      }
+      :end => @broadcast("end\n")
+    }
+
+    @pending.pop_front()
+  }
+}
 
 fn Channel.broadcast(edit self, take text: Text) {
   chunk = Frozen.of(text)
   for follower in @outboxes.keys() { @outboxes.at_to_edit(follower).chunks.push_back(chunk) }
 }
 
-pub fn Channel.join(edit self) -> FollowerId {
+// ## The followers' side
+
+pub fn Channel.join(edit self, now: MonotonicTime) -> FollowerId {
+  @release_due(now)
   var outbox = Outbox {}
   outbox.chunks.push_back(@greeting)
   outbox.chunks.push_back(Frozen.of(lines.of_notices(@so_far.recap())))
-  outbox.chunks.push_back(Frozen.of(if @is_closed { "ready\nend\n" } else { "ready\n" }))
+  outbox.chunks.push_back(Frozen.of(if @has_ended() { "ready\nend\n" } else { "ready\n" }))
   @join_count += 1
   follower = FollowerId(@join_count)
   @outboxes.put(follower, outbox)
@@ -63,13 +97,15 @@ pub fn Channel.join(edit self) -> FollowerId {
 
 pub fn Channel.leave(edit self, follower: FollowerId) { @outboxes.remove(follower) }
 
-pub fn Channel.has_delivery(self, follower: FollowerId) -> Bool {
-  not @outboxes.at(follower).chunks.is_empty()
+// Whether anything has happened since the delivery that gave the follower `next_due`.
+pub fn Channel.has_news(self, follower: FollowerId, next_due: MonotonicTime?) -> Bool {
+  not @outboxes.at(follower).chunks.is_empty() or @next_due() != next_due
 }
 
-pub fn Channel.collect(edit self, follower: FollowerId) -> Delivery {
+pub fn Channel.collect(edit self, follower: FollowerId, now: MonotonicTime) -> Delivery {
+  @release_due(now)
   edit outbox = @outboxes.at_to_edit(follower)
   var chunks = List<Chunk>()
   while outbox.chunks.pop_front() is some(chunk) { chunks.push(chunk) }
-  Delivery { chunks, is_last: @is_closed }
+  Delivery { chunks, is_last: @has_ended(), next_due: @next_due() }
 }

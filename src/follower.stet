@@ -1,7 +1,7 @@
 // A player's or a spectator's connection, which only listens to the channel that its token names.
 import shared_state
 import server/listener { Connection }
-import ./channel { FollowerId }
+import ./channel { Delivery, FollowerId }
 import ./hub { Shared }
 
 unique type Follower { token: Text, id: FollowerId } cleanup leave(token, id)
@@ -14,16 +14,18 @@ pub fn serve(edit connection: Connection, token: Str) {
   id = shared_state.change(Shared, (state, _) => state.join(token))
     else return connection.send("error bad_token\n")
   follower = Follower { token, id }
+  connection.idle_timeout = forever  // TCP keepalive drops a dead follower.
   loop {
-    delivery = shared_state.change(Shared, (state, _) => state.collect(token, follower.id))
-    for chunk in delivery.chunks { connection.send(chunk.bytes) }
-    if delivery.is_last { return }
+    Delivery { chunks, is_last, next_due } =
+      shared_state.change(Shared, (state, _) => state.collect(token, follower.id))
+    for chunk in take chunks { connection.send(chunk.bytes) }
+    if is_last { return }
 
     connection.mark_idle()
     woken_by = connection.wait_for_input_or(
       hub.changes_to(token),
-      forever,
-      () => shared_state.read(Shared, state => state.has_delivery(token, id)),
+      if next_due is some(due) { due - Clock.monotonic() } else { forever },
+      () => shared_state.read(Shared, state => state.has_news(token, id, next_due)),
     )
     if woken_by is :input { return connection.send("error only_host_sends\n") }
   }

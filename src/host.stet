@@ -9,30 +9,40 @@ import ./channel { Channel }
 import ./game { Game }
 import ./hub { Shared }
 import ./lines
+import ./notice { Notice }
 import ./requests { Setup }
 import ./terrain { Terrain }
+import ./world { Audience }
 
 // However the host's connection ends, dropping this closes the channel.
-unique type OpenChannel { token: Text } cleanup close_channel(token)
+unique type OpenChannel { audience: Audience, token: Text } cleanup close_channel(token)
 
 fn close_channel(token: Str) {
   shared_state.change(Shared, (state, tx) => state.close(edit tx, token))
 }
 
-fn open_channel(greeting: Str) -> OpenChannel {
+fn open_channel(audience: Audience, setup: Setup, map: Terrain) -> OpenChannel {
+  greeting = lines.greeting(audience, setup, map)
+  delay = if audience is :spectators { setup.spectator_delay } else { 0s }
   token = codec.hex(Random.bytes(16))
-  shared_state.change(Shared, (state, _) => state.open(token, Channel(greeting)))
-  OpenChannel { token }
+  shared_state.change(Shared, (state, _) => state.open(token, Channel(greeting, delay)))
+  OpenChannel { audience, token }
+}
+
+fn OpenChannel.token_line(self) -> Text {
+  match @audience {
+    :team(team) => "team {team} {@token}\n"
+    :spectators => "spectators {@token}\n"
+  }
 }
 
 pub fn serve(edit connection: Connection, setup: Setup) {
   map = read_map(edit connection, setup) else return connection.send("error bad_map\n")
   if not config.has_memory_for_growth() { fail listener.EndReason.full }
-  channels = setup.teams.map(team => open_channel(lines.greeting(team, setup.teams, map)))
-  for i, team in setup.teams { connection.send("team {team} {channels[i].token}\n") }
-  connection.send("ok\n")
-
   var hosted = Game(map, setup.teams)
+  channels = hosted.views.map(view => open_channel(view.audience, setup, map))
+  connection.send("{channels.map(each => each.token_line()).join("")}ok\n")
+
   connection.idle_timeout = forever  // A turn may take hours. TCP keepalive drops a dead host.
   loop {
     connection.mark_idle()
@@ -52,9 +62,10 @@ pub fn serve(edit connection: Connection, setup: Setup) {
 fn play(edit hosted: Game, channels: [OpenChannel], line: [u8]) -> Text {
   event = requests.parse_event(line) else return "error bad_line"
   hosted.apply(event) catch refusal { return "error {refusal.name}" }
-  notices = hosted.take_notices()
+  var batches = List<Frozen<List<Notice>>>()
+  for notices in hosted.take_notices() { batches.push(Frozen.of(notices)) }
   shared_state.change(Shared, (state, tx) => {
-    for i, each in channels { state.publish(edit tx, each.token, notices[i]) }
+    for i, each in channels { state.publish(edit tx, each.token, batches[i]) }
   })
 
   "ok"

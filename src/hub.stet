@@ -23,15 +23,15 @@ pub fn changes_to(token: Str) -> tasks.Notify { channel_changed.derive_from_text
 
 pub fn Hub.open(edit self, token: Str, take opened: Channel) { @channels.put(token, opened) }
 
-pub fn Hub.publish(edit self, edit tx: Tx, token: Str, notices: [Notice]) {
+pub fn Hub.publish(edit self, edit tx: Tx, token: Str, notices: Frozen<List<Notice>>) {
   if notices.is_empty() { return }
-  @channels.at_to_edit(token).publish(notices)
+  @channels.at_to_edit(token).publish(notices, Clock.monotonic())
   tx.wake_all(changes_to(token))
 }
 
 pub fn Hub.close(edit self, edit tx: Tx, token: Str) {
   edit closing = @channels.get_to_edit(token) else return  // A cleanup may run twice.
-  closing.close()
+  closing.close(Clock.monotonic())
   tx.wake_all(changes_to(token))
   @remove_if_abandoned(token)
 }
@@ -41,15 +41,15 @@ pub fn Hub.close(edit self, edit tx: Tx, token: Str) {
 // Returns none if no channel has this token.
 pub fn Hub.join(edit self, token: Str) -> FollowerId? {
   edit joined = @channels.get_to_edit(token) else return none
-  joined.join()
+  joined.join(Clock.monotonic())
 }
 
-pub fn Hub.has_delivery(self, token: Str, follower: FollowerId) -> Bool {
-  @channels.at(token).has_delivery(follower)
+pub fn Hub.has_news(self, token: Str, follower: FollowerId, next_due: MonotonicTime?) -> Bool {
+  @channels.at(token).has_news(follower, next_due)
 }
 
 pub fn Hub.collect(edit self, token: Str, follower: FollowerId) -> Delivery {
-  @channels.at_to_edit(token).collect(follower)
+  @channels.at_to_edit(token).collect(follower, Clock.monotonic())
 }
 
 pub fn Hub.leave(edit self, token: Str, follower: FollowerId) {

@@ -1,10 +1,17 @@
 // Writes the lines that players and spectators receive.
 import ./notice { Notice }
+import ./requests { Setup }
 import ./terrain { Terrain, Tile }
+import ./world { Audience }
 
 // The part of a game that's no secret and never changes.
-pub fn greeting(team: Str, teams: [Text], map: Terrain) -> Text {
-  var text = "welcome team {team}\nteams {teams.join(" ")}\nmap {map.width} {map.height}\n"
+pub fn greeting(audience: Audience, setup: Setup, map: Terrain) -> Text {
+  role = match audience {
+    :team(team) => "team {team}"
+    :spectators => "spectator {setup.spectator_delay.seconds()}"
+  }
+
+  var text = "welcome {role}\nteams {setup.teams.join(" ")}\nmap {map.width} {map.height}\n"
   for row in map.walls.chunks(map.width) {
     text.add("row ")
     for is_wall in row {

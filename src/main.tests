@@ -19,14 +19,14 @@ fn expect_last_words(connection: Str, text: Str, expected: Str) {
   expect reply.is_closed()
 }
 
-data Tokens { red: Text, blue: Text }
+data Tokens { red: Text, blue: Text, spectators: Text }
 
-// Two rooms, with a door at 4,1.
+// Two rooms, with a door at 4,1. Spectators are 90 seconds behind.
 fn host_game(connection: Str = "host") -> Tokens {
-  reply = send(connection, "host 9 3 red blue\n....#....\n.........\n....#....\n")
-  ["team", "red", red, "team", "blue", blue, "ok"] =
+  reply = send(connection, "host 9 3 90 red blue\n....#....\n.........\n....#....\n")
+  ["team", "red", red, "team", "blue", blue, "spectators", spectators, "ok"] =
     reply.words().list() else panic("the game didn't open")
-  Tokens { red, blue }
+  Tokens { red, blue, spectators }
 }
 
 const map_lines = "teams red blue\nmap 9 3\nrow ....#....\nrow .........\nrow ....#....\n"
@@ -67,7 +67,7 @@ test "a token admits a player to its team, and nothing else does" with scenarios
 test "a bad opening or map closes the connection" with scenarios {
   with_broker(() => {
     expect_last_words("a", "hello\n", "error bad_line\n")
-    expect_last_words("b", "host 2 2 red\n..\n...\n", "error bad_map\n")
+    expect_last_words("b", "host 2 2 0 red\n..\n...\n", "error bad_map\n")
     expect_last_words("c", "{"x".repeat(1025)}\n", "error too_long\n")
   })
 }
@@ -212,5 +212,61 @@ test "notices alternate for players who join while the host is sending" with sce
         expect line == if at % 2 == 0 { "appear spy blue thief 4,1 0" } else { "disappear spy fog" }
       }
     }
+  })
+}
+
+// ## Spectators
+
+// Expects `expected` to be the next thing that arrives, 90 seconds after `sent_at_ms`.
+fn expect_delayed(connection: Str, sent_at_ms: Int, expected: Str) {
+  reply = write_bytes(connection, "", 10m)
+  expect reply.bytes().utf8_lossy() == expected
+
+  // A read waits for more.
+  arrived_at_ms = checkpoint().at - if reply.is_closed() { 0 } else { 100 }
+  expect 90_000 <= arrived_at_ms - sent_at_ms < 90_100
+}
+
+test "spectators get everything after the delay, even once the host has left" with scenarios {
+  with_broker(() => {
+    expect send("fan", "join {host_game().spectators}\n")
+      == "welcome spectator 90\n{map_lines}ready\n"
+    spawned_at = checkpoint().at
+    play(["spawn spy blue thief 5,0 0"])
+    wait(20s)
+    moved_at = checkpoint().at
+    play(["move spy 6,0 7,0", "effect 0,0 spy curse", "ally red blue", "remove spy"])
+    wait(20s)
+    left_at = checkpoint().at
+    close("host")
+
+    expect_delayed("fan", spawned_at, "appear spy blue thief 5,0 0\n")
+    expect_delayed(
+      "fan",
+      moved_at,
+      "move spy 6,0 7,0\neffect 0,0 spy curse\nally red blue\ndisappear spy removed\n",
+    )
+    expect_delayed("fan", left_at, "end\n")
+  })
+}
+
+test "a spectator who joins late sees the game as it was a delay ago" with scenarios {
+  with_broker(() => {
+    tokens = host_game()
+    play(["spawn spy blue thief 5,0 0", "move spy 6,0"])
+    wait(60s)
+    moved_at = checkpoint().at
+    play(["move spy 7,0"])
+    wait(60s)
+    expect join("fan", tokens.spectators) == "appear spy blue thief 6,0 0\nready\n"
+    expect_delayed("fan", moved_at, "move spy 7,0\n")
+  })
+}
+
+test "a shutdown doesn't release the spectators' stream early" with scenarios {
+  with_broker(() => {
+    expect join("fan", start_guard_and_spy().spectators) == "ready\n"
+    send_sigterm()
+    expect_last_words("fan", "", "error shutdown\n")
   })
 }

@@ -11,7 +11,9 @@ const max_teams = 16
 const max_name_size = 40
 const max_steps = 64
 
-pub data Setup { width: Side, height: Side, teams: List<Text> }
+type DelaySeconds = Int where 0 <= it <= 24 * 60 * 60
+
+pub data Setup { width: Side, height: Side, spectator_delay: Duration, teams: List<Text> }
 
 // A connection's first line, which says what it's for.
 pub type Opening = host(Setup) | join(token: Text)
@@ -19,10 +21,11 @@ pub type Opening = host(Setup) | join(token: Text)
 pub fn parse_opening(line: [u8]) -> Opening? {
   words = (try line.utf8()).words().list()
   match words {
-    ["host", width, height, ..] => :host(Setup {
+    ["host", width, height, delay, ..] => :host(Setup {
       width: try Side.of(try width.parse_digits(10)),
       height: try Side.of(try height.parse_digits(10)),
-      teams: try parse_teams(words[3..]),
+      spectator_delay: Duration.from_seconds(try DelaySeconds.of(try delay.parse_digits(10))),
+      teams: try parse_teams(words[4..]),
     })
     ["join", token] => :join(token)
     else => none

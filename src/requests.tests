@@ -1,23 +1,28 @@
 import ./helpers { scout, tile }
 
 test "an opening hosts or joins a game" {
-  expect parse_opening("host 256 1 red blue")
-    == :host(Setup { width: 256, height: 1, teams: ["red", "blue"] })
+  expect parse_opening("host 256 1 30 red blue")
+    == :host(Setup { width: 256, height: 1, spectator_delay: 30s, teams: ["red", "blue"] })
   expect parse_opening("join abc") == :join("abc")
 }
 
 test "a map's sides are from 1 to 256" {
   sides = each("0 5", "5 0", "257 5", "5 257", "-1 5", "5 99999999999999999999")
-  expect parse_opening("host {sides} red") is none
+  expect parse_opening("host {sides} 0 red") is none
+}
+
+test "the spectators' delay is at most a day" {
+  expect parse_opening("host 5 5 86400 red") is not none
+  expect parse_opening("host 5 5 {each("86401", "-1", "1.5")} red") is none
 }
 
 test "a game has 1 to 16 teams, with different, plain names" {
   teams = List.filled_by(17, i => "team-{i}")
-  expect parse_opening("host 5 5 {teams[..16].join(" ")}") is not none
-  expect parse_opening("host 5 5 {teams.join(" ")}") is none
-  expect parse_opening("host 5 5 {"a".repeat(40)}") is not none
-  expect parse_opening("host 5 5 {"a".repeat(41)}") is none
-  expect parse_opening("host 5 5 {each("", "red red", "?", "röd")}") is none
+  expect parse_opening("host 5 5 0 {teams[..16].join(" ")}") is not none
+  expect parse_opening("host 5 5 0 {teams.join(" ")}") is none
+  expect parse_opening("host 5 5 0 {"a".repeat(40)}") is not none
+  expect parse_opening("host 5 5 0 {"a".repeat(41)}") is none
+  expect parse_opening("host 5 5 0 {each("", "red red", "?", "röd")}") is none
 }
 
 test "a row has a floor or a wall for each column" {

@@ -52,10 +52,25 @@ pub fn serve(edit connection: Connection, setup: Setup) {
       continue
     }
 
-    if not config.has_memory_for_growth() { fail listener.EndReason.full }
+    wait_for_room(edit connection, channels[channels.size - 1])
     connection.send("{play(edit hosted, channels, line)}\n")
     _ = tasks.yield_now()  // A burst of events mustn't keep followers and other games waiting.
   }
+}
+
+// A host that outruns the spectators' backlog is slowed down. Refusing its event would leave the
+// broker judging sight from an old world, and dropping it would leave a gap in the spectators'
+// stream.
+fn wait_for_room(edit connection: Connection, spectators: OpenChannel) {
+  while shared_state.change(Shared, (state, _) => state.make_room(spectators.token))
+      is some(pause) {
+    connection.flush()
+    if listener.is_draining() { fail listener.EndReason.draining }
+    woken_by = connection.wait_for(hub.changes_to(spectators.token), min(pause, 1s), () => false)
+    if woken_by is :peer_closed { fail listener.EndReason.closed }
+  }
+
+  if not config.has_memory_for_growth() { fail listener.EndReason.full }
 }
 
 // Applies one event, publishes what each audience may know of it, and returns the host's reply.

@@ -29,6 +29,10 @@ pub fn Hub.publish(edit self, edit tx: Tx, token: Str, notices: Frozen<List<Noti
   tx.wake_all(changes_to(token))
 }
 
+pub fn Hub.make_room(edit self, token: Str) -> Duration? {
+  @channels.at_to_edit(token).make_room(Clock.monotonic())
+}
+
 pub fn Hub.close(edit self, edit tx: Tx, token: Str) {
   edit closing = @channels.get_to_edit(token) else return  // A cleanup may run twice.
   closing.close(Clock.monotonic())

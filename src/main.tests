@@ -175,6 +175,20 @@ test "games that are played at once stay apart" with scenarios {
   })
 }
 
+test "a player who stops reading holds up nobody, and can catch up" with scenarios {
+  with_broker(() => {
+    _ = join("sleeper", start_guard_and_spy().red)
+    events = List.filled(20, "effect 3,0 ? {"z".repeat(1000)}")
+    round = "{events.join("\n")}\n"
+    for _ in 0..10 {
+      play(events.map(event => event[..]))
+      expect receive("red") == round
+    }
+
+    expect receive("sleeper") == round.repeat(10)
+  })
+}
+
 // ## Joining late
 
 test "a player who joins late is shown only what the team sees now" with scenarios {

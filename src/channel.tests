@@ -1,0 +1,35 @@
+import ./helpers { tile }
+import ./notice { Effect }
+
+fn rain(count: Size) -> Frozen<List<Notice>> {
+  Frozen.of(List.filled(count, Notice.effect(Effect {
+    at: tile(0, 0),
+    source: none,
+    label: "rain",
+  })))
+}
+
+test "a full backlog holds the host up until its oldest notices are released" {
+  var channel = Channel("", 30s)
+  start = Clock.monotonic()
+  channel.publish(rain(1), start)
+  channel.publish(rain((128 << 20) / (bytes_per_notice + "rain".size) - 1), start + 5s)
+  expect channel.make_room(start + 5s) is none
+  channel.publish(rain(1), start + 10s)
+  expect channel.make_room(start + 10s) == 20s
+  expect channel.make_room(start + 30s) is none
+}
+
+test "each notice is released once, as soon as its delay is up" (delay_ms: u8, gaps_ms: List<u8>) {
+  delay = Duration.from_ms(delay_ms)
+  var channel = Channel("", delay), now = Clock.monotonic()
+  var published = List<MonotonicTime>(), received = 0
+  follower = channel.join(now)
+  for gap in gaps_ms {
+    channel.publish(rain(1), now)
+    published.push(now)
+    now += Duration.from_ms(gap)
+    received += channel.collect(follower, now).chunks.sum(chunk => chunk.count("rain"))
+    expect received == published.count(at => now - at >= delay)
+  }
+}

@@ -1,0 +1,134 @@
+#!/usr/bin/env python3
+"""Runs the built broker at its limits, over real sockets."""
+
+import os
+import select
+import socket
+import subprocess
+import time
+from concurrent.futures import ThreadPoolExecutor
+
+PORT = int(os.environ["PORT"])
+LONG_EFFECT = "effect 0,0 ? ".ljust(1024, "z")
+
+
+class Client:
+    def __init__(self, *lines):
+        self.socket = socket.create_connection(("127.0.0.1", PORT), timeout=60)
+        self.reader = self.socket.makefile()
+        self.send(lines)
+
+    def send(self, lines):
+        self.socket.sendall("".join(line + "\n" for line in lines).encode())
+
+    def lines_before(self, last):
+        for line in self.reader:
+            if line == last + "\n":
+                return
+            yield line[:-1]
+        raise EOFError(f"the connection closed before {last!r}")
+
+    def close(self):
+        self.reader.close()
+        self.socket.close()
+
+
+class Host(Client):
+    def __init__(self, rows, delay, teams):
+        super().__init__(f"host {len(rows[0])} {len(rows)} {delay} {' '.join(teams)}", *rows)
+        *self.team_tokens, self.spectator_token = [
+            line.split()[-1] for line in self.lines_before("ok")
+        ]
+
+    def play(self, events):
+        for start in range(0, len(events), 100):
+            batch = events[start : start + 100]
+            self.send(batch)
+            for _ in batch:
+                assert self.reader.readline() == "ok\n"
+
+
+def join(token):
+    follower = Client(f"join {token}")
+    list(follower.lines_before("ready"))
+    return follower
+
+
+def count_appearances(follower):
+    """Reads a whole stream, and checks that each unit's notices alternate."""
+    shown, count = set(), 0
+    for line in follower.lines_before("end"):
+        verb, name, _ = line.split(" ", 2)
+        if verb == "appear":
+            assert name not in shown
+            shown.add(name)
+            count += 1
+        elif verb == "disappear":
+            shown.remove(name)
+        elif verb == "move":
+            assert name in shown
+    return count
+
+
+def largest_event(pool):
+    """A scout that 15 teams see through steps in and out of sight of 999 units, 64 times."""
+    rows = [".#" + "." * 254, "##" + "." * 254] + ["." * 256] * 254
+    teams = [f"team-{i}".ljust(40, "x") for i in range(16)]
+    host = Host(rows, 0, teams)
+    tokens = host.team_tokens + [host.spectator_token]
+    counts = pool.map(count_appearances, [join(token) for token in tokens])
+    host.play([f"ally {teams[0]} {team}" for team in teams[1:15]])
+    host.play([f"spawn {i:040} {teams[15]} {'k' * 40} 255,254 400" for i in range(999)])
+    host.play([f"spawn scout {teams[0]} scout 0,0 400", "move scout" + " 2,2 0,0" * 32])
+    host.close()
+    assert list(counts) == [1 + 999 * 32] * 15 + [999 + 32, 1000]
+
+
+def many_followers(_pool):
+    host = Host(["."], 0, ["red"])
+    followers = [join(host.team_tokens[0]) for _ in range(300)]
+    host.play(["spawn a red pawn 0,0 0", "remove a"] * 50)
+    host.close()
+    assert all(count_appearances(follower) == 50 for follower in followers)
+
+
+def stalled_follower(pool):
+    host = Host(["."], 0, ["red"])
+    stalled, keen = join(host.spectator_token), join(host.spectator_token)
+    received = pool.submit(lambda: sum(line == LONG_EFFECT for line in keen.lines_before("end")))
+    host.play([LONG_EFFECT] * 40_000)
+    host.close()
+    assert received.result() == 40_000
+    assert set(stalled.lines_before("error too_slow")) == {LONG_EFFECT}
+    assert stalled.reader.read() == ""
+
+
+def full_backlog(_pool):
+    """The host is held up once 128 MiB is waiting, and other games go on."""
+    host = Host(["."], 86400, ["red"])
+    host.play([LONG_EFFECT] * ((128 << 20) // (256 + LONG_EFFECT.count("z")) + 1))
+    host.send([LONG_EFFECT])
+    assert select.select([host.socket], [], [], 0.5)[0] == []
+    Host(["."], 86400, ["red"]).play([LONG_EFFECT])
+
+    player = join(host.team_tokens[0])
+    host.close()
+    assert list(player.lines_before("end")) == []
+
+
+def main():
+    command = [os.environ["PROGRAM"], "--listen", f"127.0.0.1:{PORT}"]
+    with ThreadPoolExecutor(17) as pool, subprocess.Popen(command, stdout=subprocess.PIPE) as broker:
+        try:
+            assert broker.stdout.readline().startswith(b"listening on")
+            for check in [largest_event, many_followers, stalled_follower, full_backlog]:
+                start = time.monotonic()
+                check(pool)
+                print(f"{check.__name__}: {time.monotonic() - start:.1f} s")
+        finally:
+            broker.terminate()
+        assert broker.wait(10) == 0
+
+
+if __name__ == "__main__":
+    main()

@@ -1,18 +1,22 @@
 // A host's connection. It owns the game, so no other connection can reach what's hidden, and the
 // game lasts as long as it does.
 import codec
+import cores
 import shared_state
 import tasks
 import server/config
 import server/listener { Connection }
 import ./channel { Channel }
-import ./game { Game }
+import ./game { Event, Game, Refusal }
 import ./hub { Shared }
 import ./lines
 import ./notice { Notice }
 import ./requests { Setup }
 import ./terrain { Terrain }
 import ./world { Audience }
+
+// Steps times units. Below this, copying the game to another thread costs more than it saves.
+const long_move_work = 8000
 
 // However the host's connection ends, dropping this closes the channel.
 unique type OpenChannel { audience: Audience, token: Text } cleanup close_channel(token)
@@ -76,14 +80,36 @@ fn wait_for_room(edit connection: Connection, spectators: OpenChannel) {
 // Applies one event, publishes what each audience may know of it, and returns the host's reply.
 fn play(edit hosted: Game, channels: [OpenChannel], line: [u8]) -> Text {
   event = requests.parse_event(line) else return "error bad_line"
-  hosted.apply(event) catch refusal { return "error {refusal.name}" }
-  var batches = List<Frozen<List<Notice>>>()
-  for notices in hosted.take_notices() { batches.push(Frozen.of(notices)) }
+  batches = trim_without_stalling(edit hosted, event) catch Refusal(reason) {
+    return "error {reason.name}"
+  }
+
   shared_state.change(Shared, (state, tx) => {
     for i, each in channels { state.publish(edit tx, each.token, batches[i]) }
   })
 
   "ok"
+}
+
+// A long move in a crowded game can take a second, so it's worked out on another thread.
+fn trim_without_stalling(edit hosted: Game, event: Event) -> List<Frozen<List<Notice>>> {
+  is_long = event is :move(_, path) and path.size * hosted.truth.units.by_name.size > long_move_work
+  if not is_long { return trim(edit hosted, event) }
+  (after, batches) = cores.compute(() => {
+    var draft = copy hosted
+    trimmed = trim(edit draft, event)
+    (draft, trimmed)
+  }) else fail listener.EndReason.aborted
+
+  hosted = after
+  batches
+}
+
+fn trim(edit hosted: Game, event: Event) -> List<Frozen<List<Notice>>> {
+  hosted.apply(event)
+  var batches = List<Frozen<List<Notice>>>()
+  for notices in hosted.take_notices() { batches.push(Frozen.of(notices)) }
+  batches
 }
 
 fn read_map(edit connection: Connection, setup: Setup) -> Terrain? {

@@ -49,9 +49,7 @@ pub fn Units.new(take map: Terrain) -> Units { Units { map } }
 pub fn Units.sees_tile(self, teams: Set<Text>, tile: Tile) -> Bool {
   claim result == @is_in_sight_of(teams, tile)
 
-  counts = count_watchers(@map, @by_name, tile)
-  proof counts_tell_who_sees(counts, @map, @by_name, teams, tile)
-  has_watcher(counts, teams)
+  @by_name.any((_, unit) => teams.has(unit.team) and sight.sees(@map, unit.at, unit.range, tile))
 }
 
 pub fn Units.sees_unit(self, teams: Set<Text>, name: Str) -> Bool {

@@ -80,8 +80,9 @@ def largest_event(pool):
     host.play([f"ally {teams[0]} {team}" for team in teams[1:15]])
     host.play([f"spawn {i:040} {teams[15]} {'k' * 40} 255,254 400" for i in range(999)])
     host.play([f"spawn scout {teams[0]} scout 0,0 400", "move scout" + " 2,2 0,0" * 32])
+    host.play(["move scout" + " 2,2" * 64, "move scout 0,0", "move scout 2,2"])
     host.close()
-    assert list(counts) == [1 + 999 * 32] * 15 + [999 + 32, 1000]
+    assert list(counts) == [1 + 999 * 34] * 15 + [999 + 34, 1000]
 
 
 def many_followers(_pool):

@@ -61,6 +61,12 @@ pub fn Game.apply(edit self, event: Event) {
 
 // Returns what each view has been told since the last call.
 pub fn Game.take_notices(edit self) -> List<List<Notice>> {
+  // No audience is handed another's notices.
+  claim result.size == @views.size and @views.size == old @views.size
+  claim every i, each in old @views {
+    result[i] == each.unsent and @views[i].audience == each.audience
+  }
+
   var notices = List<List<Notice>>()
   for edit each in @views { notices.push(each.take_unsent()) }
   notices
@@ -116,4 +122,7 @@ pub proof fn a_team_is_shown_what_it_sees(game: Game, stream: View, team: Text, 
 
   spec shown = notice.shown_position(stream.sent + stream.unsent, name)
   claim if is_seen { shown == target } else { shown is none }
+
+  // Whatever the walls and ranges, a team never loses track of a unit whose sight it has.
+  claim if game.truth.has_sight_of(team, game.truth.units.by_name[name].team) { shown == target }
 }

@@ -44,6 +44,21 @@ spec fn is_wall_along(map: Terrain, from: Tile, to: Tile, i: Int, j: Int) -> Boo
   map.walls.get(y * map.width + x) == true
 }
 
+// Walls favor nobody: if a unit can see another, one with the same range can see it back.
+pub proof fn sight_is_mutual(map: Terrain, a: Tile, range: Int, b: Tile) {
+  require is_in_sight(map, a, range, b)
+  claim is_in_sight(map, b, range, a)
+
+  wide = (b.x - a.x).abs()
+  tall = (b.y - a.y).abs()
+  prove every i in 0..=wide {
+    every j in 0..=tall { not is_blocked_at(map, b, a, i, j) }
+  } by {
+    prove not is_blocked_at(map, a, b, wide - i, tall - j)
+    prove i == wide or j == tall or not is_blocked_at(map, a, b, wide - i - 1, tall - j - 1)
+  }
+}
+
 // ## The code
 
 pub fn sees(map: Terrain, from: Tile, range: Range, to: Tile) -> Bool {

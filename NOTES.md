@@ -14,3 +14,14 @@
 5. Spectators get the whole game, in order, and none of it before the delay is up.
 6. Nobody follows my team without its token, and nobody but the host changes the game.
 7. A player who stops reading doesn't hold up my game.
+
+## Other rules
+- The host is the referee. Units may share a tile or stand on a wall, since walls only block sight.
+- A step onto the tile where the unit already stands is told to nobody, not even spectators.
+- A team that sees an effect's source, but not its tile, is told nothing of it.
+- A removed unit's name may be used again, but it can't be an effect's source until then.
+- A coordinate over 255 is a `bad_line`, and a smaller one outside the map is `off_map`.
+- Once the host has left, a token works only while someone is still connected with it. Spectators who stay get the rest of the game at its own pace.
+- A shutdown ends every game, and spectators don't get what was still delayed.
+- A client that closes its sending side has left. If a host does so while it's waiting for room, its unanswered events are dropped.
+- All games share the broker's memory. When that's nearly used up, a host's next event ends its game with `error full`.

@@ -85,18 +85,13 @@ fn has_clear_line(map: Terrain, from: Tile, to: Tile) -> Bool {
       }
     }
 
-    spec is_blocked_here = is_blocked_at(map, from, to, i, j)
-    if i + j > 0 and has_wall_along(map, from, to, i, j) {
-      prove is_blocked_here
-      return false
-    }
+    if i + j > 0 and has_wall_along(map, from, to, i, j) { return false }
 
     // This is negative if the line reaches the next column before the next row.
     lead = (2 * i + 1) * tall - (2 * j + 1) * wide
     if lead == 0
         and has_wall_along(map, from, to, i + 1, j)
         and has_wall_along(map, from, to, i, j + 1) {
-      prove is_blocked_here
       return false
     }
 

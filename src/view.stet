@@ -60,7 +60,6 @@ fn View.tell(edit self, truth: World, take told: Notice) {
     :effect(_) | :alliance(_, _, _) => {}
   }
 
-  prove @sent + (@unsent + [told]) == (@sent + @unsent) + [told]
   @unsent.push(told)
 }
 
@@ -88,7 +87,6 @@ pub fn View.update_all(edit self, truth: World, names: [Text]) {
   claim @audience == old @audience and @is_current(truth)
 
   for i, name in names {
-    invariant @audience == old @audience
     invariant every each: Text { names[i..].has(each) or @is_right_about(truth, each) }
 
     @update(truth, name)

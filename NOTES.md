@@ -14,6 +14,8 @@
 5. Spectators get the whole game, in order, and none of it before the delay is up.
 6. Nobody follows my team without its token, and nobody but the host changes the game.
 7. A player who stops reading doesn't hold up my game.
+8. My team's lines, and their order, depend only on what it can see.
+9. Every event that makes sense is accepted and carried out as the host asked, and any other changes nothing.
 
 ## Other rules
 - The host is the referee. Units may share a tile or stand on a wall, since walls only block sight.

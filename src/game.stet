@@ -54,7 +54,11 @@ pub fn Game.apply(edit self, event: Event) {
     }
     :alliance(a, b, are_allied) => {
       @truth.set_alliance(a, b, are_allied)
-      for edit each in @views { each.relay_alliance(@truth, a, b, are_allied) }
+      names = @truth.units.by_name.keys().sorted()
+      for edit each in @views {
+        each.relay_alliance(@truth, a, b, are_allied)
+        each.update_all(@truth, names)
+      }
     }
   }
 }
@@ -73,7 +77,8 @@ pub fn Game.take_notices(edit self) -> List<List<Notice>> {
 }
 
 fn Game.put(edit self, name: Str, unit: Unit?) {
-  changed = [Text(name)] + @truth.put(name, unit)
+  // The world's own order would give away spawns and removals in the fog.
+  changed = [Text(name)] + @truth.put(name, unit).sorted()
   for edit each in @views { each.update_all(@truth, changed) }
 }
 

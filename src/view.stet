@@ -106,13 +106,8 @@ pub fn View.relay_effect(edit self, truth: World, effect: Effect) {
 
 // An alliance is kept from the teams that aren't in it.
 pub fn View.relay_alliance(edit self, truth: World, a: Str, b: Str, are_allied: Bool) {
-  proved require every name: Text {
-    truth.units.by_name.has(name) or @is_right_about(truth, name)
-  }
-
-  claim @audience == old @audience and @is_current(truth)
+  claim @audience == old @audience and identical(@shown, old @shown)
 
   is_outsider = @audience is :team(team) and team != a and team != b
   if not is_outsider { @tell(truth, :alliance(a, b, are_allied)) }
-  @update_all(truth, truth.units.by_name.keys())
 }

@@ -1,6 +1,10 @@
 // These run the real main on a simulated network and clock.
+import random
 import tasks
 import server/scenarios { checkpoint, close, send_sigterm, wait, write_bytes }
+import ./game { Event }
+import ./model { Model, audiences }
+import ./terrain { Terrain }
 
 fn with_broker(scenario: fn()) {
   scenarios.run(main, settings: ["--listen", "127.0.0.1:8090"], scenario)
@@ -282,5 +286,107 @@ test "a shutdown doesn't release the spectators' stream early" with scenarios {
     expect join("fan", start_guard_and_spy().spectators) == "ready\n"
     send_sigterm()
     expect_last_words("fan", "", "error shutdown\n")
+  })
+}
+
+// ## Random games
+
+// Returns the tokens in the order of the model's audiences.
+fn host_model_game(connection: Str, map: Terrain, delay: Duration) -> List<Text> {
+  opening = "host {map.width} {map.height} {delay.seconds()} red green blue"
+  reply = send(connection, "{opening}\n{model.rows_of(map).join("\n")}\n")
+  ["team", "red", red, "team", "green", green, "team", "blue", blue, "spectators", all, "ok"] =
+    reply.words().list() else panic("the game didn't open")
+  [red, green, blue, all]
+}
+
+fn play_events(connection: Str, events: [Event]) {
+  if events.is_empty() { return }
+  expect send(connection, events.map(model.event_line).join("")) == "ok\n".repeat(events.size)
+}
+
+// All that a follower should get on joining a game that's in this state.
+fn welcome(state: Model, audience_index: Size, delay: Duration) -> Text {
+  audience = audiences[audience_index]
+  role = if audience is :team(team) { "team {team}" } else { "spectator {delay.seconds()}" }
+  rows = model.rows_of(state.map).map(row => "row {row}\n").join("")
+  recap = model.notice_lines(state.recap(audience))
+  "welcome {role}\nteams red green blue\nmap 7 5\n{rows}{recap}ready\n"
+}
+
+test "every follower gets the model's lines on time, whenever it joins" (seed: u32) with scenarios {
+  with_broker(() => {
+    // The host sends a round of events each minute, and the spectators are two rounds behind.
+    (round_count, delay) = (8, 90s)
+    var rng = random.new(seed)
+    map = model.random_map(edit rng)
+    tokens = host_model_game("host", map, delay)
+    var truth = Model { map }, models = List.filled(audiences.size, Model { map })
+    var rounds = List<List<Event>>(), followers = List<(Text, Size)>()
+    start = checkpoint().at
+    for round in 0..round_count {
+      wait(Duration.from_ms(start + round * 60_000 - checkpoint().at))
+      rounds.push(truth.random_events(edit rng, 5))
+      play_events("host", rounds[round])
+
+      for i, audience in audiences {
+        due = rounds.get(if audience is :spectators { round - 2 } else { round }) else []
+        var expected = ""
+        for event in due {
+          expected.add(model.notice_lines(models[i].apply(audience, event)))
+        }
+
+        for (name, audience_index) in followers {
+          if audience_index == i { expect receive(name) == expected }
+        }
+
+        if round == round_count - 1 or rng.below(3) == 0 {
+          name = "follower-{followers.size}"
+          expect send(name, "join {tokens[i]}\n") == welcome(models[i], i, delay)
+          followers.push((name, i))
+        }
+      }
+    }
+
+    close("host")
+    wait(delay)
+    var last_lines = ""
+    for event in rounds[round_count - 2] + rounds[round_count - 1] {
+      last_lines.add(model.notice_lines(models[3].apply(:spectators, event)))
+    }
+
+    for (name, i) in followers {
+      expect_last_words(
+        name,
+        "",
+        if audiences[i] is :spectators { "{last_lines}end\n" } else { "end\n" },
+      )
+    }
+  })
+}
+
+test "red can't tell apart two games that differ only in the fog" (seed: u32) with scenarios {
+  with_broker(() => {
+    var rng = random.new(seed)
+    map = model.random_map(edit rng)
+    var truth = Model { map }, quiet = List<Event>(), busy = List<Event>()
+    for _ in 0..30 {
+      busy.append(truth.random_detour(edit rng))
+      event = truth.random_events(edit rng, 1)[0]
+      busy.push(event)
+      if truth.as_red_knows_it(event) is some(known) { quiet.push(known) }
+    }
+
+    var streams = List<Text>()
+    for i, events in [quiet, busy] {
+      token = host_model_game("host-{i}", map, 0s)[0]
+      var stream = send("early-{i}", "join {token}\n")
+      play_events("host-{i}", events)
+      stream.add(receive("early-{i}"))
+      stream.add(send("late-{i}", "join {token}\n"))
+      streams.push(stream)
+    }
+
+    expect streams[0] == streams[1]
   })
 }

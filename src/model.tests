@@ -1,7 +1,7 @@
 // A slow model of the broker, which looks at everything afresh before and after each change.
 import random
 import ./game { Event }
-import ./helpers { model_sees, scout, tile }
+import ./helpers { model_sees, scout, tile, tiles_of }
 import ./notice { Effect, Notice }
 import ./terrain { Terrain, Tile }
 import ./units { Unit }
@@ -52,9 +52,7 @@ pub fn Model.apply(edit self, audience: Audience, event: Event) -> List<Notice> 
         if are_allied { @allies.add(pair) } else { @allies.swap_remove(pair) }
       }
 
-      if audience is :spectators or audience == :team(a) or audience == :team(b) {
-        notices.push(:alliance(a, b, are_allied))
-      }
+      if is_party(audience, a, b) { notices.push(:alliance(a, b, are_allied)) }
     }
   }
 
@@ -84,6 +82,64 @@ fn Model.changes_since(
   notices
 }
 
+// What a follower who joins now should be told before `ready`.
+pub fn Model.recap(self, audience: Audience) -> List<Notice> {
+  var notices = List<Notice>()
+  for (a, b) in @allies.keys().sorted() {
+    if a < b and is_party(audience, a, b) { notices.push(:alliance(a, b, true)) }
+  }
+
+  notices + @changes_since(Map(), audience, "")
+}
+
+fn is_party(audience: Audience, a: Str, b: Str) -> Bool {
+  audience is :spectators or audience == :team(a) or audience == :team(b)
+}
+
+// ## Lines, as README.md gives them
+
+fn word(at: Tile) -> Text { "{at.x},{at.y}" }
+
+fn unit_words(unit: Unit) -> Text { "{unit.team} {unit.kind} {word(unit.at)} {unit.range}" }
+
+pub fn rows_of(map: Terrain) -> List<Text> {
+  map.walls
+    .map(is_wall => if is_wall { "#" } else { "." })
+    .chunks(map.width)
+    .map(row => row.join(""))
+}
+
+pub fn event_line(event: Event) -> Text {
+  match event {
+    :spawn(name, unit) => "spawn {name} {unit_words(unit)}\n"
+    :move(name, path) => "move {name} {path.map(word).join(" ")}\n"
+    :remove(name) => "remove {name}\n"
+    :effect(effect) => "effect {word(effect.at)} {effect.source else "?"} {effect.label}\n"
+    :alliance(a, b, are_allied) => "{if are_allied { "ally" } else { "unally" }} {a} {b}\n"
+  }
+}
+
+// The lines for one event's notices.
+pub fn notice_lines(notices: [Notice]) -> Text {
+  var text = "", stretch = List<Tile>()
+  for i, each in notices {
+    match each {
+      :appear(name, unit) => text.add("appear {name} {unit_words(unit)}\n")
+      :step(name, to) => {
+        stretch.push(to)
+        goes_on = notices.get(i + 1) is some(:step(next, _)) and next == name
+        if not goes_on { text.add(event_line(:move(name, replace(edit stretch, [])))) }
+      }
+      :disappear(name, :fog) => text.add("disappear {name} fog\n")
+      :disappear(name, :removed) => text.add("disappear {name} removed\n")
+      :effect(effect) => text.add(event_line(:effect(effect)))
+      :alliance(a, b, are_allied) => text.add(event_line(:alliance(a, b, are_allied)))
+    }
+  }
+
+  text
+}
+
 // ## Random games
 
 pub fn random_map(edit rng: random.Rng) -> Terrain {
@@ -105,4 +161,45 @@ pub fn Model.random_event(self, edit rng: random.Rng) -> Event {
     3 | 4 => :effect(Effect { at, source: name, label: "hit" })
     else => :move(name, List.filled_by(1 + rng.below(4), _ => random_tile(edit rng)))
   }
+}
+
+// Makes up some events, and applies them.
+pub fn Model.random_events(edit self, edit rng: random.Rng, count: Size) -> List<Event> {
+  var events = List<Event>()
+  for _ in 0..count {
+    event = @random_event(edit rng)
+    _ = @apply(:spectators, event)
+    events.push(event)
+  }
+
+  events
+}
+
+// Events that red can't see, and that leave the game as it was.
+pub fn Model.random_detour(self, edit rng: random.Rng) -> List<Event> {
+  are_allied = @allies.has(("green", "blue"))
+  var events: List<Event> = [:alliance("green", "blue", not are_allied)]
+  fog = tiles_of(@map).filter(at => not @sees(:team("red"), at))
+  for name, unit in @pieces {
+    if not fog.has(unit.at) or rng.below(2) == 0 { continue }
+    (here, there) = (fog[rng.below(fog.size)], fog[rng.below(fog.size)])
+    events.append([
+      :spawn("decoy", Unit { ..unit, at: here }),
+      :remove(name),
+      :spawn(name, Unit { ..unit, at: there }),
+      :effect(Effect { at: here, source: name, label: "digs" }),
+      :move(name, [here, unit.at]),
+      :remove("decoy"),
+    ])
+  }
+
+  events + [:alliance("blue", "green", are_allied)]
+}
+
+// Leaves out an effect, or its source, if red can't see it.
+pub fn Model.as_red_knows_it(self, event: Event) -> Event? {
+  :effect(effect) = event else return event
+  if not @sees(:team("red"), effect.at) { return none }
+  is_hidden = effect.source is some(name) and not @sees(:team("red"), @pieces[name].at)
+  if is_hidden { :effect(Effect { ..effect, source: none }) } else { event }
 }

@@ -16,7 +16,7 @@ import ./terrain { Terrain }
 import ./world { Audience }
 
 // Steps times units. Below this, copying the game to another thread costs more than it saves.
-const long_move_work = 8000
+pub const long_move_work = 8000
 
 // However the host's connection ends, dropping this closes the channel.
 unique type OpenChannel { audience: Audience, token: Text } cleanup close_channel(token)
@@ -94,7 +94,10 @@ fn play(edit hosted: Game, channels: [OpenChannel], line: [u8]) -> Text {
 // A long move in a crowded game can take a second, so it's worked out on another thread.
 fn trim_without_stalling(edit hosted: Game, event: Event) -> List<Frozen<List<Notice>>> {
   is_long = event is :move(_, path) and path.size * hosted.truth.units.by_name.size > long_move_work
-  if not is_long { return trim(edit hosted, event) }
+  if is_long { trim_on_thread(edit hosted, event) } else { trim(edit hosted, event) }
+}
+
+fn trim_on_thread(edit hosted: Game, event: Event) -> List<Frozen<List<Notice>>> {
   (after, batches) = cores.compute(() => {
     var draft = copy hosted
     trimmed = trim(edit draft, event)

@@ -3,6 +3,7 @@ import random
 import tasks
 import server/scenarios { checkpoint, close, send_sigterm, wait, write_bytes }
 import ./game { Event }
+import ./host
 import ./model { Model, audiences }
 import ./terrain { Terrain }
 
@@ -190,6 +191,48 @@ test "a player who stops reading holds up nobody, and can catch up" with scenari
     }
 
     expect receive("sleeper") == round.repeat(10)
+  })
+}
+
+// Two of blue's posts stand on each tile of a corridor, and see only that tile.
+fn posts_at(x: Int) -> List<Text> { ["post-{x}-a", "post-{x}-b"] }
+
+test "long moves in crowded games, made at once, are told step by step" with scenarios {
+  with_broker(() => {
+    expect 64 * 2 * 65 > host.long_move_work
+    var spawns = "", path = "", red_lines = ""
+    for x in 0..=64 {
+      for post in posts_at(x) { spawns.add("spawn {post} blue post {x},0 0\n") }
+    }
+
+    for x in 1..=64 {
+      path.add(" {x},0")
+      red_lines.add("move scout {x},0\n")
+      for post in (posts_at(x - 1) + posts_at(x)).sorted() {
+        is_here = posts_at(x).has(post)
+        red_lines.add(
+          if is_here { "appear {post} blue post {x},0 0\n" } else { "disappear {post} fog\n" }
+        )
+      }
+    }
+
+    for i in 0..2 {
+      reply =
+        send("host-{i}", "host 65 1 0 red blue\n{".".repeat(65)}\n").words().map(word => Text(word))
+      play((spawns + "spawn scout red scout 0,0 0").lines(), "host-{i}")
+      _ = send("red-{i}", "join {reply[2]}\n")
+      _ = send("blue-{i}", "join {reply[5]}\n")
+    }
+
+    // The refused move has to change nothing, and the last one has to start where the long one
+    // ended.
+    events = "move scout{path.replace("64,0", "65,0")}\nmove scout{path}\nmove scout 64,0\n"
+    replies = simulate(only: [], () => tasks.map_index(2, i => send("host-{i}", events)))
+    for i, reply in replies {
+      expect reply == "error off_map\nok\nok\n"
+      expect receive("red-{i}") == red_lines
+      expect receive("blue-{i}") == "move scout{path}\n"
+    }
   })
 }
 

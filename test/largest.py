@@ -70,19 +70,43 @@ def count_appearances(follower):
     return count
 
 
+def expect_stream(follower, chunks):
+    """Reads a whole stream, which has to be exactly these chunks of lines."""
+    for chunk in [*chunks, "end\n"]:
+        assert follower.reader.read(len(chunk)) == chunk, f"expected {chunk[:200]!r}"
+
+
 def largest_event(pool):
     """A scout that 15 teams see through steps in and out of sight of 999 units, 64 times."""
     rows = [".#" + "." * 254, "##" + "." * 254] + ["." * 256] * 254
     teams = [f"team-{i}".ljust(40, "x") for i in range(16)]
+    alliances = [f"ally {teams[0]} {team}\n" for team in teams[1:15]]
+    crowd = [f"{i:040} {teams[15]} {'k' * 40} 255,254 400" for i in range(999)]
+    crowd_appears = "".join(f"appear {unit}\n" for unit in crowd)
+    crowd_disappears = "".join(f"disappear {i:040} fog\n" for i in range(999))
+    scout_in_corner = f"appear scout {teams[0]} scout 0,0 400\n"
+    scout_outside = f"appear scout {teams[0]} scout 2,2 400\n"
+
+    # The scout comes out of its walled corner 34 times, and goes back 33 times.
+    out = ["move scout 2,2\n", crowd_appears]
+    with_scout = [scout_in_corner] + (out + ["move scout 0,0\n", crowd_disappears]) * 33 + out
+    streams = [alliances + with_scout] + [[alliance] + with_scout for alliance in alliances]
+    streams.append([crowd_appears] + [scout_outside, "disappear scout fog\n"] * 33 + [scout_outside])
+    streams.append(
+        alliances
+        + [crowd_appears, scout_in_corner, "move scout" + " 2,2 0,0" * 32 + "\n"]
+        + ["move scout 2,2\n", "move scout 0,0\n", "move scout 2,2\n"]
+    )
+
     host = Host(rows, 0, teams)
     tokens = host.team_tokens + [host.spectator_token]
-    counts = pool.map(count_appearances, [join(token) for token in tokens])
-    host.play([f"ally {teams[0]} {team}" for team in teams[1:15]])
-    host.play([f"spawn {i:040} {teams[15]} {'k' * 40} 255,254 400" for i in range(999)])
+    checks = pool.map(expect_stream, [join(token) for token in tokens], streams)
+    host.play([alliance.strip() for alliance in alliances])
+    host.play([f"spawn {unit}" for unit in crowd])
     host.play([f"spawn scout {teams[0]} scout 0,0 400", "move scout" + " 2,2 0,0" * 32])
     host.play(["move scout" + " 2,2" * 64, "move scout 0,0", "move scout 2,2"])
     host.close()
-    assert list(counts) == [1 + 999 * 34] * 15 + [999 + 34, 1000]
+    assert len(list(checks)) == 17
 
 
 def many_followers(_pool):

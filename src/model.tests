@@ -184,8 +184,8 @@ pub fn Model.random_detour(self, edit rng: random.Rng) -> List<Event> {
     if not fog.has(unit.at) or rng.below(2) == 0 { continue }
     (here, there) = (fog[rng.below(fog.size)], fog[rng.below(fog.size)])
     events.append([
-      :spawn("decoy", Unit { ..unit, at: here }),
       :remove(name),
+      :spawn("decoy", Unit { ..unit, at: here }),
       :spawn(name, Unit { ..unit, at: there }),
       :effect(Effect { at: here, source: name, label: "digs" }),
       :move(name, [here, unit.at]),

@@ -1,4 +1,5 @@
 // Applies a host's events to the world, and trims each one for each audience.
+import ./board
 import ./notice { Effect, Notice }
 import ./sight
 import ./terrain { Terrain, Tile }
@@ -31,11 +32,16 @@ pub type Game { pub readonly truth: World, pub readonly views: List<View> }
 
 // The views are in the order of `teams`, and then comes the spectators'.
 pub fn Game.new(take map: Terrain, teams: [Text]) -> Game {
+  claim identical(result.truth.board, board.empty(map, teams))
+
   audiences = teams.map(team => Audience.team(team)) + [Audience.spectators]
   Game { truth: World(map, teams), views: audiences.map(audience => View(audience)) }
 }
 
 pub fn Game.apply(edit self, event: Event) {
+  // An event is carried out as the host asked if it makes sense, and otherwise changes nothing.
+  claim succeeds == (old @truth.board).accepts(event)
+  claim if succeeds { identical(@truth.board, (old @truth.board).after(event)) }
   claim if fails { identical(self, old self) }
   claim if succeeds and event is :alliance(a, b, are_allied) {
     @truth.has_sight_of(a, b) == are_allied and @truth.has_sight_of(b, a) == are_allied
@@ -46,7 +52,11 @@ pub fn Game.apply(edit self, event: Event) {
     :spawn(name, unit) => @put(name, unit)
     :move(name, path) => {
       // Sight is worked out at every step, both of the unit and by it.
-      for at in path { @put(name, Unit { ..@truth.units.by_name[name], at }) }
+      for i, at in path {
+        invariant identical(@truth.board, (old @truth.board).walked(name, path[..i]))
+
+        @put(name, Unit { ..@truth.units.by_name[name], at })
+      }
     }
     :remove(name) => @put(name, none)
     :effect(effect) => {
@@ -77,6 +87,8 @@ pub fn Game.take_notices(edit self) -> List<List<Notice>> {
 }
 
 fn Game.put(edit self, name: Str, unit: Unit?) {
+  claim identical(@truth.board, (old @truth.board).with_unit(name, unit))
+
   // The world's own order would give away spawns and removals in the fog.
   changed = [Text(name)] + @truth.put(name, unit).sorted()
   for edit each in @views { each.update_all(@truth, changed) }
@@ -84,6 +96,8 @@ fn Game.put(edit self, name: Str, unit: Unit?) {
 
 // The host is the referee, so an event is refused only if the broker can't make sense of it.
 fn refusal(truth: World, event: Event) -> Refusal? {
+  claim (result is none) == truth.board.accepts(event)
+
   map = truth.units.map
   by_name = truth.units.by_name
   match event {

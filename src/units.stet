@@ -87,6 +87,7 @@ fn count_watchers(map: Terrain, units: Map<Text, Unit>, tile: Tile) -> Watchers 
 pub fn Units.put(edit self, name: Str, after: Unit?) -> List<Text> {
   claim identical(@map, old @map)
   claim @by_name.get(name) == after
+  claim @by_name.size == old @by_name.size + Int(after is not none) - Int((old @by_name).has(name))
   claim every other: Text {
     other == name or @by_name.get(other) == (old @by_name).get(other)
   }

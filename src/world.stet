@@ -1,4 +1,5 @@
 // The whole truth about a game, and how much of it each audience may know.
+import ./board { Board }
 import ./terrain { Terrain, Tile }
 import ./units { Unit, Units }
 
@@ -7,7 +8,18 @@ pub type Audience = team(Text) | spectators
 pub type World {
   pub readonly units: Units,
   friends: Map<Text, Set<Text>>,  // for each team, itself and its allies
+  pub readonly board: ProofOnly<Board>,
 }
+  // The world is the one that the rules describe.
+  claim identical(@units.map, @board.map) and @units.by_name.size == @board.units.size()
+  claim every name: Text { @units.by_name.get(name) == @board.units.get(name) }
+  claim every team: Text { @friends.has(team) == @board.teams.has(team) }
+  claim every team: Text {
+    every other: Text {
+      (@friends.get(team) is some(friends) and friends.has(other))
+        == @board.has_sight_of(team, other)
+    }
+  }
 
 // Whether `team` sees through the units of `other`.
 pub spec fn World.has_sight_of(self, team: Str, other: Str) -> Bool {
@@ -28,6 +40,7 @@ pub spec fn World.visible_position(self, audience: Audience, name: Str) -> Tile?
 }
 
 pub fn World.new(take map: Terrain, teams: [Text]) -> World {
+  claim identical(result.board, board.empty(map, teams))
   claim result.units.by_name.is_empty()
   claim every team: Text {
     every other: Text {
@@ -45,7 +58,7 @@ pub fn World.new(take map: Terrain, teams: [Text]) -> World {
     friends[team] = Set.of([team])
   }
 
-  World { units: Units(map), friends }
+  World { board: proof_only(board.empty(map, teams)), units: Units(map), friends }
 }
 
 pub fn World.has_team(self, team: Str) -> Bool { @friends.has(team) }
@@ -74,6 +87,7 @@ pub fn World.seen_unit(self, audience: Audience, name: Str) -> read Unit? {
 // Adds or replaces a unit, or removes it if `after` is none. Returns the other units that may have
 // entered or left someone's sight.
 pub fn World.put(edit self, name: Str, after: Unit?) -> List<Text> {
+  claim identical(@board, (old @board).with_unit(name, after))
   claim @units.by_name.get(name) == after
   claim identical(@friends, old @friends)
   claim every audience: Audience {
@@ -84,11 +98,13 @@ pub fn World.put(edit self, name: Str, after: Unit?) -> List<Text> {
     }
   }
 
+  @board = proof_only(@board.with_unit(name, after))
   @units.put(name, after)
 }
 
 pub fn World.set_alliance(edit self, a: Str, b: Str, are_allied: Bool) {
   require a != b
+  claim identical(@board, (old @board).with_alliance(a, b, are_allied))
 
   // Sight is shared or withdrawn both ways, and no other pair of teams is affected.
   claim every team: Text {
@@ -99,6 +115,7 @@ pub fn World.set_alliance(edit self, a: Str, b: Str, are_allied: Bool) {
     }
   }
 
+  @board = proof_only(@board.with_alliance(a, b, are_allied))
   if are_allied {
     @friends[a].add(b)
     @friends[b].add(a)

@@ -4,6 +4,7 @@ import ./game { Event }
 import ./sight
 import ./terrain { Terrain, Tile }
 import ./units { Unit }
+import ./world { Audience }
 
 // `allies` has each alliance both ways around.
 pub spec data Board {
@@ -29,6 +30,10 @@ pub spec fn Board.has_sight_of(self, team: Text, other: Text) -> Bool {
 
 pub spec fn Board.has_tile(self, tile: Tile) -> Bool {
   tile.x < @map.width and tile.y < @map.height
+}
+
+pub spec fn Board.has_audience(self, audience: Audience) -> Bool {
+  if audience is :team(team) { @teams.has(team) } else { true }
 }
 
 // ## Events

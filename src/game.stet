@@ -29,6 +29,7 @@ pub type Refusal =
 pub type Game { pub readonly truth: World, pub readonly views: List<View> }
   // Between events, each stream shows exactly the units that its audience can see, where they are.
   claim every each in @views { each.is_current(@truth) }
+  claim every each in @views { @truth.board.has_audience(each.audience) }
 
 // The views are in the order of `teams`, and then comes the spectators'.
 pub fn Game.new(take map: Terrain, teams: [Text]) -> Game {
@@ -43,6 +44,7 @@ pub fn Game.apply(edit self, event: Event) {
   claim succeeds == (old @truth.board).accepts(event)
   claim if succeeds { identical(@truth.board, (old @truth.board).after(event)) }
   claim if fails { identical(self, old self) }
+  claim never panics
   claim if succeeds and event is :alliance(a, b, are_allied) {
     @truth.has_sight_of(a, b) == are_allied and @truth.has_sight_of(b, a) == are_allied
   }
@@ -87,6 +89,7 @@ pub fn Game.take_notices(edit self) -> List<List<Notice>> {
 }
 
 fn Game.put(edit self, name: Str, unit: Unit?) {
+  proved require if unit is some(placed) { @truth.board.has_tile(placed.at) }
   claim identical(@truth.board, (old @truth.board).with_unit(name, unit))
 
   // The world's own order would give away spawns and removals in the fog.

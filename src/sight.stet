@@ -62,6 +62,7 @@ pub proof fn sight_is_mutual(map: Terrain, a: Tile, range: Int, b: Tile) {
 // ## The code
 
 pub fn sees(map: Terrain, from: Tile, range: Range, to: Tile) -> Bool {
+  proved require map.has(from), map.has(to)
   claim result == is_in_sight(map, from, range, to)
 
   wide = (to.x - from.x).abs()

@@ -13,6 +13,7 @@ pub type Units {
   pub readonly by_name: Map<Text, Unit> = Map(),
   watchers: Map<Text, Watchers> = Map(),
 }
+  claim every _, unit in @by_name { @map.has(unit.at) }
   // The counts are never stale.
   claim every name, unit in @by_name {
     @watchers.get(name) is some(counts) and are_right(counts, @map, @by_name, unit.at)
@@ -47,6 +48,7 @@ pub spec fn Units.in_sight_of(self, teams: Set<Text>, name: Str) -> Unit? {
 pub fn Units.new(take map: Terrain) -> Units { Units { map } }
 
 pub fn Units.sees_tile(self, teams: Set<Text>, tile: Tile) -> Bool {
+  proved require @map.has(tile)
   claim result == @is_in_sight_of(teams, tile)
 
   @by_name.any((_, unit) => teams.has(unit.team) and sight.sees(@map, unit.at, unit.range, tile))
@@ -67,6 +69,7 @@ fn has_watcher(counts: Watchers, teams: Set<Text>) -> Bool {
 }
 
 fn count_watchers(map: Terrain, units: Map<Text, Unit>, tile: Tile) -> Watchers {
+  proved require map.has(tile), every _, unit in units { map.has(unit.at) }
   claim are_right(result, map, units, tile)
 
   var counts: Watchers = Map()
@@ -85,6 +88,7 @@ fn count_watchers(map: Terrain, units: Map<Text, Unit>, tile: Tile) -> Watchers 
 // Adds or replaces a unit, or removes it if `after` is none. Returns the other units that it has
 // begun or ceased to see.
 pub fn Units.put(edit self, name: Str, after: Unit?) -> List<Text> {
+  proved require if after is some(unit) { @map.has(unit.at) }
   claim identical(@map, old @map)
   claim @by_name.get(name) == after
   claim @by_name.size == old @by_name.size + Int(after is not none) - Int((old @by_name).has(name))
@@ -143,6 +147,8 @@ pub fn Units.put(edit self, name: Str, after: Unit?) -> List<Text> {
 
 // The unit's team, if there's a unit and it sees the tile.
 fn watching_team(map: Terrain, watcher: Unit?, tile: Tile) -> Str? {
+  proved require map.has(tile), if watcher is some(unit) { map.has(unit.at) }
+
   if watcher is some(unit) and sight.sees(map, unit.at, unit.range, tile) {
     unit.team
   } else {

@@ -65,6 +65,7 @@ fn View.tell(edit self, truth: World, take told: Notice) {
 
 // Tells the audience whatever has changed in its sight of one unit.
 pub fn View.update(edit self, truth: World, name: Str) {
+  proved require truth.board.has_audience(@audience)
   claim @audience == old @audience and @is_right_about(truth, name)
   claim every other: Text {
     other == name or @shown.get(other) == (old @shown).get(other)
@@ -83,6 +84,7 @@ pub fn View.update(edit self, truth: World, name: Str) {
 }
 
 pub fn View.update_all(edit self, truth: World, names: [Text]) {
+  proved require truth.board.has_audience(@audience)
   proved require every name: Text { names.has(name) or @is_right_about(truth, name) }
   claim @audience == old @audience and @is_current(truth)
 
@@ -95,6 +97,7 @@ pub fn View.update_all(edit self, truth: World, names: [Text]) {
 
 // An effect whose source is hidden looks just like one that has none.
 pub fn View.relay_effect(edit self, truth: World, effect: Effect) {
+  proved require truth.board.has_audience(@audience), truth.board.has_tile(effect.at)
   proved require @is_current(truth)
   claim @audience == old @audience and @is_current(truth)
   claim @unsent.size == old @unsent.size + Int(truth.is_visible(@audience, effect.at))

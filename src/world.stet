@@ -68,6 +68,7 @@ pub fn World.are_allies(self, a: Str, b: Str) -> Bool {
 }
 
 pub fn World.sees_tile(self, audience: Audience, tile: Tile) -> Bool {
+  proved require @board.has_audience(audience), @board.has_tile(tile)
   claim result == @is_visible(audience, tile)
 
   match audience {
@@ -77,6 +78,7 @@ pub fn World.sees_tile(self, audience: Audience, tile: Tile) -> Bool {
 }
 
 pub fn World.seen_unit(self, audience: Audience, name: Str) -> read Unit? {
+  proved require @board.has_audience(audience)
   claim result?.at == @visible_position(audience, name)
   claim result is none or result == @units.by_name.get(name)
 
@@ -87,6 +89,7 @@ pub fn World.seen_unit(self, audience: Audience, name: Str) -> read Unit? {
 // Adds or replaces a unit, or removes it if `after` is none. Returns the other units that may have
 // entered or left someone's sight.
 pub fn World.put(edit self, name: Str, after: Unit?) -> List<Text> {
+  proved require if after is some(unit) { @board.has_tile(unit.at) }
   claim identical(@board, (old @board).with_unit(name, after))
   claim @units.by_name.get(name) == after
   claim identical(@friends, old @friends)
@@ -104,6 +107,7 @@ pub fn World.put(edit self, name: Str, after: Unit?) -> List<Text> {
 
 pub fn World.set_alliance(edit self, a: Str, b: Str, are_allied: Bool) {
   require a != b
+  proved require @has_team(a), @has_team(b)
   claim identical(@board, (old @board).with_alliance(a, b, are_allied))
 
   // Sight is shared or withdrawn both ways, and no other pair of teams is affected.

@@ -36,6 +36,25 @@ pub spec fn Board.has_audience(self, audience: Audience) -> Bool {
   if audience is :team(team) { @teams.has(team) } else { true }
 }
 
+pub spec fn Board.sees(self, audience: Audience, tile: Tile) -> Bool {
+  :team(team) = audience else return true
+  any name: Text {
+    @units.get(name) is some(eye)
+      and @has_sight_of(team, eye.team)
+      and sight.is_in_sight(@map, eye.at, eye.range, tile)
+  }
+}
+
+// The units in the audience's sight.
+pub spec fn Board.scene(self, audience: Audience) -> SpecMap<Text, Unit> {
+  claim every name: Text {
+    result.get(name)
+      == if @units.get(name) is some(unit) and @sees(audience, unit.at) { unit } else { none }
+  }
+
+  @units.filter((_, unit) => @sees(audience, unit.at))
+}
+
 // ## Events
 
 pub spec fn Board.accepts(self, event: Event) -> Bool {

@@ -1,6 +1,7 @@
 // Applies a host's events to the world, and trims each one for each audience.
 import ./board
 import ./notice { Effect, Notice }
+import ./report
 import ./sight
 import ./terrain { Terrain, Tile }
 import ./units { Unit }
@@ -45,6 +46,17 @@ pub fn Game.apply(edit self, event: Event) {
   claim if succeeds { identical(@truth.board, (old @truth.board).after(event)) }
   claim if fails { identical(self, old self) }
   claim never panics
+
+  // Each audience is told all that it should be, step by step, and nothing else.
+  claim @views.size == old @views.size
+  claim if succeeds {
+    every i, each in old @views {
+      @views[i].audience == each.audience
+        and @views[i].unsent
+          == each.unsent + report.of_event(old @truth.board, each.audience, event)
+    }
+  }
+
   claim if succeeds and event is :alliance(a, b, are_allied) {
     @truth.has_sight_of(a, b) == are_allied and @truth.has_sight_of(b, a) == are_allied
   }
@@ -56,6 +68,13 @@ pub fn Game.apply(edit self, event: Event) {
       // Sight is worked out at every step, both of the unit and by it.
       for i, at in path {
         invariant identical(@truth.board, (old @truth.board).walked(name, path[..i]))
+        invariant @truth.units.by_name.has(name)
+        invariant @views.size == old @views.size
+        invariant every j, each in old @views {
+          @views[j].audience == each.audience
+            and @views[j].unsent
+              == each.unsent + report.of_move(old @truth.board, each.audience, name, path[..i])
+        }
 
         @put(name, Unit { ..@truth.units.by_name[name], at })
       }
@@ -65,11 +84,11 @@ pub fn Game.apply(edit self, event: Event) {
       for edit each in @views { each.relay_effect(@truth, effect) }
     }
     :alliance(a, b, are_allied) => {
+      spec earlier = @truth
       @truth.set_alliance(a, b, are_allied)
-      names = @truth.units.by_name.keys().sorted()
+      names = sort_names(@truth.units.by_name.keys())
       for edit each in @views {
-        each.relay_alliance(@truth, a, b, are_allied)
-        each.update_all(@truth, names)
+        each.relay_alliance(@truth, a, b, are_allied, names, proof_only(earlier))
       }
     }
   }
@@ -91,10 +110,38 @@ pub fn Game.take_notices(edit self) -> List<List<Notice>> {
 fn Game.put(edit self, name: Str, unit: Unit?) {
   proved require if unit is some(placed) { @truth.board.has_tile(placed.at) }
   claim identical(@truth.board, (old @truth.board).with_unit(name, unit))
+  claim @views.size == old @views.size
+  claim every i, each in old @views {
+    before = (old @truth.board).scene(each.audience)
+    after = @truth.board.scene(each.audience)
+    @views[i].audience == each.audience
+      and @views[i].unsent
+        == each.unsent
+          + report.of_change(name, before, after, if unit is none { :removed } else { :fog })
+  }
 
-  // The world's own order would give away spawns and removals in the fog.
-  changed = [Text(name)] + @truth.put(name, unit).sorted()
-  for edit each in @views { each.update_all(@truth, changed) }
+  spec earlier = @truth
+  others = sort_names(@truth.put(name, unit))
+  for edit each in @views { each.relay_change(@truth, name, others, proof_only(earlier)) }
+}
+
+// The world's own order would give away spawns and removals in the fog.
+fn sort_names(take names: List<Text>) -> List<Text> {
+  proved require every name in names { names.count_of(name) == 1 }
+  claim report.is_ascending(result)
+  claim every name: Text { result.has(name) == (old names).has(name) }
+
+  names.sort()
+  prove every name in names { names.count_of(name) == 1 }
+  prove every j in 0..names.size {
+    every i in 0..j { names[i] != names[j] }
+  } by {
+    prove names[..j].count_of(names[j]) + names[j..].count_of(names[j]) == 1
+    prove names[j..].count_of(names[j]) > 0
+    prove not names[..j].has(names[j])
+  }
+
+  names
 }
 
 // The host is the referee, so an event is refused only if the broker can't make sense of it.

@@ -96,6 +96,10 @@ pub fn Units.put(edit self, name: Str, after: Unit?) -> List<Text> {
     other == name or @by_name.get(other) == (old @by_name).get(other)
   }
 
+  claim every each in result {
+    each != name and @by_name.has(each) and result.count_of(each) == 1
+  }
+
   claim every other: Text {
     every teams: Set<Text> {
       other == name
@@ -117,6 +121,10 @@ pub fn Units.put(edit self, name: Str, after: Unit?) -> List<Text> {
             unit.at,
           )
           and (affected.has(each) or are_right(counts, @map, old @by_name, unit.at)))
+    }
+
+    invariant every each in affected {
+      each != name and @by_name.has(each) and not _rest.has(each) and affected.count_of(each) == 1
     }
 
     lost = watching_team(@map, before, target.at)

@@ -1,7 +1,9 @@
 // One audience's stream. Every notice passes through `View.tell`, whose callers have to prove that
 // it gives nothing away.
 import ./notice { Effect, Notice, is_orderly, may_follow, shown_position }
+import ./report
 import ./terrain { Tile }
+import ./units { Unit }
 import ./world { Audience, World }
 
 pub type View {
@@ -71,6 +73,15 @@ pub fn View.update(edit self, truth: World, name: Str) {
     other == name or @shown.get(other) == (old @shown).get(other)
   }
 
+  claim @unsent
+    == old @unsent + report.of_unit(
+      name,
+      (old @shown).get(name),
+      truth.board.scene(@audience).get(name),
+      if truth.units.by_name.has(name) { :fog } else { :removed },
+    )
+
+  proof world.sight_is_the_boards(truth, @audience)
   before = @shown.get(name)
   if truth.seen_unit(@audience, name) is some(unit) {
     if before is none {
@@ -83,16 +94,64 @@ pub fn View.update(edit self, truth: World, name: Str) {
   }
 }
 
-pub fn View.update_all(edit self, truth: World, names: [Text]) {
-  proved require truth.board.has_audience(@audience)
+fn View.update_all(
+  edit self,
+  truth: World,
+  names: [Text],
+  before: ProofOnly<SpecMap<Text, Unit>>,
+  after: ProofOnly<SpecMap<Text, Unit>>,
+) {
+  proved require truth.board.has_audience(@audience), report.is_ascending(names)
   proved require every name: Text { names.has(name) or @is_right_about(truth, name) }
+  proved require every name in names {
+    truth.units.by_name.has(name)
+      and before.get(name)?.at == @shown.get(name)
+      and after.get(name) == truth.board.scene(@audience).get(name)
+  }
+
   claim @audience == old @audience and @is_current(truth)
+  claim @unsent == old @unsent + report.of_units(names, before, after)
 
   for i, name in names {
     invariant every each: Text { names[i..].has(each) or @is_right_about(truth, each) }
+    invariant every j in i..names.size { @shown.get(names[j]) == (old @shown).get(names[j]) }
+    invariant @unsent == old @unsent + report.of_units(names[..i], before, after)
 
     @update(truth, name)
   }
+}
+
+// Tells of a change to one unit, and then of the `others` that it may have revealed or hidden.
+pub fn View.relay_change(
+  edit self,
+  truth: World,
+  name: Str,
+  others: [Text],
+  earlier: ProofOnly<World>,
+) {
+  proved require truth.board.has_audience(@audience), @is_current(earlier)
+  proved require report.is_ascending(others),
+    every other in others { other != name and truth.units.by_name.has(other) }
+  proved require every other: Text {
+    other == name or others.has(other) or @is_right_about(truth, other)
+  }
+
+  claim @audience == old @audience and @is_current(truth)
+  claim @unsent
+    == old @unsent + report.of_change(
+      name,
+      earlier.board.scene(@audience),
+      truth.board.scene(@audience),
+      if truth.units.by_name.has(name) { :fog } else { :removed },
+    )
+
+  spec before = earlier.board.scene(@audience).without(name)
+  spec after = truth.board.scene(@audience).without(name)
+  proof world.sight_is_the_boards(truth, @audience)
+  proof world.sight_is_the_boards(earlier, @audience)
+  proof report.unchanged_names_are_ignored(others, before, after)
+  @update(truth, name)
+  @update_all(truth, others, proof_only(before), proof_only(after))
 }
 
 // An effect whose source is hidden looks just like one that has none.
@@ -101,16 +160,40 @@ pub fn View.relay_effect(edit self, truth: World, effect: Effect) {
   proved require @is_current(truth)
   claim @audience == old @audience and @is_current(truth)
   claim @unsent.size == old @unsent.size + Int(truth.is_visible(@audience, effect.at))
+  claim @unsent == old @unsent + report.of_event(truth.board, @audience, :effect(effect))
 
+  proof world.sight_is_the_boards(truth, @audience)
   if not truth.sees_tile(@audience, effect.at) { return }
   sees_source = effect.source is some(name) and @shown.has(name)
   @tell(truth, :effect(if sees_source { effect } else { Effect { ..effect, source: none } }))
 }
 
 // An alliance is kept from the teams that aren't in it.
-pub fn View.relay_alliance(edit self, truth: World, a: Str, b: Str, are_allied: Bool) {
-  claim @audience == old @audience and identical(@shown, old @shown)
+pub fn View.relay_alliance(
+  edit self,
+  truth: World,
+  a: Str,
+  b: Str,
+  are_allied: Bool,
+  names: [Text],
+  earlier: ProofOnly<World>,
+) {
+  proved require truth.board.has_audience(@audience),
+    @is_current(earlier),
+    identical(earlier.board.units, truth.board.units)
+  proved require report.is_ascending(names),
+    every name: Text { names.has(name) == truth.units.by_name.has(name) }
+  claim @audience == old @audience and @is_current(truth)
+  claim @unsent
+    == old @unsent
+      + report.of_alliance(@audience, a, b, are_allied)
+      + report.of_differences(earlier.board.scene(@audience), truth.board.scene(@audience))
 
+  spec before = earlier.board.scene(@audience)
+  spec after = truth.board.scene(@audience)
+  proof world.sight_is_the_boards(earlier, @audience)
+  proof report.unchanged_names_are_ignored(names, before, after)
   is_outsider = @audience is :team(team) and team != a and team != b
   if not is_outsider { @tell(truth, :alliance(a, b, are_allied)) }
+  @update_all(truth, names, proof_only(before), proof_only(after))
 }

@@ -22,7 +22,7 @@ test "a unit appears, steps and disappears, and nothing is said twice" {
 test "an effect is told only where it's seen, and without a hidden source" {
   var truth = guarded_corridor(), red = View(:team("red"))
   _ = truth.put("sniper", scout("blue", 5, 0, 9))
-  red.update_all(truth, ["guard", "sniper"])
+  for name in ["guard", "sniper"] { red.update(truth, name) }
   _ = red.take_unsent()
 
   for x in [2, 3] {

@@ -39,6 +39,16 @@ pub spec fn World.visible_position(self, audience: Audience, name: Str) -> Tile?
   if @is_visible(audience, unit.at) { unit.at } else { none }
 }
 
+pub proof fn sight_is_the_boards(truth: World, audience: Audience) {
+  claim every tile: Tile {
+    truth.is_visible(audience, tile) == truth.board.sees(audience, tile)
+  }
+
+  claim every name: Text {
+    truth.visible_position(audience, name) == truth.board.scene(audience).get(name)?.at
+  }
+}
+
 pub fn World.new(take map: Terrain, teams: [Text]) -> World {
   claim identical(result.board, board.empty(map, teams))
   claim result.units.by_name.is_empty()
@@ -93,6 +103,10 @@ pub fn World.put(edit self, name: Str, after: Unit?) -> List<Text> {
   claim identical(@board, (old @board).with_unit(name, after))
   claim @units.by_name.get(name) == after
   claim identical(@friends, old @friends)
+  claim every each in result {
+    each != name and @units.by_name.has(each) and result.count_of(each) == 1
+  }
+
   claim every audience: Audience {
     every other: Text {
       other == name

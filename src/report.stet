@@ -122,6 +122,29 @@ pub proof fn unchanged_names_are_ignored(
   lists_agree(names, in_order(before.keys() + after.keys()), before, after)
 }
 
+// The order of a scene's own entries makes no difference.
+pub proof fn equal_scenes_agree(
+  before: SpecMap<Text, Unit>,
+  after: SpecMap<Text, Unit>,
+  other_before: SpecMap<Text, Unit>,
+  other_after: SpecMap<Text, Unit>,
+) {
+  require every name: Text {
+    before.get(name) == other_before.get(name) and after.get(name) == other_after.get(name)
+  }
+
+  claim of_differences(before, after) == of_differences(other_before, other_after)
+
+  names = in_order(before.keys() + after.keys())
+  prove every count in 0..=names.size {
+    of_units(names[..count], before, after) == of_units(names[..count], other_before, other_after)
+  }
+
+  prove of_units(names[..names.size], before, after)
+    == of_units(names[..names.size], other_before, other_after)
+  unchanged_names_are_ignored(names, other_before, other_after)
+}
+
 proof fn lists_agree(
   a: [Text],
   b: [Text],

@@ -1,13 +1,11 @@
 // Carries one audience's stream to its followers, after a delay. Each has an outbox, so nobody
 // waits for a slow one.
-import shared_state { Queue, Table, Visitor }
+import shared_state { Table, Visitor }
+import ./backlog { Backlog, Content, Entry }
 import ./lines
 import ./notice { Notice }
 import ./outbox { Chunk, Outbox }
 import ./picture { Picture }
-
-const max_pending_bytes = 128 << 20
-const bytes_per_notice = 256  // about what one costs to keep, besides a label
 
 pub type FollowerId = distinct Int
 
@@ -15,108 +13,130 @@ pub type FollowerId = distinct Int
 // has to collect again by `next_due`, since no timer releases what's pending.
 pub data Delivery { chunks: List<Chunk>, is_last: Bool, next_due: MonotonicTime? }
 
-type Content = notices(Frozen<List<Notice>>) | end
-type Pending { due: MonotonicTime, content: Content }
-
 pub type Channel {
   greeting: Chunk,
-  delay: Duration,
-  pending: Queue<Pending> = Queue(),
-  pending_bytes: Int = 0,
-  so_far: Picture = Picture(),  // of what has been released
-  outboxes: Table<FollowerId, Outbox> = Table(),
+  pub readonly backlog: Backlog,
+  followers: Followers = Followers {},
   join_count: Int = 0,
   has_host: Bool = true,
 }
+  // Followers are told what the backlog has released, in order, and nothing else.
+  claim @followers.told == @backlog.released.map(entry => entry.content)
+
+type Followers {
+  so_far: Picture = Picture(),  // for those who join late
+  outboxes: Table<FollowerId, Outbox> = Table(),
+  told: ProofOnly<List<Content>> = proof_only([]),
+}
+
+fn Followers.tell(edit self, content: Content) {
+  claim @told == old @told + [content]
+
+  @told = proof_only(@told + [content])
+  chunk: Chunk = match content {
+    :notices(notices) => {
+      for each in notices { @so_far.apply(each) }
+      Frozen.of(lines.of_notices(notices))
+    }
+    :end => Frozen.of("end\n")
+  }
+
+  for follower in @outboxes.keys() { @outboxes.at_to_edit(follower).add(chunk) }
+}
 
 pub fn Channel.new(take greeting: Text, delay: Duration) -> Channel {
-  Channel { greeting: Frozen.of(greeting), delay }
+  claim result.backlog.delay == delay and result.backlog.added.is_empty()
+
+  Channel { greeting: Frozen.of(greeting), backlog: Backlog(delay) }
 }
 
 pub fn Channel.visit_tables(edit self, edit visitor: Visitor) {
-  @pending.visit(edit visitor)
-  @so_far.visit_tables(edit visitor)
-  @outboxes.visit_with_rows(edit visitor, Outbox.visit_tables)
+  @backlog.visit_tables(edit visitor)
+  @followers.so_far.visit_tables(edit visitor)
+  @followers.outboxes.visit_with_rows(edit visitor, Outbox.visit_tables)
 }
 
-pub fn Channel.is_abandoned(self) -> Bool { not @has_host and @outboxes.is_empty() }
+pub fn Channel.is_abandoned(self) -> Bool { not @has_host and @followers.outboxes.is_empty() }
 
-fn Channel.has_ended(self) -> Bool { not @has_host and @pending.is_empty() }
+fn Channel.has_ended(self) -> Bool { not @has_host and @backlog.is_empty() }
 
-fn Channel.next_due(self) -> MonotonicTime? { @pending.first()?.due }
+fn Channel.release_due(edit self, now: MonotonicTime) {
+  claim @backlog.added == old @backlog.added and @has_host == old @has_host
+  claim @backlog.has_released_what_is_due(old @backlog, now)
+
+  while @backlog.pop_due(now) is some(content) { @followers.tell(content) }
+}
 
 // ## The host's side
 
 pub fn Channel.publish(edit self, notices: Frozen<List<Notice>>, now: MonotonicTime) {
-  @pending.push_back(Pending { due: now + @delay, content: :notices(notices) })
-  @pending_bytes += bytes_to_keep(notices)
+  claim @backlog.added == old @backlog.added + [Entry { added_at: now, content: :notices(notices) }]
+  claim @backlog.has_released_what_is_due(old @backlog, now)
+
+  @backlog.push(:notices(notices), now)
   @release_due(now)
 }
 
 // Returns how long the host should wait before it asks again, or none if there's room for an event.
 pub fn Channel.make_room(edit self, now: MonotonicTime) -> Duration? {
+  // A full backlog is never emptied early.
+  claim @backlog.added == old @backlog.added
+    and @backlog.has_released_what_is_due(old @backlog, now)
+
   @release_due(now)
-  if @pending_bytes < max_pending_bytes { none } else { (try @next_due()) - now }
+  if @backlog.is_full() { (try @backlog.next_due()) - now } else { none }
 }
 
 // The end of the game is delayed too, so a host that leaves doesn't hurry the stream.
 pub fn Channel.close(edit self, now: MonotonicTime) {
+  claim if old @has_host {
+    @backlog.added == old @backlog.added + [Entry { added_at: now, content: :end }]
+      and @backlog.has_released_what_is_due(old @backlog, now)
+  } else {
+    identical(self, old self)
+  }
+
   if not @has_host { return }
   @has_host = false
-  @pending.push_back(Pending { due: now + @delay, content: :end })
+  @backlog.push(:end, now)
   @release_due(now)
-}
-
-fn bytes_to_keep(notices: [Notice]) -> Int {
-  notices.sum(
-    each => bytes_per_notice + if each is :effect(effect) { effect.label.size } else { 0 }
-  )
-}
-
-fn Channel.release_due(edit self, now: MonotonicTime) {
-  while @pending.first() is some(first) and first.due <= now {
-    match first.content {
-      :notices(notices) => {
-        @pending_bytes -= bytes_to_keep(notices)
-        for each in notices { @so_far.apply(each) }
-        @broadcast(lines.of_notices(notices))
-      }
-      :end => @broadcast("end\n")
-    }
-
-    @pending.pop_front()
-  }
-}
-
-fn Channel.broadcast(edit self, take text: Text) {
-  chunk = Frozen.of(text)
-  for follower in @outboxes.keys() { @outboxes.at_to_edit(follower).add(chunk) }
 }
 
 // ## The followers' side
 
 pub fn Channel.join(edit self, now: MonotonicTime) -> FollowerId {
+  claim @backlog.added == old @backlog.added
+    and @backlog.has_released_what_is_due(old @backlog, now)
+
   @release_due(now)
   var outbox = Outbox()
   outbox.add(@greeting)
-  outbox.add(Frozen.of(lines.of_notices(@so_far.recap())))
+  outbox.add(Frozen.of(lines.of_notices(@followers.so_far.recap())))
   outbox.add(Frozen.of(if @has_ended() { "ready\nend\n" } else { "ready\n" }))
   @join_count += 1
   follower = FollowerId(@join_count)
-  @outboxes.put(follower, outbox)
+  @followers.outboxes.put(follower, outbox)
   follower
 }
 
-pub fn Channel.leave(edit self, follower: FollowerId) { @outboxes.remove(follower) }
+pub fn Channel.leave(edit self, follower: FollowerId) { @followers.outboxes.remove(follower) }
 
 // Whether anything has happened since the delivery that gave the follower `next_due`.
 pub fn Channel.has_news(self, follower: FollowerId, next_due: MonotonicTime?) -> Bool {
-  not @outboxes.at(follower).is_empty() or @next_due() != next_due
+  not @followers.outboxes.at(follower).is_empty() or @backlog.next_due() != next_due
 }
 
 pub fn Channel.collect(edit self, follower: FollowerId, now: MonotonicTime) -> Delivery {
+  claim @backlog.added == old @backlog.added
+    and @backlog.has_released_what_is_due(old @backlog, now)
+
+  // A follower that keeps up isn't sent away while any of the game is still delayed.
+  claim if result.is_last and not @followers.outboxes.at(follower).is_cut_off {
+    not @has_host and @backlog.released == @backlog.added
+  }
+
   @release_due(now)
-  chunks = @outboxes.at_to_edit(follower).take_all()
-  is_last = @has_ended() or @outboxes.at(follower).is_cut_off
-  Delivery { chunks, is_last, next_due: @next_due() }
+  chunks = @followers.outboxes.at_to_edit(follower).take_all()
+  is_last = @has_ended() or @followers.outboxes.at(follower).is_cut_off
+  Delivery { chunks, is_last, next_due: @backlog.next_due() }
 }

@@ -13,7 +13,7 @@ test "a full backlog holds the host up until its oldest notices are released" {
   var channel = Channel("", 30s)
   start = Clock.monotonic()
   channel.publish(rain(1), start)
-  channel.publish(rain((128 << 20) / (bytes_per_notice + "rain".size) - 1), start + 5s)
+  channel.publish(rain((128 << 20) / (backlog.bytes_per_notice + "rain".size) - 1), start + 5s)
   expect channel.make_room(start + 5s) is none
   channel.publish(rain(1), start + 10s)
   expect channel.make_room(start + 10s) == 20s

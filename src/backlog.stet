@@ -1,0 +1,84 @@
+// Holds a stream back for a delay. Nothing that's put in can be read until `pop_due` returns it.
+import shared_state { Visitor }
+import ./fifo { Fifo }
+import ./notice { Notice }
+
+const max_bytes = 128 << 20
+pub const bytes_per_notice = 256  // about what one costs to keep, besides a label
+
+pub type Content = notices(Frozen<List<Notice>>) | end
+pub data Entry { added_at: MonotonicTime, content: Content }
+
+pub type Backlog {
+  pub readonly delay: Duration,
+  pending: Fifo<Entry> = Fifo(),
+  bytes: Int = 0,
+  pub readonly added: ProofOnly<List<Entry>> = proof_only([]),
+  pub readonly released: ProofOnly<List<Entry>> = proof_only([]),
+}
+  // Nothing is lost, repeated or reordered.
+  claim @released + @pending.items == @added
+
+// The oldest entry that hasn't been released.
+pub spec fn Backlog.next(self) -> Entry? { @added.get(@released.size) }
+
+pub spec fn Backlog.is_due(self, entry: Entry, now: MonotonicTime) -> Bool {
+  now - entry.added_at >= @delay
+}
+
+// All that has been released since `before` had waited out the delay, and what's next hasn't.
+pub spec fn Backlog.has_released_what_is_due(self, before: Backlog, now: MonotonicTime) -> Bool {
+  @delay == before.delay
+    and before.released.is_prefix_of(@released)
+    and (every entry in @released[before.released.size..] { @is_due(entry, now) })
+    and not (@next() is some(entry) and @is_due(entry, now))
+}
+
+pub fn Backlog.new(delay: Duration) -> Backlog { Backlog { delay } }
+
+pub fn Backlog.visit_tables(edit self, edit visitor: Visitor) { @pending.visit(edit visitor) }
+
+pub fn Backlog.is_empty(self) -> Bool {
+  claim result == (@released == @added)
+
+  @pending.is_empty()
+}
+
+pub fn Backlog.is_full(self) -> Bool { @bytes >= max_bytes }
+
+pub fn Backlog.next_due(self) -> MonotonicTime? {
+  claim if @next() is some(entry) { result == entry.added_at + @delay } else { result is none }
+
+  (try @pending.first()).added_at + @delay
+}
+
+pub fn Backlog.push(edit self, take content: Content, now: MonotonicTime) {
+  claim @added == old @added + [Entry { added_at: now, content }] and @released == old @released
+
+  entry = Entry { added_at: now, content }
+  @added = proof_only(@added + [entry])
+  @bytes += bytes_to_keep(entry.content)
+  @pending.push(entry)
+}
+
+pub fn Backlog.pop_due(edit self, now: MonotonicTime) -> Content? {
+  claim @added == old @added
+  claim if (old self).next() is some(entry) and @is_due(entry, now) {
+    result == entry.content and @released == old @released + [entry]
+  } else {
+    result is none and @released == old @released
+  }
+
+  if now - (try @pending.first()).added_at < @delay { return none }
+  entry = try @pending.pop()
+  @released = proof_only(@released + [entry])
+  @bytes -= bytes_to_keep(entry.content)
+  entry.content
+}
+
+fn bytes_to_keep(content: Content) -> Int {
+  :notices(notices) = content else return 0
+  notices.sum(
+    each => bytes_per_notice + if each is :effect(effect) { effect.label.size } else { 0 }
+  )
+}

@@ -28,6 +28,11 @@ type Followers {
   outboxes: Table<FollowerId, Outbox> = Table(),
   told: ProofOnly<List<Content>> = proof_only([]),
 }
+  claim @so_far.told == @told.flat_map(content => notices_in(content))
+
+spec fn notices_in(content: Content) -> [Notice] {
+  if content is :notices(notices) { notices } else { [] }
+}
 
 fn Followers.tell(edit self, content: Content) {
   claim @told == old @told + [content]
@@ -35,7 +40,12 @@ fn Followers.tell(edit self, content: Content) {
   @told = proof_only(@told + [content])
   chunk: Chunk = match content {
     :notices(notices) => {
-      for each in notices { @so_far.apply(each) }
+      for i, each in notices {
+        invariant @so_far.told == old @so_far.told + notices[..i]
+
+        @so_far.apply(each)
+      }
+
       Frozen.of(lines.of_notices(notices))
     }
     :end => Frozen.of("end\n")

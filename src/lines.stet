@@ -26,8 +26,12 @@ pub fn greeting(audience: Audience, setup: Setup, map: Terrain) -> Text {
 
 // Each notice gets a line, except that a unit's consecutive steps share one.
 pub fn of_notices(notices: [Notice]) -> Text {
+  claim result.bytes == written(notices)
+
   var text = ""
   for i, each in notices {
+    invariant text.bytes == written(notices[..i])
+
     if each is :step(name, to)
         and i > 0
         and notices[i - 1] is :step(previous, _)
@@ -43,6 +47,8 @@ pub fn of_notices(notices: [Notice]) -> Text {
 }
 
 fn of_notice(told: Notice) -> Text {
+  claim result.bytes == words_of(told) + ['\n']
+
   match told {
     :appear(name, unit) => "appear {name} {unit.team} {unit.kind} {of_tile(unit.at)} {unit.range}\n"
     :step(name, to) => "move {name} {of_tile(to)}\n"
@@ -54,3 +60,44 @@ fn of_notice(told: Notice) -> Text {
 }
 
 fn of_tile(tile: Tile) -> Text { "{tile.x},{tile.y}" }
+
+// ## The format, for claims
+
+spec fn written(notices: [Notice]) -> [u8] {
+  if notices.is_empty() { [] } else { without_last_newline(notices) + ['\n'] }
+}
+
+spec fn without_last_newline(notices: [Notice]) -> [u8] {
+  last = notices.last() else return []
+  earlier = notices[..notices.size - 1]
+  if earlier.is_empty() { return words_of(last) }
+  if last is :step(name, to) and earlier.last() is some(:step(previous, _)) and previous == name {
+    without_last_newline(earlier) + [' '] + word_of(to)
+  } else {
+    without_last_newline(earlier) + ['\n'] + words_of(last)
+  }
+}
+
+spec fn words_of(told: Notice) -> [u8] {
+  match told {
+    :appear(name, unit) => "appear "
+      + name
+      + " "
+      + unit.team
+      + " "
+      + unit.kind
+      + " "
+      + word_of(unit.at)
+      + " "
+      + signed_decimal(unit.range)
+    :step(name, to) => "move " + name + " " + word_of(to)
+    :disappear(name, :fog) => "disappear " + name + " fog"
+    :disappear(name, :removed) => "disappear " + name + " removed"
+    :effect(effect) =>
+      "effect " + word_of(effect.at) + " " + (effect.source else "?") + " " + effect.label
+    :alliance(a, b, true) => "ally " + a + " " + b
+    :alliance(a, b, false) => "unally " + a + " " + b
+  }
+}
+
+spec fn word_of(tile: Tile) -> [u8] { signed_decimal(tile.x) + "," + signed_decimal(tile.y) }

@@ -1,13 +1,15 @@
 // What a stream has added up to so far. It's built from the notices alone, so a follower that joins
 // late learns nothing that the others weren't told.
 import shared_state { Table, Visitor }
-import ./notice { Notice }
+import ./notice { Notice, shown_position }
 import ./units { Unit }
 
 pub type Picture {
   shown: Table<Text, Unit> = Table(),
   alliances: Table<(Text, Text), Bool> = Table(),  // whether each pair, in sorted order, is allied
+  pub readonly told: ProofOnly<List<Notice>> = proof_only([]),
 }
+  claim every name: Text { @shown.get(name)?.at == shown_position(@told, name) }
 
 pub fn Picture.new() -> Picture { Picture {} }
 
@@ -16,8 +18,11 @@ pub fn Picture.visit_tables(edit self, edit visitor: Visitor) {
   @alliances.visit(edit visitor)
 }
 
-pub fn Picture.apply(edit self, told: Notice) {
-  match told {
+pub fn Picture.apply(edit self, next: Notice) {
+  claim @told == old @told + [next]
+
+  @told = proof_only(@told + [next])
+  match next {
     :appear(name, unit) => @shown.put(name, unit)
     :step(name, to) => @shown.at_to_edit(name).at = to
     :disappear(name, _) => @shown.remove(name)
@@ -28,6 +33,12 @@ pub fn Picture.apply(edit self, told: Notice) {
 
 // The notices that bring a newcomer up to date.
 pub fn Picture.recap(self) -> List<Notice> {
+  // It gives away no position but those that the stream shows now.
+  claim every each in result {
+    each is :alliance(_, _, true)
+      or (each is :appear(name, unit) and shown_position(@told, name) == unit.at)
+  }
+
   pairs = @alliances.keys_where((_, are_allied) => are_allied).sorted()
   pairs.map(((a, b)) => Notice.alliance(a, b, true))
     + @shown.keys().sorted().map(name => Notice.appear(name, @shown.at(name)))

@@ -97,9 +97,10 @@ pub fn Game.apply(edit self, event: Event) {
 // Returns what each view has been told since the last call.
 pub fn Game.take_notices(edit self) -> List<List<Notice>> {
   // No audience is handed another's notices.
+  claim identical(@truth, old @truth)
   claim result.size == @views.size and @views.size == old @views.size
   claim every i, each in old @views {
-    result[i] == each.unsent and @views[i].audience == each.audience
+    result[i] == each.unsent and @views[i].unsent.is_empty() and @views[i].audience == each.audience
   }
 
   var notices = List<List<Notice>>()

@@ -8,9 +8,10 @@ import server/config
 import server/listener { Connection }
 import ./channel { Channel }
 import ./game { Event, Game, Refusal }
-import ./hub { Shared }
+import ./hub { Hub, Shared }
 import ./lines
 import ./notice { Notice }
+import ./report
 import ./requests { Setup }
 import ./terrain { Terrain }
 import ./world { Audience }
@@ -26,6 +27,15 @@ fn close_channel(token: Str) {
 }
 
 fn open_channel(audience: Audience, setup: Setup, map: Terrain) -> OpenChannel {
+  claim result.audience == audience
+
+  // The token can't be guessed, and only the spectators' channel is delayed.
+  claim any Random.bytes(size) returned secret { size == 16 and result.token == codec.hex(secret) }
+  claim any Hub.open(_, token, opened) returned _ {
+    token == result.token
+      and opened.backlog.delay == if audience is :spectators { setup.spectator_delay } else { 0s }
+  }
+
   greeting = lines.greeting(audience, setup, map)
   delay = if audience is :spectators { setup.spectator_delay } else { 0s }
   token = codec.hex(Random.bytes(16))
@@ -49,6 +59,8 @@ pub fn serve(edit connection: Connection, setup: Setup) {
 
   connection.idle_timeout = forever  // A turn may take hours. TCP keepalive drops a dead host.
   loop {
+    invariant is_served_by(hosted, channels)
+
     connection.mark_idle()
     line = connection.read_line(requests.max_line_size) catch :too_long {
       connection.skip_line()
@@ -77,8 +89,37 @@ fn wait_for_room(edit connection: Connection, spectators: OpenChannel) {
   if not config.has_memory_for_growth() { fail listener.EndReason.full }
 }
 
+// Each view has its audience's channel, and has no notices left over.
+spec fn is_served_by(hosted: Game, channels: [OpenChannel]) -> Bool {
+  channels.size == hosted.views.size and every i, view in hosted.views {
+    channels[i].audience == view.audience and view.unsent.is_empty()
+  }
+}
+
 // Applies one event, publishes what each audience may know of it, and returns the host's reply.
 fn play(edit hosted: Game, channels: [OpenChannel], line: [u8]) -> Text {
+  proved require is_served_by(hosted, channels)
+  claim if succeeds { is_served_by(hosted, channels) }
+
+  // The host is told `ok` just when its event was carried out, and no audience was left out.
+  spec start = old hosted.truth.board
+  claim if succeeds {
+    if requests.parse_event(line) is some(event) and start.accepts(event) {
+      result == "ok"
+        and identical(hosted.truth.board, start.after(event))
+        and every each in channels { Hub.publish(token: each.token) called }
+    } else {
+      result != "ok" and identical(hosted, old hosted) and Hub.publish never called
+    }
+  }
+
+  // A token is sent only what its own audience should be told of this line's event.
+  claim before Hub.publish(_, _, token, notices) {
+    requests.parse_event(line) is some(event) and any each in channels {
+      each.token == token and notices == report.of_event(start, each.audience, event)
+    }
+  }
+
   event = requests.parse_event(line) else return "error bad_line"
   batches = trim_without_stalling(edit hosted, event) catch Refusal(reason) {
     return "error {reason.name}"
@@ -91,13 +132,47 @@ fn play(edit hosted: Game, channels: [OpenChannel], line: [u8]) -> Text {
   "ok"
 }
 
+// The event has been carried out, and each view's notices have been moved to its batch.
+spec fn is_trimmed(
+  before: Game,
+  event: Event,
+  after: Game,
+  batches: [Frozen<List<Notice>>],
+) -> Bool {
+  before.truth.board.accepts(event)
+    and identical(after.truth.board, before.truth.board.after(event))
+    and batches.size == before.views.size
+    and after.views.size == before.views.size
+    and every i, view in before.views {
+      batches[i] == view.unsent + report.of_event(before.truth.board, view.audience, event)
+        and after.views[i].audience == view.audience
+        and after.views[i].unsent.is_empty()
+    }
+}
+
 // A long move in a crowded game can take a second, so it's worked out on another thread.
 fn trim_without_stalling(edit hosted: Game, event: Event) -> List<Frozen<List<Notice>>> {
+  claim if succeeds {
+    is_trimmed(old hosted, event, hosted, result)
+  } else {
+    identical(hosted, old hosted)
+  }
+
+  claim if fails Refusal(_) { not (old hosted.truth.board).accepts(event) }
+
   is_long = event is :move(_, path) and path.size * hosted.truth.units.by_name.size > long_move_work
   if is_long { trim_on_thread(edit hosted, event) } else { trim(edit hosted, event) }
 }
 
 fn trim_on_thread(edit hosted: Game, event: Event) -> List<Frozen<List<Notice>>> {
+  claim if succeeds {
+    is_trimmed(old hosted, event, hosted, result)
+  } else {
+    identical(hosted, old hosted)
+  }
+
+  claim if fails Refusal(_) { not (old hosted.truth.board).accepts(event) }
+
   (after, batches) = cores.compute(() => {
     var draft = copy hosted
     trimmed = trim(edit draft, event)
@@ -109,6 +184,14 @@ fn trim_on_thread(edit hosted: Game, event: Event) -> List<Frozen<List<Notice>>>
 }
 
 fn trim(edit hosted: Game, event: Event) -> List<Frozen<List<Notice>>> {
+  claim if succeeds {
+    is_trimmed(old hosted, event, hosted, result)
+  } else {
+    identical(hosted, old hosted)
+  }
+
+  claim if fails Refusal(_) { not (old hosted.truth.board).accepts(event) }
+
   hosted.apply(event)
   var batches = List<Frozen<List<Notice>>>()
   for notices in hosted.take_notices() { batches.push(Frozen.of(notices)) }

@@ -6,9 +6,13 @@ import cli
 import net
 import tasks
 import server/listener
+import ./host
 import ./hub { Shared }
 import ./privacy
 import ./talk
+
+// Notices reach a channel by no way but the one that's proved.
+claim never uses hub.Hub.publish except [host.play]
 
 data Options is cli.Cli {
   listen: net.Address,  // where hosts, players and spectators connect

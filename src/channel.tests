@@ -33,3 +33,17 @@ test "each notice is released once, as soon as its delay is up" (delay_ms: u8, g
     expect received == published.count(at => now - at >= delay)
   }
 }
+
+test "a stream ends once, even for a follower who joins after it has" {
+  var channel = Channel("hello\n", 30s)
+  start = Clock.monotonic()
+  early = channel.join(start)
+  channel.close(start)
+  channel.close(start + 10s)  // A cleanup may run twice.
+  late = channel.join(start + 1m)
+  for follower in [early, late] {
+    delivery = channel.collect(follower, start + 1m)
+    expect delivery.chunks.map(chunk => chunk[..]).join("") == "hello\nready\nend\n"
+    expect delivery.is_last
+  }
+}

@@ -90,6 +90,16 @@ test "a quiet game lasts until its host leaves, and its tokens then stop working
   })
 }
 
+test "a connection that never finishes its opening is closed" with scenarios {
+  with_broker(() => {
+    expect send("slow", each("joi", "host 2 2 0 red\n..\n")) == ""
+    wait(55s)
+    expect not write_bytes("slow", "", 1s).is_closed()
+    wait(5s)
+    expect_last_words("slow", "", "error idle\n")
+  })
+}
+
 test "a player can't send events" with scenarios {
   with_broker(() => {
     _ = join("red", host_game().red)
@@ -321,6 +331,21 @@ test "a spectator who joins late sees the game as it was a delay ago" with scena
     wait(60s)
     expect join("fan", tokens.spectators) == "appear spy blue thief 6,0 0\nready\n"
     expect_delayed("fan", moved_at, "move spy 7,0\n")
+  })
+}
+
+test "a spectator who joins after the host has left still has to wait" with scenarios {
+  with_broker(() => {
+    tokens = host_game()
+    expect join("fan", tokens.spectators) == "ready\n"
+    spawned_at = checkpoint().at
+    play(["spawn spy blue thief 5,0 0"])
+    wait(20s)
+    close("host")
+    wait(1s)
+    expect join("late-fan", tokens.spectators) == "ready\n"
+    close("fan")
+    expect_delayed("late-fan", spawned_at, "appear spy blue thief 5,0 0\n")
   })
 }
 

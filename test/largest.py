@@ -141,12 +141,32 @@ def full_backlog(_pool):
     assert list(player.lines_before("end")) == []
 
 
+def draining_backlog(pool):
+    """A host that outruns the backlog goes on as it drains, and spectators miss nothing."""
+    host = Host(["." * 256], 3, ["red"])
+    step_count = (128 << 20) // 256 * 3 // 2
+    moves = [
+        "move a " + " ".join(f"{step % 251},0" for step in range(first, first + 64))
+        for first in range(1, step_count, 64)
+    ]
+    stream = ["appear a red pawn 0,0 0\n"] + [move + "\n" for move in moves]
+    check = pool.submit(expect_stream, join(host.spectator_token), stream)
+    start = time.monotonic()
+    host.play(["spawn a red pawn 0,0 0"] + moves)
+    assert time.monotonic() - start >= 3
+    host.close()
+    check.result()
+
+
+CHECKS = [largest_event, many_followers, stalled_follower, full_backlog, draining_backlog]
+
+
 def main():
     command = [os.environ["PROGRAM"], "--listen", f"127.0.0.1:{PORT}"]
     with ThreadPoolExecutor(17) as pool, subprocess.Popen(command, stdout=subprocess.PIPE) as broker:
         try:
             assert broker.stdout.readline().startswith(b"listening on")
-            for check in [largest_event, many_followers, stalled_follower, full_backlog]:
+            for check in CHECKS:
                 start = time.monotonic()
                 check(pool)
                 print(f"{check.__name__}: {time.monotonic() - start:.1f} s")

@@ -19,21 +19,33 @@ pub fn new() -> SharedState<Hub> { shared_state.new(Hub {}, Hub.visit_tables) }
 // What a channel's followers wait on.
 pub fn changes_to(token: Str) -> tasks.Notify { channel_changed.derive_from_text(token) }
 
+// The channels' delays are proved for whatever time they're given, so it has to be the clock's.
+spec fn is_the_time(now: MonotonicTime) -> Bool {
+  last Clock.monotonic() returned time and time == now
+}
+
 // ## For hosts
 
 pub fn Hub.open(edit self, token: Str, take opened: Channel) { @channels.put(token, opened) }
 
 pub fn Hub.publish(edit self, edit tx: Tx, token: Str, notices: Frozen<List<Notice>>) {
+  claim before Channel.publish(_, _, now) { is_the_time(now) }
+  claim notices.is_empty() or Channel.publish(notices: notices) called
+
   if notices.is_empty() { return }
   @channels.at_to_edit(token).publish(notices, Clock.monotonic())
   tx.wake_all(changes_to(token))
 }
 
 pub fn Hub.make_room(edit self, token: Str) -> Duration? {
+  claim before Channel.make_room(_, now) { is_the_time(now) }
+
   @channels.at_to_edit(token).make_room(Clock.monotonic())
 }
 
 pub fn Hub.close(edit self, edit tx: Tx, token: Str) {
+  claim before Channel.close(_, now) { is_the_time(now) }
+
   edit closing = @channels.get_to_edit(token) else return  // A cleanup may run twice.
   closing.close(Clock.monotonic())
   tx.wake_all(changes_to(token))
@@ -44,6 +56,8 @@ pub fn Hub.close(edit self, edit tx: Tx, token: Str) {
 
 // Returns none if no channel has this token.
 pub fn Hub.join(edit self, token: Str) -> FollowerId? {
+  claim before Channel.join(_, now) { is_the_time(now) }
+
   edit joined = @channels.get_to_edit(token) else return none
   joined.join(Clock.monotonic())
 }
@@ -53,6 +67,8 @@ pub fn Hub.has_news(self, token: Str, follower: FollowerId, next_due: MonotonicT
 }
 
 pub fn Hub.collect(edit self, token: Str, follower: FollowerId) -> Delivery {
+  claim before Channel.collect(_, _, now) { is_the_time(now) }
+
   @channels.at_to_edit(token).collect(follower, Clock.monotonic())
 }
 

@@ -133,13 +133,10 @@ fn sort_names(take names: List<Text>) -> List<Text> {
   claim every name: Text { result.has(name) == (old names).has(name) }
 
   names.sort()
-  prove every name in names { names.count_of(name) == 1 }
   prove every j in 0..names.size {
     every i in 0..j { names[i] != names[j] }
   } by {
-    prove names[..j].count_of(names[j]) + names[j..].count_of(names[j]) == 1
     prove names[j..].count_of(names[j]) > 0
-    prove not names[..j].has(names[j])
   }
 
   names

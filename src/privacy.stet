@@ -78,7 +78,6 @@ pub proof fn the_fog_is_silent(start: Board, team: Text, event: Event) {
     :remove(name) => hidden_change_is_silent(start, team, name, none)
     :effect(_) => {}
     :alliance(_, _, _) => {
-      prove has_same_sight(start, start.after(event), team)
       report.unchanged_names_are_ignored(
         [],
         start.scene(:team(team)),
@@ -153,7 +152,6 @@ proof fn hidden_change_is_silent(start: Board, team: Text, name: Text, changed: 
     report.of_change(name, start.scene(:team(team)), end.scene(:team(team)), cause).is_empty()
   }
 
-  prove every tile: Tile { start.sees(:team(team), tile) == end.sees(:team(team), tile) }
   report.unchanged_names_are_ignored(
     [],
     start.scene(:team(team)).without(name),

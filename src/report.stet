@@ -136,12 +136,7 @@ pub proof fn equal_scenes_agree(
   claim of_differences(before, after) == of_differences(other_before, other_after)
 
   names = in_order(before.keys() + after.keys())
-  prove every count in 0..=names.size {
-    of_units(names[..count], before, after) == of_units(names[..count], other_before, other_after)
-  }
 
-  prove of_units(names[..names.size], before, after)
-    == of_units(names[..names.size], other_before, other_after)
   unchanged_names_are_ignored(names, other_before, other_after)
 }
 

@@ -1,5 +1,5 @@
 // The rules of a game, written for claims alone: which events make sense, what each does, and who
-// sees what. Of the code, it uses only types.
+// sees what. It calls none of the code that it checks.
 import ./game { Event }
 import ./sight
 import ./terrain { Terrain, Tile }

@@ -35,6 +35,8 @@ pub type Game { pub readonly truth: World, pub readonly views: List<View> }
 // The views are in the order of `teams`, and then comes the spectators'.
 pub fn Game.new(take map: Terrain, teams: [Text]) -> Game {
   claim identical(result.truth.board, board.empty(map, teams))
+  claim result.views.size == teams.size + 1 and result.views[teams.size].audience is :spectators
+  claim every i, team in teams { result.views[i].audience == :team(team) }
 
   audiences = teams.map(team => Audience.team(team)) + [Audience.spectators]
   Game { truth: World(map, teams), views: audiences.map(audience => View(audience)) }
@@ -96,8 +98,9 @@ pub fn Game.apply(edit self, event: Event) {
 
 // Returns what each view has been told since the last call.
 pub fn Game.take_notices(edit self) -> List<List<Notice>> {
-  // No audience is handed another's notices.
   claim identical(@truth, old @truth)
+
+  // No audience is handed another's notices.
   claim result.size == @views.size and @views.size == old @views.size
   claim every i, each in old @views {
     result[i] == each.unsent and @views[i].unsent.is_empty() and @views[i].audience == each.audience

@@ -8,7 +8,7 @@ import tasks
 import server/listener
 import ./host
 import ./hub { Shared }
-import ./privacy
+import ./privacy  // so that a release proves it
 import ./talk
 
 // Notices reach a channel by no way but the one that's proved.

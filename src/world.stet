@@ -39,6 +39,7 @@ pub spec fn World.visible_position(self, audience: Audience, name: Str) -> Tile?
   if @is_visible(audience, unit.at) { unit.at } else { none }
 }
 
+// What the world works out from its counts is what the rules say can be seen.
 pub proof fn sight_is_the_boards(truth: World, audience: Audience) {
   claim every tile: Tile {
     truth.is_visible(audience, tile) == truth.board.sees(audience, tile)

@@ -158,15 +158,38 @@ def draining_backlog(pool):
     check.result()
 
 
-CHECKS = [largest_event, many_followers, stalled_follower, full_backlog, draining_backlog]
+def fill_memory(host):
+    """Sends events until the broker ends the game, and returns its last words."""
+    for _ in range(100_000):
+        host.send([LONG_EFFECT])
+        if (reply := host.reader.readline()) != "ok\n":
+            return reply
+    raise AssertionError("the memory never ran out")
 
 
-def main():
+def out_of_memory(_pool):
+    """A game that uses up the memory is ended, and gives it back, whoever was following it."""
+    bystander = Host(["."], 0, ["red"])
+    for has_followers in [True, False]:
+        host = Host(["."], 86400, ["red"])
+        tokens = host.team_tokens + [host.spectator_token]
+        followers = [join(token) for token in tokens if has_followers]
+        assert fill_memory(host) == "error full\n"
+        time.sleep(0.5)
+        bystander.play([LONG_EFFECT])
+        for follower in followers:
+            assert follower.reader.read() == "error full\n"
+        for token in tokens:
+            assert Client(f"join {token}").reader.read() == "error bad_token\n"
+
+
+def run(checks, **settings):
     command = [os.environ["PROGRAM"], "--listen", f"127.0.0.1:{PORT}"]
-    with ThreadPoolExecutor(17) as pool, subprocess.Popen(command, stdout=subprocess.PIPE) as broker:
+    broker = subprocess.Popen(command, stdout=subprocess.PIPE, env=os.environ | settings)
+    with ThreadPoolExecutor(17) as pool, broker:
         try:
             assert broker.stdout.readline().startswith(b"listening on")
-            for check in CHECKS:
+            for check in checks:
                 start = time.monotonic()
                 check(pool)
                 print(f"{check.__name__}: {time.monotonic() - start:.1f} s")
@@ -176,4 +199,5 @@ def main():
 
 
 if __name__ == "__main__":
-    main()
+    run([largest_event, many_followers, stalled_follower, full_backlog, draining_backlog])
+    run([out_of_memory], STET_MEMORY="64M")

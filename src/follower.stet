@@ -11,6 +11,8 @@ fn leave(token: Str, id: FollowerId) {
 }
 
 pub fn serve(edit connection: Connection, token: Str) {
+  claim before hub.Hub.join { hub.has_memory() }
+
   id = shared_state.change(Shared, (state, _) => state.join(token))
     else return connection.send("error bad_token\n")
   follower = Follower { token, id }

@@ -23,6 +23,8 @@ pub const long_move_work = 8000
 unique type OpenChannel { audience: Audience, token: Text } cleanup close_channel(token)
 
 fn close_channel(token: Str) {
+  claim before Hub.close { hub.has_memory() }
+
   shared_state.change(Shared, (state, tx) => state.close(edit tx, token))
 }
 
@@ -78,6 +80,9 @@ pub fn serve(edit connection: Connection, setup: Setup) {
 // broker judging sight from an old world, and dropping it would leave a gap in the spectators'
 // stream.
 fn wait_for_room(edit connection: Connection, spectators: OpenChannel) {
+  claim before Hub.make_room { hub.has_memory() }
+  claim if succeeds { hub.has_memory() }
+
   while shared_state.change(Shared, (state, _) => state.make_room(spectators.token))
       is some(pause) {
     connection.flush()

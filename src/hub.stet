@@ -1,6 +1,7 @@
 // What the connections share: a channel for each audience of each game, found by its token.
 import shared_state { SharedState, Table, Tx, Visitor }
 import tasks
+import server/config
 import ./channel { Channel, Delivery, FollowerId }
 import ./notice { Notice }
 
@@ -23,6 +24,10 @@ pub fn changes_to(token: Str) -> tasks.Notify { channel_changed.derive_from_text
 spec fn is_the_time(now: MonotonicTime) -> Bool {
   last Clock.monotonic() returned time and time == now
 }
+
+// Short of memory, a change panics unless it removes rows. That would leave a client unanswered or
+// a game half closed, so callers ask first.
+pub spec fn has_memory() -> Bool { last config.has_memory_for_growth returned true }
 
 // ## For hosts
 

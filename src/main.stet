@@ -6,6 +6,7 @@ import cli
 import net
 import tasks
 import server/listener
+import ./follower
 import ./host
 import ./hub { Shared }
 import ./privacy  // so that a release proves it
@@ -13,6 +14,11 @@ import ./talk
 
 // Notices reach a channel by no way but the one that's proved.
 claim never uses hub.Hub.publish except [host.play]
+
+// These callers are proved to check that there's memory.
+claim never uses hub.Hub.make_room except [host.wait_for_room]
+claim never uses hub.Hub.close except [host.close_channel]
+claim never uses hub.Hub.join except [follower.serve]
 
 data Options is cli.Cli {
   listen: net.Address,  // where hosts, players and spectators connect

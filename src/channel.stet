@@ -97,11 +97,13 @@ pub fn Channel.make_room(edit self, now: MonotonicTime) -> Duration? {
   if @backlog.is_full() { (try @backlog.next_due()) - now } else { none }
 }
 
-// The end of the game is delayed too, so a host that leaves doesn't hurry the stream.
+// The end of the game is delayed too, so a host that leaves doesn't hurry the stream. This runs in
+// a cleanup, which mustn't run out of memory, so it leaves the followers to release what's due.
 pub fn Channel.close(edit self, now: MonotonicTime) {
   claim if old @has_host {
     @backlog.added == old @backlog.added + [Entry { added_at: now, content: :end }]
-      and @backlog.has_released_what_is_due(old @backlog, now)
+      and @backlog.released == old @backlog.released
+      and @backlog.delay == old @backlog.delay
   } else {
     identical(self, old self)
   }
@@ -109,7 +111,6 @@ pub fn Channel.close(edit self, now: MonotonicTime) {
   if not @has_host { return }
   @has_host = false
   @backlog.push(:end, now)
-  @release_due(now)
 }
 
 // ## The followers' side

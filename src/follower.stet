@@ -1,5 +1,6 @@
 // A player's or a spectator's connection, which only listens to the channel that its token names.
 import shared_state
+import server/config
 import server/listener { Connection }
 import ./channel { Delivery, FollowerId }
 import ./hub { Shared }
@@ -13,13 +14,16 @@ fn leave(token: Str, id: FollowerId) {
 pub fn serve(edit connection: Connection, token: Str) {
   claim before hub.Hub.join { hub.has_memory() }
 
+  if not config.has_memory_for_growth() { fail listener.EndReason.full }
   id = shared_state.change(Shared, (state, _) => state.join(token))
     else return connection.send("error bad_token\n")
   follower = Follower { token, id }
   connection.idle_timeout = forever  // TCP keepalive drops a dead follower.
   loop {
-    Delivery { chunks, is_last, next_due } =
-      shared_state.change(Shared, (state, _) => state.collect(token, follower.id))
+    Delivery { chunks, is_last, next_due } = shared_state.change(
+      Shared,
+      (state, _) => state.collect(token, follower.id),
+    ) else fail listener.EndReason.full
     for chunk in take chunks { connection.send(chunk.bytes) }
     if is_last { return }
 

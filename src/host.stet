@@ -25,7 +25,11 @@ unique type OpenChannel { audience: Audience, token: Text } cleanup close_channe
 fn close_channel(token: Str) {
   claim before Hub.close { hub.has_memory() }
 
-  shared_state.change(Shared, (state, tx) => state.close(edit tx, token))
+  if config.has_memory_for_growth() {
+    shared_state.change(Shared, (state, tx) => state.close(edit tx, token))
+  } else {
+    shared_state.change(Shared, (state, tx) => state.discard(edit tx, token))
+  }
 }
 
 fn open_channel(audience: Audience, setup: Setup, map: Terrain) -> OpenChannel {
@@ -83,15 +87,14 @@ fn wait_for_room(edit connection: Connection, spectators: OpenChannel) {
   claim before Hub.make_room { hub.has_memory() }
   claim if succeeds { hub.has_memory() }
 
-  while shared_state.change(Shared, (state, _) => state.make_room(spectators.token))
-      is some(pause) {
+  loop {
+    if not config.has_memory_for_growth() { fail listener.EndReason.full }
+    pause = shared_state.change(Shared, (state, _) => state.make_room(spectators.token)) else return
     connection.flush()
     if listener.is_draining() { fail listener.EndReason.draining }
     woken_by = connection.wait_for(hub.changes_to(spectators.token), min(pause, 1s), () => false)
     if woken_by is :peer_closed { fail listener.EndReason.closed }
   }
-
-  if not config.has_memory_for_growth() { fail listener.EndReason.full }
 }
 
 // Each view has its audience's channel, and has no notices left over.

@@ -57,6 +57,12 @@ pub fn Hub.close(edit self, edit tx: Tx, token: Str) {
   @remove_if_abandoned(token)
 }
 
+// Gives a channel's memory back at once, along with whatever it had yet to send.
+pub fn Hub.discard(edit self, edit tx: Tx, token: Str) {
+  @channels.remove(token)
+  tx.wake_all(changes_to(token))
+}
+
 // ## For followers
 
 // Returns none if no channel has this token.
@@ -68,17 +74,20 @@ pub fn Hub.join(edit self, token: Str) -> FollowerId? {
 }
 
 pub fn Hub.has_news(self, token: Str, follower: FollowerId, next_due: MonotonicTime?) -> Bool {
-  @channels.at(token).has_news(follower, next_due)
+  followed = @channels.get(token) else return true  // It has been discarded.
+  followed.has_news(follower, next_due)
 }
 
-pub fn Hub.collect(edit self, token: Str, follower: FollowerId) -> Delivery {
+// Returns none if the channel has been discarded.
+pub fn Hub.collect(edit self, token: Str, follower: FollowerId) -> Delivery? {
   claim before Channel.collect(_, _, now) { is_the_time(now) }
 
-  @channels.at_to_edit(token).collect(follower, Clock.monotonic())
+  edit followed = @channels.get_to_edit(token) else return none
+  followed.collect(follower, Clock.monotonic())
 }
 
 pub fn Hub.leave(edit self, token: Str, follower: FollowerId) {
-  edit left = @channels.get_to_edit(token) else return  // A cleanup may run twice.
+  edit left = @channels.get_to_edit(token) else return  // It's discarded, or a cleanup ran twice.
   left.leave(follower)
   @remove_if_abandoned(token)
 }

@@ -10,6 +10,7 @@ from concurrent.futures import ThreadPoolExecutor
 
 PORT = int(os.environ["PORT"])
 LONG_EFFECT = "effect 0,0 ? ".ljust(1024, "z")
+SHORT_EFFECT = "effect 0,0 ? z"
 
 
 class Client:
@@ -183,6 +184,17 @@ def out_of_memory(_pool):
             assert Client(f"join {token}").reader.read() == "error bad_token\n"
 
 
+def stalled_crowd(_pool):
+    """Many players stop reading at once. Their game goes on, and they can catch up."""
+    host = Host(["."], 0, ["red"])
+    host.play(["spawn a red pawn 0,0 0"])
+    crowd = [join(host.team_tokens[0]) for _ in range(40)]
+    events = [LONG_EFFECT] * 5000 + [SHORT_EFFECT] * 60_000  # The long ones fill the sockets.
+    host.play(events)
+    host.close()
+    expect_stream(crowd[0], [event + "\n" for event in events])
+
+
 def run(checks, **settings):
     command = [os.environ["PROGRAM"], "--listen", f"127.0.0.1:{PORT}"]
     broker = subprocess.Popen(command, stdout=subprocess.PIPE, env=os.environ | settings)
@@ -201,3 +213,4 @@ def run(checks, **settings):
 if __name__ == "__main__":
     run([largest_event, many_followers, stalled_follower, full_backlog, draining_backlog])
     run([out_of_memory], STET_MEMORY="64M")
+    run([stalled_crowd], STET_MEMORY="128M")

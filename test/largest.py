@@ -2,6 +2,7 @@
 """Runs the built broker at its limits, over real sockets."""
 
 import os
+import random
 import select
 import socket
 import subprocess
@@ -195,6 +196,23 @@ def stalled_crowd(_pool):
     expect_stream(crowd[0], [event + "\n" for event in events])
 
 
+def unruly_followers(_pool):
+    """Whenever followers join, read, stall and leave, a game's memory stays bounded."""
+    rng = random.Random(1)
+    host = Host(["."], 0, ["red"])
+    followers = []
+    for _ in range(50):
+        followers.append(join(host.spectator_token))
+        size = rng.choice([len(SHORT_EFFECT), 100, len(LONG_EFFECT)])
+        host.play([LONG_EFFECT[:size]] * rng.randrange(15_000))
+        chosen = rng.choice(followers)
+        if rng.randrange(4) == 0:
+            chosen.close()
+            followers.remove(chosen)
+        elif select.select([chosen.socket], [], [], 0)[0]:
+            chosen.socket.recv(4 << 20)
+
+
 def run(checks, **settings):
     command = [os.environ["PROGRAM"], "--listen", f"127.0.0.1:{PORT}"]
     broker = subprocess.Popen(command, stdout=subprocess.PIPE, env=os.environ | settings)
@@ -213,4 +231,4 @@ def run(checks, **settings):
 if __name__ == "__main__":
     run([largest_event, many_followers, stalled_follower, full_backlog, draining_backlog])
     run([out_of_memory], STET_MEMORY="64M")
-    run([stalled_crowd], STET_MEMORY="128M")
+    run([stalled_crowd, unruly_followers], STET_MEMORY="128M")

@@ -1,13 +1,12 @@
-// Carries one audience's stream to its followers, after a delay. Each has an outbox, so nobody
-// waits for a slow one.
-import shared_state { Table, Visitor }
+// Carries one audience's stream to its followers, after a delay. They take it from an outbox, so
+// nobody waits for a slow one.
+import shared_state { Visitor }
 import ./backlog { Backlog, Content, Entry }
 import ./lines
 import ./notice { Notice }
 import ./outbox { Chunk, Outbox }
 import ./picture { Picture }
-
-pub type FollowerId = distinct Int
+import ./places { FollowerId }
 
 // What to send a follower next. If `is_last` is set, its connection ends after that. Otherwise it
 // has to collect again by `next_due`, since no timer releases what's pending.
@@ -25,7 +24,7 @@ pub type Channel {
 
 type Followers {
   so_far: Picture = Picture(),  // for those who join late
-  outboxes: Table<FollowerId, Outbox> = Table(),
+  outbox: Outbox = Outbox(),
   told: ProofOnly<List<Content>> = proof_only([]),
 }
   claim @so_far.told == @told.flat_map(content => notices_in(content))
@@ -51,7 +50,7 @@ fn Followers.tell(edit self, content: Content) {
     :end => Frozen.of("end\n")
   }
 
-  for follower in @outboxes.keys() { @outboxes.at_to_edit(follower).add(chunk) }
+  @outbox.add(chunk)
 }
 
 pub fn Channel.new(take greeting: Text, delay: Duration) -> Channel {
@@ -63,10 +62,10 @@ pub fn Channel.new(take greeting: Text, delay: Duration) -> Channel {
 pub fn Channel.visit_tables(edit self, edit visitor: Visitor) {
   @backlog.visit_tables(edit visitor)
   @followers.so_far.visit_tables(edit visitor)
-  @followers.outboxes.visit_with_rows(edit visitor, Outbox.visit_tables)
+  @followers.outbox.visit_tables(edit visitor)
 }
 
-pub fn Channel.is_abandoned(self) -> Bool { not @has_host and @followers.outboxes.is_empty() }
+pub fn Channel.is_abandoned(self) -> Bool { not @has_host and @followers.outbox.places.is_empty() }
 
 fn Channel.has_ended(self) -> Bool { not @has_host and @backlog.is_empty() }
 
@@ -115,39 +114,40 @@ pub fn Channel.close(edit self, now: MonotonicTime) {
 
 // ## The followers' side
 
-pub fn Channel.join(edit self, now: MonotonicTime) -> FollowerId {
+// Also returns the lines that bring the new follower up to date.
+pub fn Channel.join(edit self, now: MonotonicTime) -> (FollowerId, Text) {
   claim @backlog.added == old @backlog.added
     and @backlog.has_released_what_is_due(old @backlog, now)
 
   @release_due(now)
-  var outbox = Outbox()
-  outbox.add(@greeting)
-  outbox.add(Frozen.of(lines.of_notices(@followers.so_far.recap())))
-  outbox.add(Frozen.of(if @has_ended() { "ready\nend\n" } else { "ready\n" }))
   @join_count += 1
   follower = FollowerId(@join_count)
-  @followers.outboxes.put(follower, outbox)
-  follower
+  @followers.outbox.join(follower)
+  recap = lines.of_notices(@followers.so_far.recap())
+  (follower, "{@greeting[..]}{recap}ready\n{if @has_ended() { "end\n" } else { "" }}")
 }
 
-pub fn Channel.leave(edit self, follower: FollowerId) { @followers.outboxes.remove(follower) }
+pub fn Channel.leave(edit self, follower: FollowerId) { @followers.outbox.leave(follower) }
 
 // Whether anything has happened since the delivery that gave the follower `next_due`.
 pub fn Channel.has_news(self, follower: FollowerId, next_due: MonotonicTime?) -> Bool {
-  not @followers.outboxes.at(follower).is_empty() or @backlog.next_due() != next_due
+  @followers.outbox.has_more_for(follower) or @backlog.next_due() != next_due
 }
 
 pub fn Channel.collect(edit self, follower: FollowerId, now: MonotonicTime) -> Delivery {
   claim @backlog.added == old @backlog.added
     and @backlog.has_released_what_is_due(old @backlog, now)
 
-  // A follower that keeps up isn't sent away while any of the game is still delayed.
-  claim if result.is_last and not @followers.outboxes.at(follower).is_cut_off {
-    not @has_host and @backlog.released == @backlog.added
+  // A follower that keeps up isn't sent away while any of the game is still delayed or unsent.
+  claim if result.is_last and not @followers.outbox.has_cut_off(follower) {
+    not @has_host
+      and @backlog.released == @backlog.added
+      and @followers.outbox.owed_to(follower).is_empty()
   }
 
   @release_due(now)
-  chunks = @followers.outboxes.at_to_edit(follower).take_all()
-  is_last = @has_ended() or @followers.outboxes.at(follower).is_cut_off
+  chunks = @followers.outbox.take_batch(follower)
+    else return Delivery { chunks: [Frozen.of("error too_slow\n")], is_last: true, next_due: none }
+  is_last = @has_ended() and not @followers.outbox.has_more_for(follower)
   Delivery { chunks, is_last, next_due: @backlog.next_due() }
 }

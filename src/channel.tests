@@ -9,6 +9,13 @@ fn rain(count: Size) -> Frozen<List<Notice>> {
   })))
 }
 
+fn Delivery.text(self) -> Text { @chunks.map(chunk => chunk[..]).join("") }
+
+// One event, whose line is a little over 1 MiB.
+fn downpour() -> Frozen<List<Notice>> {
+  Frozen.of([Notice.effect(Effect { at: tile(0, 0), source: none, label: "z".repeat(1 << 20) })])
+}
+
 test "a full backlog holds the host up until its oldest notices are released" {
   var channel = Channel("", 30s)
   start = Clock.monotonic()
@@ -24,7 +31,7 @@ test "each notice is released once, as soon as its delay is up" (delay_ms: u8, g
   delay = Duration.from_ms(delay_ms)
   var channel = Channel("", delay), now = Clock.monotonic()
   var published = List<MonotonicTime>(), received = 0
-  follower = channel.join(now)
+  (follower, _) = channel.join(now)
   for gap in gaps_ms {
     channel.publish(rain(1), now)
     published.push(now)
@@ -41,9 +48,18 @@ test "a stream ends once, even for a follower who joins after it has" {
   channel.close(start)
   channel.close(start + 10s)  // A cleanup may run twice.
   late = channel.join(start + 1m)
-  for follower in [early, late] {
+  for (follower, welcome) in [early, late] {
     delivery = channel.collect(follower, start + 1m)
-    expect delivery.chunks.map(chunk => chunk[..]).join("") == "hello\nready\nend\n"
+    expect welcome + delivery.text() == "hello\nready\nend\n"
     expect delivery.is_last
   }
+}
+
+test "a follower that falls 16 MiB behind is told so, and sent away" {
+  var channel = Channel("", 0s)
+  now = Clock.monotonic()
+  (follower, _) = channel.join(now)
+  for _ in 0..16 { channel.publish(downpour(), now) }
+  delivery = channel.collect(follower, now)
+  expect delivery.text() == "error too_slow\n" and delivery.is_last
 }

@@ -29,6 +29,19 @@ pub fn Fifo.is_empty(self) -> Bool {
   @front == @back
 }
 
+pub fn Fifo.size(self) -> Int {
+  claim result == @items.size
+
+  @back - @front
+}
+
+pub fn Fifo.at(self, index: Int) -> read T {
+  proved require 0 <= index < @items.size
+  claim identical(result, @items[index])
+
+  @rows.at(@front + index)
+}
+
 pub fn Fifo.first(self) -> read T? {
   claim identical(result, @items.first())
 

@@ -2,8 +2,9 @@
 import shared_state
 import server/config
 import server/listener { Connection }
-import ./channel { Delivery, FollowerId }
+import ./channel { Delivery }
 import ./hub { Shared }
+import ./places { FollowerId }
 
 unique type Follower { token: Text, id: FollowerId } cleanup leave(token, id)
 
@@ -15,9 +16,11 @@ pub fn serve(edit connection: Connection, token: Str) {
   claim before hub.Hub.join { hub.has_memory() }
 
   if not config.has_memory_for_growth() { fail listener.EndReason.full }
-  id = shared_state.change(Shared, (state, _) => state.join(token))
+  (id, welcome) = shared_state.change(Shared, (state, _) => state.join(token))
     else return connection.send("error bad_token\n")
   follower = Follower { token, id }
+  connection.send(welcome)
+  _ = take welcome                   // It can be 200 KB, and the connection may last for hours.
   connection.idle_timeout = forever  // TCP keepalive drops a dead follower.
   loop {
     Delivery { chunks, is_last, next_due } = shared_state.change(

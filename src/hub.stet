@@ -2,8 +2,9 @@
 import shared_state { SharedState, Table, Tx, Visitor }
 import tasks
 import server/config
-import ./channel { Channel, Delivery, FollowerId }
+import ./channel { Channel, Delivery }
 import ./notice { Notice }
+import ./places { FollowerId }
 
 const channel_changed = tasks.Notify.new()
 
@@ -66,7 +67,7 @@ pub fn Hub.discard(edit self, edit tx: Tx, token: Str) {
 // ## For followers
 
 // Returns none if no channel has this token.
-pub fn Hub.join(edit self, token: Str) -> FollowerId? {
+pub fn Hub.join(edit self, token: Str) -> (FollowerId, Text)? {
   claim before Channel.join(_, now) { is_the_time(now) }
 
   edit joined = @channels.get_to_edit(token) else return none

@@ -1,69 +1,152 @@
-// What one follower has yet to be sent.
+// What a channel's followers have yet to be sent. They share one copy of it, so its size and the
+// work of adding to it don't depend on how many there are.
 import shared_state { Visitor }
 import ./fifo { Fifo }
+import ./places { FollowerId, Places }
 
 // A follower that falls further behind than this is cut off. The largest event fits twice over.
 const max_bytes = 16 << 20
 const bytes_per_chunk = 64  // about what a chunk costs besides its text
 
-// Whole lines of a stream, which its followers' outboxes share.
+// A follower holds on to what it has taken for as long as its client isn't reading.
+const max_batch_bytes = 64 << 10
+
+// Whole lines of a stream.
 pub type Chunk = Frozen<Text>
 
+// A follower's place is the number of chunks that come before its next one.
 pub type Outbox {
   chunks: Fifo<Chunk> = Fifo(),
+  dropped: Int = 0,
   bytes: Int = 0,
-  pub readonly is_cut_off: Bool = false,
+  pub readonly places: Places = Places(),
   pub readonly added: ProofOnly<List<Chunk>> = proof_only([]),
-  pub readonly taken: ProofOnly<List<Chunk>> = proof_only([]),
 }
-  // The follower gets its chunks in order and with no gap: all of them, or the first few and an
-  // error.
-  claim if @is_cut_off {
-    is_cut_short(@taken + @chunks.items, @added)
-  } else {
-    @taken + @chunks.items == @added
+  claim 0 <= @dropped <= @added.size and @chunks.items == @added[@dropped..]
+  claim @bytes == cost_of(@chunks.items)
+  claim every follower: FollowerId {
+    if @places.all.get(follower) is some(place) { 0 <= place <= @added.size }
   }
-  // Only what's still waiting counts against it.
-  claim @is_cut_off or @bytes == cost_of(@chunks.items)
-
-spec fn is_cut_short(sent: [Chunk], whole: [Chunk]) -> Bool {
-  sent.last() is some(last)
-    and last.bytes == "error too_slow\n"
-    and sent[..sent.size - 1].is_prefix_of(whole)
-}
 
 spec fn cost_of(chunks: [Chunk]) -> Int { chunks.sum(chunk => chunk.size + bytes_per_chunk) }
 
-pub fn Outbox.new() -> Outbox { Outbox {} }
-
-pub fn Outbox.visit_tables(edit self, edit visitor: Visitor) { @chunks.visit(edit visitor) }
-
-pub fn Outbox.is_empty(self) -> Bool { @chunks.is_empty() }
-
-// A gap would break the order of notices, so nothing follows a chunk that didn't fit.
-pub fn Outbox.add(edit self, chunk: Chunk) {
-  claim @added == old @added + [chunk] and @taken == old @taken
-  claim @is_cut_off == (old @is_cut_off or cost_of(old @chunks.items + [chunk]) > 16 * 1024 * 1024)
-
-  @added = proof_only(@added + [chunk])
-  if @is_cut_off { return }
-  @bytes += chunk.size + bytes_per_chunk
-  @is_cut_off = @bytes > max_bytes
-  @chunks.push(if @is_cut_off { Frozen.of("error too_slow\n") } else { chunk })
+// What has been added since the follower joined, and that it hasn't taken.
+pub spec fn Outbox.owed_to(self, follower: FollowerId) -> [Chunk] {
+  if @places.all.get(follower) is some(place) { @added[place..] } else { [] }
 }
 
-pub fn Outbox.take_all(edit self) -> List<Chunk> {
-  claim @taken == old @taken + result and @chunks.items.is_empty()
-  claim @added == old @added and @is_cut_off == old @is_cut_off
+pub spec fn Outbox.has_cut_off(self, follower: FollowerId) -> Bool {
+  @places.all.get(follower) is some(place) and place < @dropped
+}
 
-  var chunks = List<Chunk>()
-  while @chunks.pop() is some(chunk) {
-    invariant chunks + @chunks.items == old @chunks.items
+// Those who have been cut off since `before` are just those who are too far behind.
+spec fn Outbox.has_cut_off_fairly(self, before: Outbox) -> Bool {
+  every follower: FollowerId {
+    @has_cut_off(follower)
+      == (before.has_cut_off(follower) or cost_of(@owed_to(follower)) > 16 * 1024 * 1024)
+  }
+}
 
-    chunks.push(chunk)
+spec fn Outbox.has_moved_only(self, follower: FollowerId, before: Outbox) -> Bool {
+  @added == before.added and every other: FollowerId {
+    other == follower or @places.all.get(other) == before.places.all.get(other)
+  }
+}
+
+pub fn Outbox.new() -> Outbox { Outbox {} }
+
+pub fn Outbox.visit_tables(edit self, edit visitor: Visitor) {
+  @chunks.visit(edit visitor)
+  @places.visit_tables(edit visitor)
+}
+
+fn Outbox.end(self) -> Int {
+  claim result == @added.size
+
+  @dropped + @chunks.size()
+}
+
+pub fn Outbox.join(edit self, follower: FollowerId) {
+  claim @places.all.get(follower) == @added.size
+  claim @has_moved_only(follower, old self) and @dropped == old @dropped
+
+  @places.put(follower, @end())
+}
+
+// This runs in a cleanup, which mustn't run out of memory, so it drops no chunks.
+pub fn Outbox.leave(edit self, follower: FollowerId) {
+  claim @has_moved_only(follower, old self) and @dropped == old @dropped
+
+  @places.remove(follower)
+}
+
+pub fn Outbox.has_more_for(self, follower: FollowerId) -> Bool {
+  claim result == not @owed_to(follower).is_empty()
+
+  @places.of(follower) < @end()
+}
+
+pub fn Outbox.add(edit self, chunk: Chunk) {
+  claim @added == old @added + [chunk] and identical(@places, old @places)
+  claim cost_of(@chunks.items) <= 16 * 1024 * 1024
+  claim @has_cut_off_fairly(old self)
+
+  @added = proof_only(@added + [chunk])
+  @bytes += chunk.size + bytes_per_chunk
+  @chunks.push(chunk)
+  @trim()
+}
+
+// Returns none if the follower has been cut off, since a gap would break the order of notices.
+pub fn Outbox.take_batch(edit self, follower: FollowerId) -> List<Chunk>? {
+  claim (result is none) == (old self).has_cut_off(follower)
+  claim if result is none {
+    identical(self, old self)
+  } else {
+    @has_moved_only(follower, old self) and @has_cut_off_fairly(old self)
   }
 
-  @bytes = 0
-  @taken = proof_only(@taken + chunks)
-  chunks
+  // The follower gets its chunks in order and with no gap, and at least one if there are any.
+  claim if result is some(batch) {
+    batch + @owed_to(follower) == (old self).owed_to(follower)
+      and (not batch.is_empty() or @owed_to(follower).is_empty())
+      and (batch.size == 1 or cost_of(batch) <= max_batch_bytes)
+  }
+
+  start = @places.of(follower)
+  if start < @dropped { return none }
+  var batch = List<Chunk>(), cost = 0
+  for place in start..@end() {
+    invariant batch == @added[start..place] and cost == cost_of(batch)
+    invariant batch.size == 1 or cost <= max_batch_bytes
+
+    chunk = @chunks.at(place - @dropped)
+    cost += chunk.size + bytes_per_chunk
+    if cost > max_batch_bytes and not batch.is_empty() { break }
+    batch.push(chunk)
+  }
+
+  @places.put(follower, start + batch.size)
+  @trim()
+  batch
+}
+
+// Drops the chunks that every follower has taken, and any more that don't fit.
+fn Outbox.trim(edit self) {
+  claim @added == old @added and identical(@places, old @places) and @bytes <= max_bytes
+  claim @has_cut_off_fairly(old self)
+
+  while @bytes > max_bytes or not @places.has_anyone_at(@dropped) {
+    invariant old @dropped <= @dropped <= @added.size and @chunks.items == @added[@dropped..]
+    invariant @bytes == cost_of(@chunks.items)
+    invariant every follower: FollowerId {
+      if @places.all.get(follower) is some(place) and old @dropped <= place < @dropped {
+        cost_of(@added[place..]) > max_bytes
+      }
+    }
+
+    chunk = @chunks.pop() else break
+    @bytes -= chunk.size + bytes_per_chunk
+    @dropped += 1
+  }
 }

@@ -1,23 +1,58 @@
+const keen = FollowerId(1)
+const stalled = FollowerId(2)
+
 fn megabyte() -> Chunk { Frozen.of("x".repeat((1 << 20) - bytes_per_chunk)) }
 
-test "a follower that keeps up is never cut off" {
+fn Outbox.take_all(edit self, follower: FollowerId) -> List<Chunk>? {
+  var chunks = List<Chunk>()
+  while @has_more_for(follower) { chunks.append(try @take_batch(follower)) }
+  chunks
+}
+
+test "a follower that keeps up is never cut off, even beside one that doesn't" {
   var outbox = Outbox()
+  for follower in [keen, stalled] { outbox.join(follower) }
   chunk = megabyte()
   for _ in 0..3 {
     for _ in 0..16 { outbox.add(chunk) }
-    expect outbox.take_all().size == 16
+    expect outbox.take_all(keen)?.size == 16
   }
-
-  expect not outbox.is_cut_off
 }
 
-test "a follower that falls too far behind is told so, and then nothing more" {
+test "a follower that falls too far behind gets nothing more" {
   var outbox = Outbox()
+  outbox.join(stalled)
   chunk = megabyte()
-  for _ in 0..20 { outbox.add(chunk) }
-  chunks = outbox.take_all()
-  expect chunks.size == 17 and chunks[16].bytes == "error too_slow\n"
+  for _ in 0..17 { outbox.add(chunk) }
+  expect outbox.take_batch(stalled) is none
 
   outbox.add(Frozen.of("end\n"))
-  expect outbox.is_cut_off and outbox.is_empty()
+  expect outbox.take_batch(stalled) is none
+  expect outbox.bytes == 0
+}
+
+type Who = Int where 0 <= it < 3
+type Step = add | join_or_leave(Who) | read(Who)
+
+test "each follower gets what's added while it's there, and no more is kept" (steps: List<Step>) {
+  var outbox = Outbox(), model = Map<Int, List<Text>>()
+  for i, step in steps {
+    match step {
+      :add => {
+        outbox.add(Frozen.of("{i}"))
+        for who in model.keys() { model[who].push("{i}") }
+        expect outbox.chunks.size() == (model.values().map(owed => owed.size).max() else 0)
+      }
+      :join_or_leave(who) => if model.swap_remove(who) is none {
+        outbox.join(FollowerId(who))
+        model[who] = []
+      } else {
+        outbox.leave(FollowerId(who))
+      }
+      :read(who) => if edit model.get(who) is some(owed) {
+        taken = outbox.take_all(FollowerId(who)) else panic("it was cut off")
+        expect taken.map(chunk => Text(chunk[..])) == replace(edit owed, [])
+      }
+    }
+  }
 }

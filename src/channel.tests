@@ -63,3 +63,28 @@ test "a follower that falls 16 MiB behind is told so, and sent away" {
   delivery = channel.collect(follower, now)
   expect delivery.text() == "error too_slow\n" and delivery.is_last
 }
+
+// Collects until the stream ends, and returns what would be sent, a write at a time.
+fn Channel.drain(edit self, follower: FollowerId, now: MonotonicTime) -> List<Chunk> {
+  var writes = List<Chunk>()
+  loop {
+    delivery = @collect(follower, now)
+    writes.append(delivery.chunks)
+    if delivery.is_last { return writes }
+  }
+}
+
+test "a spectator isn't cut off because a busy broker released a whole backlog at once" {
+  var channel = Channel("", 30s), count = 0
+  start = Clock.monotonic()
+  (follower, _) = channel.join(start)
+  event = downpour()
+  while channel.make_room(start) is none {
+    channel.publish(event, start)
+    count += 1
+  }
+
+  channel.close(start)
+  expect channel.drain(follower, start + 31s).sum(chunk => chunk.size)
+    == count * lines.of_notices(event).size + "end\n".size
+}

@@ -130,6 +130,21 @@ def stalled_follower(pool):
     assert stalled.reader.read() == ""
 
 
+def hasty_host(pool):
+    """A host that doesn't wait for its replies can't outrun followers who read all the time."""
+    host = Host(["."], 0, ["red"])
+    host.play(["spawn a red pawn 0,0 0"])
+    count = 1_000_000
+    stream = [(SHORT_EFFECT + "\n") * count]
+    tokens = host.team_tokens + [host.spectator_token]
+    checks = [pool.submit(expect_stream, join(token), stream) for token in tokens]
+    checks.append(pool.submit(host.send, [SHORT_EFFECT] * count))
+    assert host.reader.read(len("ok\n") * count) == "ok\n" * count
+    host.close()
+    for check in checks:
+        check.result()
+
+
 def full_backlog(_pool):
     """The host is held up once 128 MiB is waiting, and other games go on."""
     host = Host(["."], 86400, ["red"])
@@ -229,6 +244,7 @@ def run(checks, **settings):
 
 
 if __name__ == "__main__":
-    run([largest_event, many_followers, stalled_follower, full_backlog, draining_backlog])
+    run([largest_event, many_followers, stalled_follower, hasty_host])
+    run([full_backlog, draining_backlog])
     run([out_of_memory], STET_MEMORY="64M")
     run([stalled_crowd, unruly_followers], STET_MEMORY="128M")

@@ -1,3 +1,4 @@
+import random
 import ./helpers { tile }
 import ./notice { Effect }
 
@@ -87,4 +88,22 @@ test "a spectator isn't cut off because a busy broker released a whole backlog a
   channel.close(start)
   expect channel.drain(follower, start + 31s).sum(chunk => chunk.size)
     == count * lines.of_notices(event).size + "end\n".size
+}
+
+test "any burst that fits reaches a follower whole, and in few writes" (seed: u32) {
+  var rng = random.new(seed)
+  delay = Duration.from_seconds(rng.below(2))
+  var channel = Channel("", delay), now = Clock.monotonic(), expected = ""
+  (follower, _) = channel.join(now)
+  for _ in 0..rng.below(100) {
+    event = rain(1 + rng.below(if rng.below(50) == 0 { 5000 } else { 20 }))
+    channel.publish(event, now)
+    expected.add(lines.of_notices(event))
+    now += Duration.from_ms(rng.below(50))
+  }
+
+  channel.close(now)
+  writes = channel.drain(follower, now + delay)
+  expect writes.map(chunk => chunk[..]).join("") == expected + "end\n"
+  expect writes.size <= 1 + expected.size / (16 << 10)
 }

@@ -3,7 +3,7 @@ import shared_state { Visitor }
 import ./fifo { Fifo }
 import ./notice { Notice }
 
-const max_bytes = 128 << 20
+pub const max_bytes = 128 << 20
 pub const bytes_per_notice = 256  // about what one costs to keep, besides a label
 
 pub type Content = notices(Frozen<List<Notice>>) | end

@@ -8,23 +8,27 @@ import ./outbox { Chunk, Outbox }
 import ./picture { Picture }
 import ./places { FollowerId }
 
+// How far a follower may fall behind. The largest event fits twice over.
+const max_lag_bytes = 16 << 20
+
 // What to send a follower next. If `is_last` is set, its connection ends after that. Otherwise it
 // has to collect again by `next_due`, since no timer releases what's pending.
-pub data Delivery { chunks: List<Chunk>, is_last: Bool, next_due: MonotonicTime? }
+pub data Delivery { text: Chunk, is_last: Bool, next_due: MonotonicTime? }
 
 pub type Channel {
   greeting: Chunk,
   pub readonly backlog: Backlog,
-  followers: Followers = Followers {},
+  followers: Followers,
   join_count: Int = 0,
   has_host: Bool = true,
 }
   // Followers are told what the backlog has released, in order, and nothing else.
   claim @followers.told == @backlog.released.map(entry => entry.content)
+  claim @followers.outbox.max_bytes == 1024 * 1024 * if @backlog.delay > 0s { 144 } else { 16 }
 
 type Followers {
   so_far: Picture = Picture(),  // for those who join late
-  outbox: Outbox = Outbox(),
+  outbox: Outbox,
   told: ProofOnly<List<Content>> = proof_only([]),
 }
   claim @so_far.told == @told.flat_map(content => notices_in(content))
@@ -56,7 +60,13 @@ fn Followers.tell(edit self, content: Content) {
 pub fn Channel.new(take greeting: Text, delay: Duration) -> Channel {
   claim result.backlog.delay == delay and result.backlog.added.is_empty()
 
-  Channel { greeting: Frozen.of(greeting), backlog: Backlog(delay) }
+  // A whole backlog may fall due while the broker is busy, which is no fault of a follower's.
+  outbox = Outbox(max_lag_bytes + if delay > 0s { backlog.max_bytes } else { 0 })
+  Channel {
+    greeting: Frozen.of(greeting),
+    backlog: Backlog(delay),
+    followers: Followers { outbox },
+  }
 }
 
 pub fn Channel.visit_tables(edit self, edit visitor: Visitor) {
@@ -147,7 +157,16 @@ pub fn Channel.collect(edit self, follower: FollowerId, now: MonotonicTime) -> D
 
   @release_due(now)
   chunks = @followers.outbox.take_batch(follower)
-    else return Delivery { chunks: [Frozen.of("error too_slow\n")], is_last: true, next_due: none }
+    else return Delivery { text: Frozen.of("error too_slow\n"), is_last: true, next_due: none }
   is_last = @has_ended() and not @followers.outbox.has_more_for(follower)
-  Delivery { chunks, is_last, next_due: @backlog.next_due() }
+  Delivery { text: joined(chunks), is_last, next_due: @backlog.next_due() }
+}
+
+// With a write for each event, a host could outrun any follower. A large chunk comes alone, and
+// isn't copied.
+fn joined(chunks: [Chunk]) -> Chunk {
+  if chunks is [only] { return only }
+  var text = ""
+  for chunk in chunks { text.add(chunk) }
+  Frozen.of(text)
 }

@@ -10,8 +10,6 @@ fn rain(count: Size) -> Frozen<List<Notice>> {
   })))
 }
 
-fn Delivery.text(self) -> Text { @chunks.map(chunk => chunk[..]).join("") }
-
 // One event, whose line is a little over 1 MiB.
 fn downpour() -> Frozen<List<Notice>> {
   Frozen.of([Notice.effect(Effect { at: tile(0, 0), source: none, label: "z".repeat(1 << 20) })])
@@ -37,7 +35,7 @@ test "each notice is released once, as soon as its delay is up" (delay_ms: u8, g
     channel.publish(rain(1), now)
     published.push(now)
     now += Duration.from_ms(gap)
-    received += channel.collect(follower, now).chunks.sum(chunk => chunk.count("rain"))
+    received += channel.collect(follower, now).text.count("rain")
     expect received == published.count(at => now - at >= delay)
   }
 }
@@ -51,7 +49,7 @@ test "a stream ends once, even for a follower who joins after it has" {
   late = channel.join(start + 1m)
   for (follower, welcome) in [early, late] {
     delivery = channel.collect(follower, start + 1m)
-    expect welcome + delivery.text() == "hello\nready\nend\n"
+    expect welcome + delivery.text[..] == "hello\nready\nend\n"
     expect delivery.is_last
   }
 }
@@ -62,7 +60,7 @@ test "a follower that falls 16 MiB behind is told so, and sent away" {
   (follower, _) = channel.join(now)
   for _ in 0..16 { channel.publish(downpour(), now) }
   delivery = channel.collect(follower, now)
-  expect delivery.text() == "error too_slow\n" and delivery.is_last
+  expect delivery.text[..] == "error too_slow\n" and delivery.is_last
 }
 
 // Collects until the stream ends, and returns what would be sent, a write at a time.
@@ -70,7 +68,7 @@ fn Channel.drain(edit self, follower: FollowerId, now: MonotonicTime) -> List<Ch
   var writes = List<Chunk>()
   loop {
     delivery = @collect(follower, now)
-    writes.append(delivery.chunks)
+    writes.push(delivery.text)
     if delivery.is_last { return writes }
   }
 }

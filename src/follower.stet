@@ -23,11 +23,11 @@ pub fn serve(edit connection: Connection, token: Str) {
   _ = take welcome                   // It can be 200 KB, and the connection may last for hours.
   connection.idle_timeout = forever  // TCP keepalive drops a dead follower.
   loop {
-    Delivery { chunks, is_last, next_due } = shared_state.change(
+    Delivery { text, is_last, next_due } = shared_state.change(
       Shared,
       (state, _) => state.collect(token, follower.id),
     ) else fail listener.EndReason.full
-    for chunk in take chunks { connection.send(chunk.bytes) }
+    connection.send(text.bytes)
     if is_last { return }
 
     connection.mark_idle()

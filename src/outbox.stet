@@ -4,8 +4,6 @@ import shared_state { Visitor }
 import ./fifo { Fifo }
 import ./places { FollowerId, Places }
 
-// A follower that falls further behind than this is cut off. The largest event fits twice over.
-const max_bytes = 16 << 20
 const bytes_per_chunk = 64  // about what a chunk costs besides its text
 
 // A follower holds on to what it has taken for as long as its client isn't reading.
@@ -16,6 +14,7 @@ pub type Chunk = Frozen<Text>
 
 // A follower's place is the number of chunks that come before its next one.
 pub type Outbox {
+  pub readonly max_bytes: Size,  // A follower that falls further behind than this is cut off.
   chunks: Fifo<Chunk> = Fifo(),
   dropped: Int = 0,
   bytes: Int = 0,
@@ -43,7 +42,7 @@ pub spec fn Outbox.has_cut_off(self, follower: FollowerId) -> Bool {
 spec fn Outbox.has_cut_off_fairly(self, before: Outbox) -> Bool {
   every follower: FollowerId {
     @has_cut_off(follower)
-      == (before.has_cut_off(follower) or cost_of(@owed_to(follower)) > 16 * 1024 * 1024)
+      == (before.has_cut_off(follower) or cost_of(@owed_to(follower)) > @max_bytes)
   }
 }
 
@@ -53,7 +52,7 @@ spec fn Outbox.has_moved_only(self, follower: FollowerId, before: Outbox) -> Boo
   }
 }
 
-pub fn Outbox.new() -> Outbox { Outbox {} }
+pub fn Outbox.new(max_bytes: Size) -> Outbox { Outbox { max_bytes } }
 
 pub fn Outbox.visit_tables(edit self, edit visitor: Visitor) {
   @chunks.visit(edit visitor)
@@ -88,7 +87,7 @@ pub fn Outbox.has_more_for(self, follower: FollowerId) -> Bool {
 
 pub fn Outbox.add(edit self, chunk: Chunk) {
   claim @added == old @added + [chunk] and identical(@places, old @places)
-  claim cost_of(@chunks.items) <= 16 * 1024 * 1024
+  claim cost_of(@chunks.items) <= @max_bytes
   claim @has_cut_off_fairly(old self)
 
   @added = proof_only(@added + [chunk])
@@ -133,15 +132,15 @@ pub fn Outbox.take_batch(edit self, follower: FollowerId) -> List<Chunk>? {
 
 // Drops the chunks that every follower has taken, and any more that don't fit.
 fn Outbox.trim(edit self) {
-  claim @added == old @added and identical(@places, old @places) and @bytes <= max_bytes
+  claim @added == old @added and identical(@places, old @places) and @bytes <= @max_bytes
   claim @has_cut_off_fairly(old self)
 
-  while @bytes > max_bytes or not @places.has_anyone_at(@dropped) {
+  while @bytes > @max_bytes or not @places.has_anyone_at(@dropped) {
     invariant old @dropped <= @dropped <= @added.size and @chunks.items == @added[@dropped..]
     invariant @bytes == cost_of(@chunks.items)
     invariant every follower: FollowerId {
       if @places.all.get(follower) is some(place) and old @dropped <= place < @dropped {
-        cost_of(@added[place..]) > max_bytes
+        cost_of(@added[place..]) > @max_bytes
       }
     }
 

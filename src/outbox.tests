@@ -10,7 +10,7 @@ fn Outbox.take_all(edit self, follower: FollowerId) -> List<Chunk>? {
 }
 
 test "a follower that keeps up is never cut off, even beside one that doesn't" {
-  var outbox = Outbox()
+  var outbox = Outbox(16 << 20)
   for follower in [keen, stalled] { outbox.join(follower) }
   chunk = megabyte()
   for _ in 0..3 {
@@ -20,7 +20,7 @@ test "a follower that keeps up is never cut off, even beside one that doesn't" {
 }
 
 test "a follower that falls too far behind gets nothing more" {
-  var outbox = Outbox()
+  var outbox = Outbox(16 << 20)
   outbox.join(stalled)
   chunk = megabyte()
   for _ in 0..17 { outbox.add(chunk) }
@@ -35,7 +35,7 @@ type Who = Int where 0 <= it < 3
 type Step = add | join_or_leave(Who) | read(Who)
 
 test "each follower gets what's added while it's there, and no more is kept" (steps: List<Step>) {
-  var outbox = Outbox(), model = Map<Int, List<Text>>()
+  var outbox = Outbox(16 << 20), model = Map<Int, List<Text>>()
   for i, step in steps {
     match step {
       :add => {

@@ -32,6 +32,15 @@ type Followers {
   told: ProofOnly<List<Content>> = proof_only([]),
 }
   claim @so_far.told == @told.flat_map(content => notices_in(content))
+  claim @outbox.added.size == @told.size
+    and every i, content in @told { is_written_as(content, @outbox.added[i]) }
+
+spec fn is_written_as(content: Content, chunk: Chunk) -> Bool {
+  match content {
+    :notices(notices) => chunk.bytes == lines.written(notices)
+    :end => chunk.bytes == "end\n"
+  }
+}
 
 spec fn notices_in(content: Content) -> [Notice] {
   if content is :notices(notices) { notices } else { [] }

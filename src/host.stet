@@ -109,13 +109,15 @@ fn play(edit hosted: Game, channels: [OpenChannel], line: [u8]) -> Text {
   proved require is_served_by(hosted, channels)
   claim if succeeds { is_served_by(hosted, channels) }
 
-  // The host is told `ok` just when its event was carried out, and no audience was left out.
+  // The host is told `ok` just when its event was carried out, and each audience was told of it
+  // once.
   spec start = old hosted.truth.board
   claim if succeeds {
     if requests.parse_event(line) is some(event) and start.accepts(event) {
       result == "ok"
         and identical(hosted.truth.board, start.after(event))
         and every each in channels { Hub.publish(token: each.token) called }
+        and shared_state.change.calls.size == 1
     } else {
       result != "ok" and identical(hosted, old hosted) and Hub.publish never called
     }
@@ -134,6 +136,8 @@ fn play(edit hosted: Game, channels: [OpenChannel], line: [u8]) -> Text {
   }
 
   shared_state.change(Shared, (state, tx) => {
+    claim Hub.publish.calls.size == channels.size
+
     for i, each in channels { state.publish(edit tx, each.token, batches[i]) }
   })
 

@@ -2,6 +2,7 @@
 import shared_state { SharedState, Table, Tx, Visitor }
 import tasks
 import server/config
+import ./backlog { Entry }
 import ./channel { Channel, Delivery }
 import ./notice { Notice }
 import ./places { FollowerId }
@@ -30,13 +31,27 @@ spec fn is_the_time(now: MonotonicTime) -> Bool {
 // a game half closed, so callers ask first.
 pub spec fn has_memory() -> Bool { last config.has_memory_for_growth returned true }
 
+spec fn Hub.stream_of(self, token: Str) -> [Entry] {
+  if @channels.get(token) is some(found) { found.backlog.added } else { [] }
+}
+
 // ## For hosts
 
 pub fn Hub.open(edit self, token: Str, take opened: Channel) { @channels.put(token, opened) }
 
 pub fn Hub.publish(edit self, edit tx: Tx, token: Str, notices: Frozen<List<Notice>>) {
   claim before Channel.publish(_, _, now) { is_the_time(now) }
-  claim notices.is_empty() or Channel.publish(notices: notices) called
+
+  // The notices go to this token's channel, once, and to no other.
+  claim notices.is_empty()
+    or any Clock.monotonic() returned now {
+      @stream_of(token)
+        == (old self).stream_of(token) + [Entry { added_at: now, content: :notices(notices) }]
+    }
+
+  claim every other: Text {
+    other == token or @stream_of(other) == (old self).stream_of(other)
+  }
 
   if notices.is_empty() { return }
   @channels.at_to_edit(token).publish(notices, Clock.monotonic())

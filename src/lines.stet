@@ -63,7 +63,7 @@ fn of_tile(tile: Tile) -> Text { "{tile.x},{tile.y}" }
 
 // ## The format, for claims
 
-spec fn written(notices: [Notice]) -> [u8] {
+pub spec fn written(notices: [Notice]) -> [u8] {
   if notices.is_empty() { [] } else { without_last_newline(notices) + ['\n'] }
 }
 

@@ -6,6 +6,7 @@ import cli
 import net
 import tasks
 import server/listener
+import ./channel
 import ./follower
 import ./host
 import ./hub { Shared }
@@ -14,6 +15,7 @@ import ./talk
 
 // Notices reach a channel by no way but the one that's proved.
 claim never uses hub.Hub.publish except [host.play]
+claim never uses channel.Channel.publish except [hub.Hub.publish]
 
 // These callers are proved to check that there's memory.
 claim never uses hub.Hub.make_room except [host.wait_for_room]

@@ -188,7 +188,8 @@ def out_of_memory(_pool):
     """A game that uses up the memory is ended, and gives it back, whoever was following it."""
     bystander = Host(["."], 0, ["red"])
     for has_followers in [True, False]:
-        host = Host(["."], 86400, ["red"])
+        host = Host([".."], 86400, ["red"])
+        host.play([f"spawn {i:040} red pawn 1,0 0" for i in range(1000)])
         tokens = host.team_tokens + [host.spectator_token]
         followers = [join(token) for token in tokens if has_followers]
         assert fill_memory(host) == "error full\n"

@@ -26,4 +26,4 @@
 - Once the host has left, a token works only while someone is still connected with it. Spectators who stay get the rest of the game at its own pace.
 - A shutdown ends every game, and spectators don't get what was still delayed.
 - A client that closes its sending side has left. If a host does so while it's waiting for room, its unanswered events are dropped.
-- All games share the broker's memory. When that's nearly used up, a host's next event ends its game with `error full`, and nobody can host or join. A game that ends then, for any reason, drops what it had yet to send, and its followers get `error full` in place of `end`. If memory runs out altogether, or partway through an event, a connection may be reset with no error.
+- All games share the broker's memory. When that's nearly used up, a host's next event ends its game with `error full`, and nobody can host or join. That game drops what it had yet to send, and its followers get `error full` in place of `end`. The same may happen to a game whose host leaves at such a time. If memory runs out altogether, or partway through an event, a connection may be reset with no error.

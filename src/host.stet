@@ -74,7 +74,7 @@ pub fn serve(edit connection: Connection, setup: Setup) {
       continue
     }
 
-    wait_for_room(edit connection, channels[channels.size - 1])
+    wait_for_room(edit connection, channels)
     connection.send("{play(edit hosted, channels, line)}\n")
     _ = tasks.yield_now()  // A burst of events mustn't keep followers and other games waiting.
   }
@@ -83,12 +83,21 @@ pub fn serve(edit connection: Connection, setup: Setup) {
 // A host that outruns the spectators' backlog is slowed down. Refusing its event would leave the
 // broker judging sight from an old world, and dropping it would leave a gap in the spectators'
 // stream.
-fn wait_for_room(edit connection: Connection, spectators: OpenChannel) {
+fn wait_for_room(edit connection: Connection, channels: [OpenChannel]) {
   claim before Hub.make_room { hub.has_memory() }
   claim if succeeds { hub.has_memory() }
 
+  spectators = channels[channels.size - 1]
   loop {
-    if not config.has_memory_for_growth() { fail listener.EndReason.full }
+    if not config.has_memory_for_growth() {
+      // All of them go, even if the first frees just enough, or the next game would be ended too.
+      shared_state.change(Shared, (state, tx) => {
+        for each in channels { state.discard(edit tx, each.token) }
+      })
+
+      fail listener.EndReason.full
+    }
+
     pause = shared_state.change(Shared, (state, _) => state.make_room(spectators.token)) else return
     connection.flush()
     if listener.is_draining() { fail listener.EndReason.draining }

@@ -9,6 +9,9 @@ const bytes_per_chunk = 64  // about what a chunk costs besides its text
 // A follower holds on to what it has taken for as long as its client isn't reading.
 const max_batch_bytes = 64 << 10
 
+// Dropping all that a departed follower left behind at once would stall every game.
+const max_chunks_per_trim = 4096
+
 // Whole lines of a stream.
 pub type Chunk = Frozen<Text>
 
@@ -130,12 +133,13 @@ pub fn Outbox.take_batch(edit self, follower: FollowerId) -> List<Chunk>? {
   batch
 }
 
-// Drops the chunks that every follower has taken, and any more that don't fit.
+// Drops chunks that every follower has taken, and any more that don't fit.
 fn Outbox.trim(edit self) {
   claim @added == old @added and identical(@places, old @places) and @bytes <= @max_bytes
   claim @has_cut_off_fairly(old self)
 
-  while @bytes > @max_bytes or not @places.has_anyone_at(@dropped) {
+  stop = @dropped + max_chunks_per_trim
+  while @bytes > @max_bytes or (@dropped < stop and not @places.has_anyone_at(@dropped)) {
     invariant old @dropped <= @dropped <= @added.size and @chunks.items == @added[@dropped..]
     invariant @bytes == cost_of(@chunks.items)
     invariant every follower: FollowerId {

@@ -31,6 +31,18 @@ test "a follower that falls too far behind gets nothing more" {
   expect outbox.bytes == 0
 }
 
+test "what a follower leaves behind is dropped a little at a time" {
+  var outbox = Outbox(16 << 20)
+  outbox.join(stalled)
+  chunk: Chunk = Frozen.of("x")
+  for _ in 0..max_chunks_per_trim + 10 { outbox.add(chunk) }
+  outbox.leave(stalled)
+  outbox.add(chunk)
+  expect outbox.chunks.size() == 11
+  outbox.add(chunk)
+  expect outbox.chunks.is_empty()
+}
+
 type Who = Int where 0 <= it < 3
 type Step = add | join_or_leave(Who) | read(Who)
 

@@ -204,6 +204,17 @@ test "a player who stops reading holds up nobody, and can catch up" with scenari
   })
 }
 
+test "a player whose connection takes nothing for a minute is dropped" with scenarios {
+  with_broker(() => {
+    tokens = start_guard_and_spy()
+    event = "effect 3,0 ? {"z".repeat(1000)}"
+    for _ in 0..5 { play(List.filled(40, event[..])) }
+    wait(2m)
+    expect write_bytes("red", "", 1s).is_closed()
+    expect join("again", tokens.red) == "appear guard red tower 3,0 2\nready\n"
+  })
+}
+
 // Two of blue's posts stand on each tile of a corridor, and see only that tile.
 fn posts_at(x: Int) -> List<Text> { ["post-{x}-a", "post-{x}-b"] }
 

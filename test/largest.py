@@ -201,6 +201,20 @@ def out_of_memory(_pool):
             assert Client(f"join {token}").reader.read() == "error bad_token\n"
 
 
+def out_of_connections(_pool):
+    """Newcomers to a full broker are told so, and those who got in play on."""
+    host = Host(["."], 0, ["red"])
+    admitted = []
+    while (client := Client(f"join {host.spectator_token}")).reader.readline() != "error full\n":
+        list(client.lines_before("ready"))
+        admitted.append(client)
+    assert 0 < len(admitted) < 32
+    host.play([SHORT_EFFECT])
+    host.close()
+    for follower in admitted:
+        expect_stream(follower, [SHORT_EFFECT + "\n"])
+
+
 def stalled_crowd(_pool):
     """Many players stop reading at once. Their game goes on, and they can catch up."""
     host = Host(["."], 0, ["red"])
@@ -247,5 +261,5 @@ def run(checks, **settings):
 if __name__ == "__main__":
     run([largest_event, many_followers, stalled_follower, hasty_host])
     run([full_backlog, draining_backlog])
-    run([out_of_memory], STET_MEMORY="64M")
+    run([out_of_memory, out_of_connections], STET_MEMORY="64M")
     run([stalled_crowd, unruly_followers], STET_MEMORY="128M")

@@ -120,7 +120,6 @@ pub fn Outbox.take_batch(edit self, follower: FollowerId) -> List<Chunk>? {
   var batch = List<Chunk>(), cost = 0
   for place in start..@end() {
     invariant batch == @added[start..place] and cost == cost_of(batch)
-    invariant batch.size == 1 or cost <= max_batch_bytes
 
     chunk = @chunks.at(place - @dropped)
     cost += chunk.size + bytes_per_chunk

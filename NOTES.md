@@ -1,32 +1,33 @@
 # Notes
 
 ## Open questions
-- **How do players' orders reach the host?** SPEC.md describes only the stream from the host to the teams, so the broker carries nothing the other way.
-- **Does an ally's ally share sight?** Taken as no, since a team would otherwise be shown to one that it never agreed to trust.
-- **Who may be a spectator?** Even a late stream shows where a base stands, so spectators need a token of their own, which the host hands out.
-- **Who may host?** Anyone who can reach the port, with no quota. So one client can take every connection, or fill the memory with delayed games, and then whichever game next sends an event is ended. The alternative is a key for hosts, or a quota for each address.
-- **Should a live game wait for its spectators' delay?** It does once about 500,000 steps are delayed, even if nobody is watching, so a long delay can freeze it for hours. The alternative is to end the spectators' stream.
-- **Does "the full stream" cover a spectator who comes late?** Taken as no. It gets a recap in place of what it missed, and nothing if the host and all other spectators have left, even within the delay. The alternative is to keep whole games, after their hosts have gone.
-- **Does timing have to be hidden?** Taken as no. A step takes about 10 microseconds longer with 1,000 units in the fog, and a long hidden move delays what follows it. The alternative is to send notices on a fixed tick.
+None.
 
 ## What must always hold
 1. My team never receives the position of an enemy that it can't see, even as the source of an effect that it can.
 2. My team is told all that its units and its allies' units can see, and nobody sees through a wall.
 3. For each unit, my appearing and disappearing notices alternate, and I hear of it only in between.
 4. Once an alliance has ended, my former ally sees nothing more through my units, from before the next event.
-5. Spectators get the whole game, in order, and none of it before the delay is up.
+5. Spectators get the game in order, with nothing early and no gap, and `end` means that their stream reached the end of the game.
 6. Nobody follows my team without its token, and nobody but the host changes the game.
-7. A player who stops reading doesn't hold up my game.
+7. My game never waits for a player who stops reading, for its spectators or for their delay.
 8. My team's lines, and their order, depend only on what it can see.
 9. Every event that makes sense is accepted and carried out as the host asked, and any other changes nothing.
+10. A finished game that nobody is watching never costs me my live one.
 
 ## Other rules
+- An ally's ally shares no sight.
+- Spectators need a token of their own. One who comes late gets a recap, and no replay.
+- Anyone may host, with no quota, since the broker is for a trusted network.
+- Timing needn't be hidden.
+- The broker doesn't carry players' orders to the host. That's left for a later ticket.
 - The host is the referee. Units may share a tile or stand on a wall, since walls only block sight.
-- A step onto the tile where the unit already stands is told to nobody, not even spectators.
+- A step onto the tile where the unit already stands is told to nobody, not even spectators, so it can't overflow their stream.
 - A team that sees an effect's source, but not its tile, is told nothing of it.
 - A removed unit's name may be used again, but it can't be an effect's source until then.
 - A coordinate over 255 is a `bad_line`, and a smaller one outside the map is `off_map`.
-- Once the host has left, a token works only while someone is still connected with it. Spectators who stay get the rest of the game at its own pace.
+- The spectators' stream overflows if they should hear of an event while 128 MiB of it isn't due yet. That event and all later ones are left out, and the stream ends with `error overflow` when that event would have been due. From then on, that line is all that a newcomer gets, for as long as the token works.
+- The spectators' token works at least until their last line is due. Apart from that, once the host has left, a token works only while someone is still connected with it, and then its memory is given back.
 - A shutdown ends every game, and spectators don't get what was still delayed.
-- A client that closes its sending side has left. If a host does so while it's waiting for room, its unanswered events are dropped, and if it had sent many, the broker may take several minutes to notice.
-- All games share the broker's memory. When that's nearly used up, a host's next event ends its game with `error full`, and nobody can host or join. That game drops what it had yet to send, and its followers get `error full` in place of `end`. The same may happen to a game whose host leaves at such a time. If memory runs out altogether, or partway through an event, a connection may be reset with no error.
+- A client that closes its sending side has left.
+- All games share the broker's memory. When that's nearly used up, games that have no host and no spectator are dropped, and their tokens get `error bad_token`. If that isn't enough, a host's next event ends its game with `error full`, and nobody can host or join. That game drops what it had yet to send, and its followers get `error full` in place of `end`. The same may happen to a game whose host leaves at such a time. If memory runs out altogether, or partway through an event, a connection may be reset with no error.

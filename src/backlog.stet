@@ -6,7 +6,7 @@ import ./notice { Notice }
 pub const max_bytes = 128 << 20
 pub const bytes_per_notice = 256  // about what one costs to keep, besides a label
 
-pub type Content = notices(Frozen<List<Notice>>) | end
+pub type Content = notices(Frozen<List<Notice>>) | end | overflow
 pub data Entry { added_at: MonotonicTime, content: Content }
 
 pub type Backlog {
@@ -18,6 +18,17 @@ pub type Backlog {
 }
   // Nothing is lost, repeated or reordered.
   claim @released + @pending.items == @added
+  claim @bytes == size_of(@pending.items)
+
+// What entries count for against the limit, as README.md gives it.
+pub spec fn size_of(entries: [Entry]) -> Int {
+  entries.sum(entry => size_of_content(entry.content))
+}
+
+spec fn size_of_content(content: Content) -> Int {
+  :notices(notices) = content else return 0
+  notices.sum(each => 256 + if each is :effect(effect) { effect.label.size } else { 0 })
+}
 
 // The oldest entry that hasn't been released.
 pub spec fn Backlog.next(self) -> Entry? { @added.get(@released.size) }
@@ -44,7 +55,11 @@ pub fn Backlog.is_empty(self) -> Bool {
   @pending.is_empty()
 }
 
-pub fn Backlog.is_full(self) -> Bool { @bytes >= max_bytes }
+pub fn Backlog.is_full(self) -> Bool {
+  claim result == (size_of(@added[@released.size..]) >= 128 * 1024 * 1024)
+
+  @bytes >= max_bytes
+}
 
 pub fn Backlog.next_due(self) -> MonotonicTime? {
   claim if @next() is some(entry) { result == entry.added_at + @delay } else { result is none }
@@ -77,6 +92,8 @@ pub fn Backlog.pop_due(edit self, now: MonotonicTime) -> Content? {
 }
 
 fn bytes_to_keep(content: Content) -> Int {
+  claim result == size_of_content(content)
+
   :notices(notices) = content else return 0
   notices.sum(
     each => bytes_per_notice + if each is :effect(effect) { effect.label.size } else { 0 }

@@ -21,7 +21,27 @@ pub type Channel {
   followers: Followers,
   join_count: Int = 0,
   has_host: Bool = true,
+  ending: Entry? = none,  // the stream's last entry, once that has been added
+  events: ProofOnly<List<Entry>> = proof_only([]),  // all that was published, even if it's left out
 }
+  // The stream has no gap. It ends with `end` only if it has the whole of a finished game, and
+  // otherwise with an overflow, at the time of the first event that's left out.
+  claim if @ending is some(last) {
+    kept = @backlog.added.size - 1
+    0 <= kept <= @events.size
+      and @backlog.added == @events[..kept] + [last]
+      and match last.content {
+        :end => kept == @events.size and not @has_host
+        :overflow => kept < @events.size and last.added_at == @events[kept].added_at
+        :notices(_) => false
+      }
+  } else {
+    @has_host and @backlog.added == @events
+  }
+
+  claim every event in @events { event.content is :notices(_) }
+  claim @backlog.delay > 0s or not @has_overflowed()
+
   // Followers are told what the backlog has released, in order, and nothing else.
   claim @followers.told == @backlog.released.map(entry => entry.content)
   claim @followers.outbox.max_bytes == 1024 * 1024 * if @backlog.delay > 0s { 144 } else { 16 }
@@ -35,10 +55,13 @@ type Followers {
   claim @outbox.added.size == @told.size
     and every i, content in @told { is_written_as(content, @outbox.added[i]) }
 
+pub fn Channel.has_overflowed(self) -> Bool { @ending is some(last) and last.content is :overflow }
+
 spec fn is_written_as(content: Content, chunk: Chunk) -> Bool {
   match content {
     :notices(notices) => chunk.bytes == lines.written(notices)
     :end => chunk.bytes == "end\n"
+    :overflow => chunk.bytes == "error overflow\n"
   }
 }
 
@@ -61,6 +84,7 @@ fn Followers.tell(edit self, content: Content) {
       Frozen.of(lines.of_notices(notices))
     }
     :end => Frozen.of("end\n")
+    :overflow => Frozen.of("error overflow\n")
   }
 
   @outbox.add(chunk)
@@ -86,7 +110,7 @@ pub fn Channel.visit_tables(edit self, edit visitor: Visitor) {
 
 pub fn Channel.is_abandoned(self) -> Bool { not @has_host and @followers.outbox.places.is_empty() }
 
-fn Channel.has_ended(self) -> Bool { not @has_host and @backlog.is_empty() }
+fn Channel.has_ended(self) -> Bool { @ending is not none and @backlog.is_empty() }
 
 fn Channel.release_due(edit self, now: MonotonicTime) {
   claim @backlog.added == old @backlog.added and @has_host == old @has_host
@@ -97,37 +121,58 @@ fn Channel.release_due(edit self, now: MonotonicTime) {
 
 // ## The host's side
 
+// If the backlog is full, the stream ends here. Waiting for room would freeze the game, and going
+// on once there's room would leave a gap.
 pub fn Channel.publish(edit self, notices: Frozen<List<Notice>>, now: MonotonicTime) {
-  claim @backlog.added == old @backlog.added + [Entry { added_at: now, content: :notices(notices) }]
+  require @has_host
+  claim @has_published(old self, notices, now)
+  claim @events == old @events + [Entry { added_at: now, content: :notices(notices) }]
   claim @backlog.has_released_what_is_due(old @backlog, now)
 
-  @backlog.push(:notices(notices), now)
-  @release_due(now)
+  @release_due(now)  // What's due doesn't count toward the limit.
+  @events = proof_only(@events + [Entry { added_at: now, content: :notices(notices) }])
+  if @ending is not none { return }
+  if @backlog.delay > 0s and @backlog.is_full() {
+    @ending = Entry { added_at: now, content: :overflow }
+    @backlog.push(:overflow, now)
+  } else {
+    @backlog.push(:notices(notices), now)
+    @release_due(now)
+  }
 }
 
-// Returns how long the host should wait before it asks again, or none if there's room for an event.
-pub fn Channel.make_room(edit self, now: MonotonicTime) -> Duration? {
-  // A full backlog is never emptied early.
-  claim @backlog.added == old @backlog.added
-    and @backlog.has_released_what_is_due(old @backlog, now)
-
-  @release_due(now)
-  if @backlog.is_full() { (try @backlog.next_due()) - now } else { none }
+// The stream has gained the event, unless 128 MiB of it is still held back or it has overflowed
+// before.
+pub spec fn Channel.has_published(
+  self,
+  before: Channel,
+  notices: Frozen<List<Notice>>,
+  now: MonotonicTime,
+) -> Bool {
+  earlier = before.backlog.added
+  if before.has_overflowed() { return @backlog.added == earlier }
+  waiting = earlier[min(@backlog.released.size, earlier.size)..]
+  is_full = before.backlog.delay > 0s and backlog.size_of(waiting) >= 128 * 1024 * 1024
+  content: Content = if is_full { :overflow } else { :notices(notices) }
+  @backlog.added == earlier + [Entry { added_at: now, content }]
 }
 
 // The end of the game is delayed too, so a host that leaves doesn't hurry the stream. This runs in
 // a cleanup, which mustn't run out of memory, so it leaves the followers to release what's due.
 pub fn Channel.close(edit self, now: MonotonicTime) {
   claim if old @has_host {
-    @backlog.added == old @backlog.added + [Entry { added_at: now, content: :end }]
+    @backlog.added
+        == old @backlog.added
+          + if (old self).has_overflowed() { [] } else { [Entry { added_at: now, content: :end }] }
       and @backlog.released == old @backlog.released
       and @backlog.delay == old @backlog.delay
   } else {
     identical(self, old self)
   }
 
-  if not @has_host { return }
   @has_host = false
+  if @ending is not none { return }
+  @ending = Entry { added_at: now, content: :end }
   @backlog.push(:end, now)
 }
 
@@ -138,10 +183,16 @@ pub fn Channel.join(edit self, now: MonotonicTime) -> (FollowerId, Text) {
   claim @backlog.added == old @backlog.added
     and @backlog.has_released_what_is_due(old @backlog, now)
 
+  // Once an overflow is due, a newcomer is told of nothing else.
+  claim if @has_overflowed() and @backlog.released == @backlog.added {
+    result.1 == "error overflow\n"
+  }
+
   @release_due(now)
   @join_count += 1
   follower = FollowerId(@join_count)
   @followers.outbox.join(follower)
+  if @has_ended() and @has_overflowed() { return (follower, "error overflow\n") }
   recap = lines.of_notices(@followers.so_far.recap())
   (follower, "{@greeting[..]}{recap}ready\n{if @has_ended() { "end\n" } else { "" }}")
 }
@@ -159,7 +210,7 @@ pub fn Channel.collect(edit self, follower: FollowerId, now: MonotonicTime) -> D
 
   // A follower that keeps up isn't sent away while any of the game is still delayed or unsent.
   claim if result.is_last and not @followers.outbox.has_cut_off(follower) {
-    not @has_host
+    (not @has_host or @has_overflowed())
       and @backlog.released == @backlog.added
       and @followers.outbox.owed_to(follower).is_empty()
   }

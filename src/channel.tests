@@ -15,15 +15,44 @@ fn downpour() -> Frozen<List<Notice>> {
   Frozen.of([Notice.effect(Effect { at: tile(0, 0), source: none, label: "z".repeat(1 << 20) })])
 }
 
-test "a full backlog holds the host up until its oldest notices are released" {
+// One event that counts for exactly this much of the limit.
+fn event_of_size(bytes: Size) -> Frozen<List<Notice>> {
+  Frozen.of([
+    Notice.effect(Effect { at: tile(0, 0), source: none, label: "z".repeat(bytes - 256) }),
+  ])
+}
+
+test "a stream overflows just when 128 MiB of it isn't due yet" {
+  (bytes_short, later) = (each(0, 1), each(29_999ms, 30s))
   var channel = Channel("", 30s)
   start = Clock.monotonic()
-  channel.publish(rain(1), start)
-  channel.publish(rain((128 << 20) / (backlog.bytes_per_notice + "rain".size) - 1), start + 5s)
-  expect channel.make_room(start + 5s) is none
+  channel.publish(event_of_size((1 << 20) - bytes_short), start)
+  megabyte = event_of_size(1 << 20)
+  for _ in 0..127 { channel.publish(megabyte, start + 5s) }
+  expect not channel.has_overflowed()
+  channel.publish(megabyte, start + later)
+  expect channel.has_overflowed() == (bytes_short == 0 and later < 30s)
+}
+
+test "a stream with no delay never overflows" {
+  var channel = Channel("", 0s)
+  event = downpour()
+  for _ in 0..130 { channel.publish(event, Clock.monotonic()) }
+  expect not channel.has_overflowed()
+}
+
+test "a stream that has overflowed takes no more events, even once it has room" {
+  var channel = Channel("", 30s)
+  start = Clock.monotonic()
+  event = downpour()
+  for _ in 0..128 { channel.publish(event, start) }
   channel.publish(rain(1), start + 10s)
-  expect channel.make_room(start + 10s) == 20s
-  expect channel.make_room(start + 30s) is none
+  (follower, welcome) = channel.join(start + 35s)
+  channel.publish(rain(1), start + 35s)
+  channel.close(start + 36s)
+  expect welcome == "ready\n"
+  expect channel.drain(follower, start + 2m).map(chunk => chunk[..]).join("") == "error overflow\n"
+  expect channel.join(start + 2m).1 == "error overflow\n"
 }
 
 test "each notice is released once, as soon as its delay is up" (delay_ms: u8, gaps_ms: List<u8>) {
@@ -74,18 +103,15 @@ fn Channel.drain(edit self, follower: FollowerId, now: MonotonicTime) -> List<Ch
 }
 
 test "a spectator isn't cut off because a busy broker released a whole backlog at once" {
-  var channel = Channel("", 30s), count = 0
+  var channel = Channel("", 30s)
   start = Clock.monotonic()
   (follower, _) = channel.join(start)
   event = downpour()
-  while channel.make_room(start) is none {
-    channel.publish(event, start)
-    count += 1
-  }
-
+  for _ in 0..128 { channel.publish(event, start) }
+  expect channel.backlog.is_full()
   channel.close(start)
   expect channel.drain(follower, start + 31s).sum(chunk => chunk.size)
-    == count * lines.of_notices(event).size + "end\n".size
+    == 128 * lines.of_notices(event).size + "end\n".size
 }
 
 test "any burst that fits reaches a follower whole, and in few writes" (seed: u32) {

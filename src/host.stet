@@ -57,6 +57,8 @@ fn OpenChannel.token_line(self) -> Text {
 }
 
 pub fn serve(edit connection: Connection, setup: Setup) {
+  claim before play { hub.has_memory() }
+
   map = read_map(edit connection, setup) else return connection.send("error bad_map\n")
   if not config.has_memory_for_growth() { fail listener.EndReason.full }
   var hosted = Game(map, setup.teams)
@@ -74,36 +76,24 @@ pub fn serve(edit connection: Connection, setup: Setup) {
       continue
     }
 
-    wait_for_room(edit connection, channels)
+    end_if_out_of_memory(channels)
     connection.send("{play(edit hosted, channels, line)}\n")
     _ = tasks.yield_now()  // A burst of events mustn't keep followers and other games waiting.
   }
 }
 
-// A host that outruns the spectators' backlog is slowed down. Refusing its event would leave the
-// broker judging sight from an old world, and dropping it would leave a gap in the spectators'
-// stream.
-fn wait_for_room(edit connection: Connection, channels: [OpenChannel]) {
-  claim before Hub.make_room { hub.has_memory() }
-  claim if succeeds { hub.has_memory() }
+// Refusing just the event would leave the broker judging sight from an old world.
+fn end_if_out_of_memory(channels: [OpenChannel]) {
+  claim succeeds == hub.has_memory()
 
-  spectators = channels[channels.size - 1]
-  loop {
-    if not config.has_memory_for_growth() {
-      // All of them go, even if the first frees just enough, or the next game would be ended too.
-      shared_state.change(Shared, (state, tx) => {
-        for each in channels { state.discard(edit tx, each.token) }
-      })
+  if config.has_memory_for_growth() { return }
 
-      fail listener.EndReason.full
-    }
+  // All of them go, even if the first frees just enough, or the next game would be ended too.
+  shared_state.change(Shared, (state, tx) => {
+    for each in channels { state.discard(edit tx, each.token) }
+  })
 
-    pause = shared_state.change(Shared, (state, _) => state.make_room(spectators.token)) else return
-    connection.flush()
-    if listener.is_draining() { fail listener.EndReason.draining }
-    woken_by = connection.wait_for(hub.changes_to(spectators.token), min(pause, 1s), () => false)
-    if woken_by is :peer_closed { fail listener.EndReason.closed }
-  }
+  fail listener.EndReason.full
 }
 
 // Each view has its audience's channel, and has no notices left over.

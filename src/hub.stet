@@ -45,8 +45,9 @@ pub fn Hub.publish(edit self, edit tx: Tx, token: Str, notices: Frozen<List<Noti
   // The notices go to this token's channel, once, and to no other.
   claim notices.is_empty()
     or any Clock.monotonic() returned now {
-      @stream_of(token)
-        == (old self).stream_of(token) + [Entry { added_at: now, content: :notices(notices) }]
+      @channels.get(token) is some(after)
+        and (old @channels).get(token) is some(before)
+        and after.has_published(before, notices, now)
     }
 
   claim every other: Text {
@@ -56,12 +57,6 @@ pub fn Hub.publish(edit self, edit tx: Tx, token: Str, notices: Frozen<List<Noti
   if notices.is_empty() { return }
   @channels.at_to_edit(token).publish(notices, Clock.monotonic())
   tx.wake_all(changes_to(token))
-}
-
-pub fn Hub.make_room(edit self, token: Str) -> Duration? {
-  claim before Channel.make_room(_, now) { is_the_time(now) }
-
-  @channels.at_to_edit(token).make_room(Clock.monotonic())
 }
 
 pub fn Hub.close(edit self, edit tx: Tx, token: Str) {

@@ -18,7 +18,6 @@ claim never uses hub.Hub.publish except [host.play]
 claim never uses channel.Channel.publish except [hub.Hub.publish]
 
 // These callers are proved to check that there's memory.
-claim never uses hub.Hub.make_room except [host.wait_for_room]
 claim never uses hub.Hub.close except [host.close_channel]
 claim never uses hub.Hub.join except [follower.serve]
 

@@ -146,11 +146,9 @@ def hasty_host(pool):
 
 
 def full_backlog(_pool):
-    """The host is held up once 128 MiB is waiting, and other games go on."""
+    """A game goes on once 128 MiB is waiting, and so do others."""
     host = Host(["."], 86400, ["red"])
-    host.play([LONG_EFFECT] * ((128 << 20) // (256 + LONG_EFFECT.count("z")) + 1))
-    host.send([LONG_EFFECT])
-    assert select.select([host.socket], [], [], 0.5)[0] == []
+    host.play([LONG_EFFECT] * (2 * (128 << 20) // (256 + LONG_EFFECT.count("z"))))
     Host(["."], 86400, ["red"]).play([LONG_EFFECT])
 
     player = join(host.team_tokens[0])
@@ -159,7 +157,7 @@ def full_backlog(_pool):
 
 
 def draining_backlog(pool):
-    """A host that outruns the backlog goes on as it drains, and spectators miss nothing."""
+    """Spectators miss nothing of a long game that never has 128 MiB waiting."""
     host = Host(["." * 256], 3, ["red"])
     step_count = (128 << 20) // 256 * 3 // 2
     moves = [
@@ -168,9 +166,9 @@ def draining_backlog(pool):
     ]
     stream = ["appear a red pawn 0,0 0\n"] + [move + "\n" for move in moves]
     check = pool.submit(expect_stream, join(host.spectator_token), stream)
-    start = time.monotonic()
-    host.play(["spawn a red pawn 0,0 0"] + moves)
-    assert time.monotonic() - start >= 3
+    host.play(["spawn a red pawn 0,0 0"] + moves[:8192])
+    time.sleep(3)
+    host.play(moves[8192:])
     host.close()
     check.result()
 

@@ -108,7 +108,21 @@ pub fn Channel.visit_tables(edit self, edit visitor: Visitor) {
   @followers.outbox.visit_tables(edit visitor)
 }
 
-pub fn Channel.is_abandoned(self) -> Bool { not @has_host and @followers.outbox.places.is_empty() }
+pub fn Channel.is_unwatched(self) -> Bool { not @has_host and @followers.outbox.places.is_empty() }
+
+// When the stream's last line is due, if that's known yet.
+pub fn Channel.ends_at(self) -> MonotonicTime? { (try @ending).added_at + @backlog.delay }
+
+// Whether its token has stopped working.
+pub fn Channel.has_expired(self, now: MonotonicTime) -> Bool {
+  claim result
+    == (not @has_host
+      and @followers.outbox.places.is_empty()
+      and @backlog.added.last() is some(last)
+      and @backlog.is_due(last, now))
+
+  @is_unwatched() and @ending is some(last) and now - last.added_at >= @backlog.delay
+}
 
 fn Channel.has_ended(self) -> Bool { @ending is not none and @backlog.is_empty() }
 

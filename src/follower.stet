@@ -9,7 +9,7 @@ import ./places { FollowerId }
 unique type Follower { token: Text, id: FollowerId } cleanup leave(token, id)
 
 fn leave(token: Str, id: FollowerId) {
-  shared_state.change(Shared, (state, _) => state.leave(token, id))
+  shared_state.change(Shared, (state, tx) => state.leave(edit tx, token, id))
 }
 
 pub fn serve(edit connection: Connection, token: Str) {

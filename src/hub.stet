@@ -1,5 +1,5 @@
 // What the connections share: a channel for each audience of each game, found by its token.
-import shared_state { SharedState, Table, Tx, Visitor }
+import shared_state { PriorityQueue, SharedState, Table, Tx, Visitor }
 import tasks
 import server/config
 import ./backlog { Entry }
@@ -8,13 +8,23 @@ import ./notice { Notice }
 import ./places { FollowerId }
 
 const channel_changed = tasks.Notify.new()
+pub const left_unwatched: tasks.Notify = tasks.Notify.new()
 
 pub shared port Shared = SharedState<Hub>
 
-pub type Hub { channels: Table<Text, Channel> = Table() }
+pub type Hub {
+  channels: Table<Text, Channel> = Table(),
+
+  // The token of each unwatched channel, by when its stream ends. A token stays here when someone
+  // joins with it, so its channel has to be looked at again before it's dropped.
+  endings: PriorityQueue<(MonotonicTime, Text)> = PriorityQueue(),
+  is_in_endings: Table<Text, Bool> = Table(),
+}
 
 fn Hub.visit_tables(edit self, edit visitor: Visitor) {
   @channels.visit_with_rows(edit visitor, Channel.visit_tables)
+  @endings.visit(edit visitor)
+  @is_in_endings.visit(edit visitor)
 }
 
 pub fn new() -> SharedState<Hub> { shared_state.new(Hub {}, Hub.visit_tables) }
@@ -65,7 +75,7 @@ pub fn Hub.close(edit self, edit tx: Tx, token: Str) {
   edit closing = @channels.get_to_edit(token) else return  // A cleanup may run twice.
   closing.close(Clock.monotonic())
   tx.wake_all(changes_to(token))
-  @remove_if_abandoned(token)
+  @expire_if_unwatched(edit tx, token)
 }
 
 // Gives a channel's memory back at once, along with whatever it had yet to send.
@@ -76,12 +86,17 @@ pub fn Hub.discard(edit self, edit tx: Tx, token: Str) {
 
 // ## For followers
 
-// Returns none if no channel has this token.
+// Returns none if the token doesn't work.
 pub fn Hub.join(edit self, token: Str) -> (FollowerId, Text)? {
   claim before Channel.join(_, now) { is_the_time(now) }
+  claim (result is not none)
+    == ((old @channels).get(token) is some(found)
+      and last Clock.monotonic() returned now
+      and not found.has_expired(now))
 
   edit joined = @channels.get_to_edit(token) else return none
-  joined.join(Clock.monotonic())
+  now = Clock.monotonic()
+  if joined.has_expired(now) { none } else { joined.join(now) }
 }
 
 pub fn Hub.has_news(self, token: Str, follower: FollowerId, next_due: MonotonicTime?) -> Bool {
@@ -97,13 +112,44 @@ pub fn Hub.collect(edit self, token: Str, follower: FollowerId) -> Delivery? {
   followed.collect(follower, Clock.monotonic())
 }
 
-pub fn Hub.leave(edit self, token: Str, follower: FollowerId) {
+pub fn Hub.leave(edit self, edit tx: Tx, token: Str, follower: FollowerId) {
   edit left = @channels.get_to_edit(token) else return  // It's discarded, or a cleanup ran twice.
   left.leave(follower)
-  @remove_if_abandoned(token)
+  @expire_if_unwatched(edit tx, token)
 }
 
-// Nothing outlives the connections that use it, so hosting again and again can't fill the broker.
-fn Hub.remove_if_abandoned(edit self, token: Str) {
-  if @channels.at(token).is_abandoned() { @channels.remove(token) }
+// ## Channels that nobody is connected to
+
+// Removes such a channel now if its last line is due, and otherwise arranges to do it then.
+fn Hub.expire_if_unwatched(edit self, edit tx: Tx, token: Str) {
+  claim every each: Text {
+    identical(@channels.get(each), (old @channels).get(each))
+      or (not @channels.has(each)
+        and (old @channels).get(each) is some(gone)
+        and last Clock.monotonic() returned now
+        and gone.has_expired(now))
+  }
+
+  left = @channels.at(token)
+  if left.has_expired(Clock.monotonic()) { return @channels.remove(token) }
+  if left.is_unwatched() and left.ends_at() is some(due) and not @is_in_endings.has(token) {
+    @endings.push((due, token))
+    @is_in_endings.put(token, true)
+    tx.wake_all(left_unwatched)
+  }
+}
+
+pub fn Hub.next_unwatched_ending(self) -> MonotonicTime? { (try @endings.first()).0 }
+
+pub fn Hub.drop_next_unwatched(edit self) {
+  claim every each: Text {
+    identical(@channels.get(each), (old @channels).get(each))
+      or (not @channels.has(each)
+        and (old @channels).get(each) is some(gone)
+        and gone.is_unwatched())
+  }
+
+  (_, token) = @endings.pop() else return
+  @is_in_endings.remove(token)
+  if @channels.get(token) is some(found) and found.is_unwatched() { @channels.remove(token) }
 }

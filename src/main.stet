@@ -10,6 +10,7 @@ import ./channel
 import ./follower
 import ./host
 import ./hub { Shared }
+import ./memory
 import ./privacy  // so that a release proves it
 import ./talk
 
@@ -36,6 +37,7 @@ fn main() {
       port => Console.line("listening on {address.line_with_port(port)}"),
       connection => talk.handle_connection(edit connection),
       talk.send_goodbye,
+      background: memory.expire_games,
     )
     if not has_listened { tasks.quit(1) }
   }

@@ -301,12 +301,16 @@ test "notices alternate for players who join while the host is sending" with sce
 
 // Expects `expected` to be the next thing that arrives, 90 seconds after `sent_at_ms`.
 fn expect_delayed(connection: Str, sent_at_ms: Int, expected: Str) {
+  expect_arrival(connection, sent_at_ms + 90_000, expected)
+}
+
+fn expect_arrival(connection: Str, due_at_ms: Int, expected: Str) {
   reply = write_bytes(connection, "", 10m)
   expect reply.bytes().utf8_lossy() == expected
 
   // A read waits for more.
   arrived_at_ms = checkpoint().at - if reply.is_closed() { 0 } else { 100 }
-  expect 90_000 <= arrived_at_ms - sent_at_ms < 90_100
+  expect 0 <= arrived_at_ms - due_at_ms < 100
 }
 
 test "spectators get everything after the delay, even once the host has left" with scenarios {
@@ -365,6 +369,84 @@ test "a shutdown doesn't release the spectators' stream early" with scenarios {
     expect join("fan", start_guard_and_spy().spectators) == "ready\n"
     send_sigterm()
     expect_last_words("fan", "", "error shutdown\n")
+  })
+}
+
+// ## The spectators' token, once the host has left
+
+// A game with a delay of 60 seconds, whose one unit was spawned at second 0.
+data Corridor { red: Text, spectators: Text, start_ms: Int }
+
+const a_appears = "appear a red k 0,0 1\n"
+
+// The host moves its unit at second 10, and leaves at 20.
+fn play_corridor() -> Corridor {
+  reply = send("host", "host 3 1 60 red\n...\n")
+  ["team", "red", red, "spectators", spectators, "ok"] =
+    reply.words().list() else panic("the game didn't open")
+  game = Corridor { red, spectators, start_ms: checkpoint().at }
+  play(["spawn a red k 0,0 1"])
+  game.wait_until(10)
+  play(["move a 1,0"])
+  game.wait_until(20)
+  close("host")
+  game
+}
+
+fn Corridor.ms_past(self, second: Int) -> Int { checkpoint().at - @start_ms - second * 1000 }
+
+fn Corridor.wait_until(self, second: Int) { wait(Duration.from_ms(-@ms_past(second))) }
+
+fn Corridor.join_at(self, second: Int, recap: Str) {
+  @wait_until(second)
+  expect send("fan", "join {@spectators}\n")
+    == "welcome spectator 60\nteams red\nmap 3 1\nrow ...\n{recap}ready\n"
+}
+
+// Expects `expected` to be the next thing that the spectator gets, at the start of that second.
+fn Corridor.expect_at(self, second: Int, expected: Str) {
+  expect_arrival("fan", @start_ms + second * 1000, expected)
+}
+
+test "the first spectator may come after the host has left" with scenarios {
+  with_broker(() => {
+    game = play_corridor()
+    game.join_at(30, recap: "")
+    game.expect_at(60, a_appears)
+    game.expect_at(70, "move a 1,0\n")
+    game.expect_at(80, "end\n")
+    expect_last_words("late-fan", "join {game.spectators}\n", "error bad_token\n")
+  })
+}
+
+test "the only spectator may drop out and come back for the ending" with scenarios {
+  with_broker(() => {
+    game = play_corridor()
+    game.join_at(30, recap: "")
+    game.expect_at(60, a_appears)
+    game.wait_until(62)
+    close("fan")
+    game.join_at(65, recap: a_appears)
+    game.expect_at(70, "move a 1,0\n")
+    game.expect_at(80, "end\n")
+  })
+}
+
+test "an unused spectators' token works until just before `end` is due" with scenarios {
+  with_broker(() => {
+    game = play_corridor()
+    game.join_at(79, recap: "appear a red k 1,0 1\n")
+    game.expect_at(80, "end\n")
+  })
+}
+
+test "an unused token stops working once its last line is due" with scenarios {
+  with_broker(() => {
+    game = play_corridor()
+    game.wait_until(30)
+    expect_last_words("red", "join {game.red}\n", "error bad_token\n")
+    game.wait_until(81)
+    expect_last_words("fan", "join {game.spectators}\n", "error bad_token\n")
   })
 }
 

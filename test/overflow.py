@@ -78,6 +78,19 @@ def overflow(pool):
     game.expect_refusal(111, "bad_token")
 
 
+def overflow_without_host(_pool):
+    """A spectator who comes after the host has left gets the same, and no `end`."""
+    game = Game()
+    sent = game.fill() + [game.play(5, "move a 2,0", "error overflow")]
+    game.leave(10)
+    game.wait_until(30)
+    spectator = Client(f"join {game.host.spectator_token}")
+    greeting = [f"welcome spectator {DELAY}", "teams red", "map 3 1", "row ..."]
+    assert list(spectator.lines_before("ready")) == greeting
+    expect_delayed(read_with_times(spectator), sent)
+    game.expect_refusal(66, "bad_token")
+
+
 def no_overflow(pool):
     """An event that's refused, or told to nobody, needs no room."""
     game = Game()
@@ -95,7 +108,8 @@ def no_overflow(pool):
 
 
 def side_by_side(pool):
-    for game in [pool.submit(check, pool) for check in [overflow, no_overflow]]:
+    checks = [overflow, overflow_without_host, no_overflow]
+    for game in [pool.submit(check, pool) for check in checks]:
         game.result()
 
 

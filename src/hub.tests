@@ -1,0 +1,67 @@
+import ./memory
+
+type Which = Int where 0 <= it < 3
+
+type Step = open(delay_seconds: u8) | close(Which) | join(Which) | leave(Which) | wait(seconds: u8)
+
+// What decides whether a token works. `ends_at` is none until the host has left.
+data ModelGame {
+  token: Text,
+  delay: Duration,
+  ends_at: MonotonicTime?,
+  fans: List<FollowerId> = [],
+}
+
+fn ModelGame.is_kept(self) -> Bool {
+  ends_at = @ends_at else return true
+  not @fans.is_empty() or Clock.monotonic() < ends_at
+}
+
+fn take_step(edit games: List<ModelGame>, step: Step) {
+  match step {
+    :open(seconds) => {
+      game = ModelGame {
+        token: "{games.size}",
+        delay: Duration.from_seconds(seconds),
+        ends_at: none,
+      }
+
+      shared_state.change(Shared, (state, _) => state.open(game.token, Channel("", game.delay)))
+      games.insert(0, game)
+    }
+    :close(which) => if edit games.get(which) is some(game) {
+      shared_state.change(Shared, (state, tx) => state.close(edit tx, game.token))
+      if game.ends_at is none { game.ends_at = Clock.monotonic() + game.delay }
+    }
+    :join(which) => if edit games.get(which) is some(game) {
+      joined = shared_state.change(Shared, (state, _) => state.join(game.token))
+      expect (joined is not none) == game.is_kept()
+      if joined is some((fan, _)) { game.fans.push(fan) }
+    }
+    :leave(which) => if edit games.get(which) is some(game) and game.fans.pop() is some(fan) {
+      shared_state.change(Shared, (state, tx) => state.leave(edit tx, game.token, fan))
+    }
+    :wait(seconds) => _ = tasks.sleep(Duration.from_seconds(seconds) + 1ms)
+  }
+}
+
+fn kept_tokens() -> List<Text> {
+  shared_state.read(Shared, state => state.channels.keys().sorted())
+}
+
+test "a channel is kept just as long as its token works" (steps: List<Step>) with Shared = new() {
+  tasks.cancel_when(() => {
+    var games = List<ModelGame>()
+    for step in steps {
+      take_step(edit games, step)
+      expect kept_tokens() == games.filter(game => game.is_kept()).map(game => game.token).sorted()
+      expect shared_state.read(Shared, state => state.endings.size()) <= kept_tokens().size
+    }
+  }, memory.expire_games)
+}
+
+test "a token stops working on time, even if its channel is dropped late" (steps: List<Step>)
+    with Shared = new() {
+  var games = List<ModelGame>()
+  for step in steps { take_step(edit games, step) }
+}

@@ -1,9 +1,9 @@
 // A player's or a spectator's connection, which only listens to the channel that its token names.
 import shared_state
-import server/config
 import server/listener { Connection }
 import ./channel { Delivery }
 import ./hub { Shared }
+import ./memory
 import ./places { FollowerId }
 
 unique type Follower { token: Text, id: FollowerId } cleanup leave(token, id)
@@ -15,7 +15,7 @@ fn leave(token: Str, id: FollowerId) {
 pub fn serve(edit connection: Connection, token: Str) {
   claim before hub.Hub.join { hub.has_memory() }
 
-  if not config.has_memory_for_growth() { fail listener.EndReason.full }
+  if not memory.make_room() { fail listener.EndReason.full }
   (id, welcome) = shared_state.change(Shared, (state, _) => state.join(token))
     else return connection.send("error bad_token\n")
   follower = Follower { token, id }

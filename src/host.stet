@@ -4,12 +4,12 @@ import codec
 import cores
 import shared_state
 import tasks
-import server/config
 import server/listener { Connection }
 import ./channel { Channel }
 import ./game { Event, Game, Refusal }
 import ./hub { Hub, Shared }
 import ./lines
+import ./memory
 import ./notice { Notice }
 import ./report
 import ./requests { Setup }
@@ -25,7 +25,7 @@ unique type OpenChannel { audience: Audience, token: Text } cleanup close_channe
 fn close_channel(token: Str) {
   claim before Hub.close { hub.has_memory() }
 
-  if config.has_memory_for_growth() {
+  if memory.make_room() {
     shared_state.change(Shared, (state, tx) => state.close(edit tx, token))
   } else {
     shared_state.change(Shared, (state, tx) => state.discard(edit tx, token))
@@ -60,7 +60,7 @@ pub fn serve(edit connection: Connection, setup: Setup) {
   claim before play { hub.has_memory() }
 
   map = read_map(edit connection, setup) else return connection.send("error bad_map\n")
-  if not config.has_memory_for_growth() { fail listener.EndReason.full }
+  if not memory.make_room() { fail listener.EndReason.full }
   var hosted = Game(map, setup.teams)
   channels = hosted.views.map(view => open_channel(view.audience, setup, map))
   connection.send("{channels.map(each => each.token_line()).join("")}ok\n")
@@ -86,7 +86,7 @@ pub fn serve(edit connection: Connection, setup: Setup) {
 fn end_if_out_of_memory(channels: [OpenChannel]) {
   claim succeeds == hub.has_memory()
 
-  if config.has_memory_for_growth() { return }
+  if memory.make_room() { return }
 
   // All of them go, even if the first frees just enough, or the next game would be ended too.
   shared_state.change(Shared, (state, tx) => {

@@ -5,6 +5,7 @@
 import cli
 import net
 import tasks
+import server/config
 import server/listener
 import ./channel
 import ./follower
@@ -21,6 +22,9 @@ claim never uses channel.Channel.publish except [hub.Hub.publish]
 // These callers are proved to check that there's memory.
 claim never uses hub.Hub.close except [host.close_channel]
 claim never uses hub.Hub.join except [follower.serve]
+
+// Nobody is turned away for lack of memory until the unwatched games have been dropped.
+claim never uses config.has_memory_for_growth except [memory.make_room]
 
 data Options is cli.Cli {
   listen: net.Address,  // where hosts, players and spectators connect

@@ -1,5 +1,6 @@
 // These run the real main on a simulated network and clock.
 import random
+import runtime
 import tasks
 import server/scenarios { checkpoint, close, send_sigterm, wait, write_bytes }
 import ./game { Event }
@@ -447,6 +448,24 @@ test "an unused token stops working once its last line is due" with scenarios {
     expect_last_words("red", "join {game.red}\n", "error bad_token\n")
     game.wait_until(81)
     expect_last_words("fan", "join {game.spectators}\n", "error bad_token\n")
+  })
+}
+
+test "a shortage of memory drops a finished game, unless it's watched" with scenarios {
+  is_watched = each(true, false)
+  with_broker(() => {
+    game = play_corridor()
+    game.join_at(30, recap: "")
+    if not is_watched { close("fan") }
+    game.wait_until(40)
+    runtime.simulate_memory_shortage(true)
+    expect_last_words("newcomer", each("join nobody\n", "host 1 1 0 red\n.\n"), "error full\n")
+    runtime.simulate_memory_shortage(false)
+    if is_watched {
+      game.expect_at(60, a_appears)
+    } else {
+      expect_last_words("fan", "join {game.spectators}\n", "error bad_token\n")
+    }
   })
 }
 

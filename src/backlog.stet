@@ -67,6 +67,17 @@ pub fn Backlog.next_due(self) -> MonotonicTime? {
   (try @pending.first()).added_at + @delay
 }
 
+pub fn Backlog.bytes_due(self, now: MonotonicTime) -> Size {
+  var bytes = 0
+  for i in 0..@pending.size() {
+    entry = @pending.at(i)
+    if now - entry.added_at < @delay { break }
+    bytes += bytes_to_keep(entry.content)
+  }
+
+  bytes
+}
+
 pub fn Backlog.push(edit self, take content: Content, now: MonotonicTime) {
   claim @added == old @added + [Entry { added_at: now, content }] and @released == old @released
 

@@ -126,6 +126,12 @@ pub fn Channel.has_expired(self, now: MonotonicTime) -> Bool {
 
 fn Channel.has_ended(self) -> Bool { @ending is not none and @backlog.is_empty() }
 
+// A release frees nothing until it's committed. Meanwhile it holds the followers' lines, and a
+// draft of each table that it edits.
+pub fn Channel.bytes_to_release(self, now: MonotonicTime) -> Size {
+  if @followers.outbox.places.is_empty() { 0 } else { 2 * @backlog.bytes_due(now) }
+}
+
 fn Channel.release_due(edit self, now: MonotonicTime) {
   claim @backlog.added == old @backlog.added and @has_host == old @has_host
   claim @backlog.has_released_what_is_due(old @backlog, now)

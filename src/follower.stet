@@ -23,6 +23,8 @@ pub fn serve(edit connection: Connection, token: Str) {
   _ = take welcome                   // It can be 200 KB, and the connection may last for hours.
   connection.idle_timeout = forever  // TCP keepalive drops a dead follower.
   loop {
+    due_bytes = memory.bytes_to_release(token)
+    if due_bytes > 0 { _ = memory.make_room(due_bytes) }
     Delivery { text, is_last, next_due } = shared_state.change(
       Shared,
       (state, _) => state.collect(token, follower.id),

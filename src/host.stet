@@ -2,6 +2,7 @@
 // game lasts as long as it does.
 import codec
 import cores
+import runtime
 import shared_state
 import tasks
 import server/listener { Connection }
@@ -18,6 +19,8 @@ import ./world { Audience }
 
 // Steps times units. Below this, copying the game to another thread costs more than it saves.
 pub const long_move_work = 8000
+
+const max_bytes_per_notice = 400  // to work one out and publish it, with the longest names
 
 // However the host's connection ends, dropping this closes the channel.
 unique type OpenChannel { audience: Audience, token: Text } cleanup close_channel(token)
@@ -76,17 +79,31 @@ pub fn serve(edit connection: Connection, setup: Setup) {
       continue
     }
 
-    end_if_out_of_memory(channels)
-    connection.send("{play(edit hosted, channels, line)}\n")
+    event = requests.parse_event(line)
+    room = reserve_room(channels, max_bytes_for(hosted, event))
+    reply = play(edit hosted, channels, event)
+    _ = take room
+    connection.send("{reply}\n")
     _ = tasks.yield_now()  // A burst of events mustn't keep followers and other games waiting.
   }
 }
 
-// Refusing just the event would leave the broker judging sight from an old world.
-fn end_if_out_of_memory(channels: [OpenChannel]) {
+// At each step, every unit may appear to every team.
+fn max_bytes_for(hosted: Game, event: Event?) -> Size {
+  step_count = if event is some(:move(_, path)) { path.size } else { 1 }
+  team_count = hosted.views.size - 1
+  step_count * (hosted.truth.units.by_name.size + 1) * team_count * max_bytes_per_notice
+}
+
+// Running out of memory partway through an event ends its game, so finished games make way first.
+// If memory is short even without them, this game is ended, since refusing just the event would
+// leave the broker judging sight from an old world.
+fn reserve_room(channels: [OpenChannel], event_bytes: Size) -> runtime.Reservation? {
   claim succeeds == hub.has_memory()
 
-  if memory.make_room() { return }
+  spectators = channels[channels.size - 1]
+  bytes = event_bytes + memory.bytes_to_release(spectators.token)
+  if memory.make_room(bytes) { return runtime.reserve(bytes) }
 
   // All of them go, even if the first frees just enough, or the next game would be ended too.
   shared_state.change(Shared, (state, tx) => {
@@ -104,7 +121,7 @@ spec fn is_served_by(hosted: Game, channels: [OpenChannel]) -> Bool {
 }
 
 // Applies one event, publishes what each audience may know of it, and returns the host's reply.
-fn play(edit hosted: Game, channels: [OpenChannel], line: [u8]) -> Text {
+fn play(edit hosted: Game, channels: [OpenChannel], parsed: Event?) -> Text {
   proved require is_served_by(hosted, channels)
   claim if succeeds { is_served_by(hosted, channels) }
 
@@ -112,7 +129,7 @@ fn play(edit hosted: Game, channels: [OpenChannel], line: [u8]) -> Text {
   // once.
   spec start = old hosted.truth.board
   claim if succeeds {
-    if requests.parse_event(line) is some(event) and start.accepts(event) {
+    if parsed is some(event) and start.accepts(event) {
       result == "ok"
         and identical(hosted.truth.board, start.after(event))
         and every each in channels { Hub.publish(token: each.token) called }
@@ -124,12 +141,12 @@ fn play(edit hosted: Game, channels: [OpenChannel], line: [u8]) -> Text {
 
   // A token is sent only what its own audience should be told of this line's event.
   claim before Hub.publish(_, _, token, notices) {
-    requests.parse_event(line) is some(event) and any each in channels {
+    parsed is some(event) and any each in channels {
       each.token == token and notices == report.of_event(start, each.audience, event)
     }
   }
 
-  event = requests.parse_event(line) else return "error bad_line"
+  event = parsed else return "error bad_line"
   batches = trim_without_stalling(edit hosted, event) catch Refusal(reason) {
     return "error {reason.name}"
   }

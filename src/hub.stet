@@ -45,6 +45,10 @@ spec fn Hub.stream_of(self, token: Str) -> [Entry] {
   if @channels.get(token) is some(found) { found.backlog.added } else { [] }
 }
 
+pub fn Hub.bytes_to_release(self, token: Str) -> Size {
+  if @channels.get(token) is some(found) { found.bytes_to_release(Clock.monotonic()) } else { 0 }
+}
+
 // ## For hosts
 
 pub fn Hub.open(edit self, token: Str, take opened: Channel) { @channels.put(token, opened) }

@@ -1,20 +1,34 @@
 // Gives back the memory of finished games that nobody is watching.
+import runtime
 import shared_state
 import tasks
 import server/config
 import ./hub { Hub, Shared }
 
-// Drops such games for as long as memory is short, and returns false if it still is.
-pub fn make_room() -> Bool {
+// Drops such games until there's room for `bytes` more, or none are left. Returns false if memory
+// is then short even without those bytes, which may be far more than the caller will need.
+pub fn make_room(bytes: Size = 0) -> Bool {
   claim result == hub.has_memory()
   claim result or last Hub.next_unwatched_ending returned none
 
-  while not config.has_memory_for_growth() {
-    if next_ending() is none { return false }
+  while not has_room_for(bytes) {
+    if next_ending() is none { return config.has_memory_for_growth() }
     shared_state.change(Shared, (state, _) => state.drop_next_unwatched())
   }
 
   true
+}
+
+// `reserve` also counts the connections' own memory, and what's set aside for long moves. It allows
+// up to an eighth of the limit more than a connection can count on.
+fn has_room_for(bytes: Size) -> Bool {
+  margin = if runtime.read(:memory_limit) is some(limit) { limit / 8 } else { 0 }
+  config.has_memory_for_growth(bytes) and runtime.reserve(bytes + margin) is not none
+}
+
+// What the next change to this token's channel needs in order to release what has fallen due.
+pub fn bytes_to_release(token: Str) -> Size {
+  shared_state.read(Shared, state => state.bytes_to_release(token))
 }
 
 fn next_ending() -> MonotonicTime? {

@@ -199,35 +199,6 @@ def out_of_memory(_pool):
             assert Client(f"join {token}").reader.read() == "error bad_token\n"
 
 
-def finish_game(effect_count):
-    """Leaves a game that nobody watches, and returns its spectators' token."""
-    host = Host(["."], 86400, ["red"])
-    host.play(["effect 0,0 ? " + "z" * 1000] * effect_count)
-    host.socket.shutdown(socket.SHUT_WR)
-    assert host.reader.read() == ""
-    host.close()
-    return host.spectator_token
-
-
-def restarted_games(_pool):
-    """Finished games make way for live ones, but not if they're watched or there's room."""
-    live = Host(["."], 0, ["red"])
-    live.play(["spawn a red pawn 0,0 0"])
-    watched = finish_game(1)
-    spectator = join(watched)
-    tokens = []
-    for _ in range(50):
-        tokens.append(finish_game(5000))
-        player = join(live.team_tokens[0])
-        live.play([SHORT_EFFECT])
-        assert player.reader.readline() == SHORT_EFFECT + "\n"
-        player.close()
-    assert Client(f"join {tokens[0]}").reader.read() == "error bad_token\n"
-    for token in [watched] + tokens[-4:]:
-        join(token).close()
-    spectator.close()
-
-
 def out_of_connections(_pool):
     """Newcomers to a full broker are told so, and those who got in play on."""
     host = Host(["."], 0, ["red"])
@@ -289,5 +260,4 @@ if __name__ == "__main__":
     run([largest_event, many_followers, stalled_follower, hasty_host])
     run([full_backlog, draining_backlog])
     run([out_of_memory, out_of_connections], STET_MEMORY="64M")
-    run([restarted_games], STET_MEMORY="64M")
     run([stalled_crowd, unruly_followers], STET_MEMORY="128M")

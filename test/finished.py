@@ -1,0 +1,80 @@
+#!/usr/bin/env python3
+"""Fills the built broker's memory with finished games, which mustn't cost anyone a live one."""
+
+import socket
+import sys
+import time
+
+sys.dont_write_bytecode = True
+from largest import LONG_EFFECT, SHORT_EFFECT, Client, Host, expect_stream, join, largest_event, run
+
+
+def finish_game(effect_count):
+    """Leaves a game that nobody watches, and returns its spectators' token."""
+    host = Host(["."], 86400, ["red"])
+    host.play(["effect 0,0 ? " + "z" * 1000] * effect_count)
+    host.socket.shutdown(socket.SHUT_WR)
+    assert host.reader.read() == ""
+    host.close()
+    return host.spectator_token
+
+
+def restarted_games(_pool):
+    """Finished games make way for live ones, but not if they're watched or there's room."""
+    live = Host(["."], 0, ["red"])
+    live.play(["spawn a red pawn 0,0 0"])
+    watched = finish_game(1)
+    spectator = join(watched)
+    tokens = []
+    for _ in range(50):
+        tokens.append(finish_game(5000))
+        player = join(live.team_tokens[0])
+        live.play([SHORT_EFFECT])
+        assert player.reader.readline() == SHORT_EFFECT + "\n"
+        player.close()
+    assert Client(f"join {tokens[0]}").reader.read() == "error bad_token\n"
+    for token in [watched] + tokens[-4:]:
+        join(token).close()
+    spectator.close()
+
+
+def crowded_games(_pool):
+    """Finished games make way for the memory that hosts' own connections need."""
+    teams = [f"team-{i}" for i in range(16)]
+    spawns = [f"spawn {i:040} {teams[i % 16]} k {i % 250},{i // 250} 0" for i in range(1000)]
+    hosts = []
+    for _ in range(16):  # With no finished games, 19 fit.
+        for _ in range(4):
+            finish_game(500)
+        hosts.append(Host(["." * 256] * 256, 0, teams))
+        hosts[-1].play(spawns)
+    for host in hosts:
+        host.play([SHORT_EFFECT])
+        host.close()
+
+
+def large_release(_pool):
+    """Finished games make way for a backlog that falls due at once, whoever releases it."""
+    for last_events in [[], [SHORT_EFFECT]]:
+        host = Host(["."], 3, ["red"])
+        stalled = join(host.spectator_token)
+        events = [LONG_EFFECT] * 15_000
+        host.play(events)
+        due_at = time.monotonic() + 3
+        for _ in range(60):
+            finish_game(500)
+        time.sleep(max(0, due_at - time.monotonic()))
+        host.play(last_events)
+        host.close()
+        expect_stream(stalled, [event + "\n" for event in events + last_events])
+
+
+def largest_event_among_finished_games(pool):
+    for _ in range(65):
+        finish_game(5000)
+    largest_event(pool)
+
+
+if __name__ == "__main__":
+    run([restarted_games, crowded_games, large_release], STET_MEMORY="64M")
+    run([largest_event_among_finished_games], STET_MEMORY="512M")

@@ -30,4 +30,6 @@ None.
 - The spectators' token works at least until their last line is due. Apart from that, once the host has left, a token works only while someone is still connected with it, and then its memory is given back.
 - A shutdown ends every game, and spectators don't get what was still delayed.
 - A client that closes its sending side has left.
-- All games share the broker's memory. When that's nearly used up, games that have no host and no spectator are dropped, as many as it takes, starting with the one whose stream would end soonest. Their tokens get `error bad_token`. They also make way for the most that an event could need, which is about 400 MB for the largest. If that isn't enough, a host's next event ends its game with `error full`, and nobody can host or join. That game drops what it had yet to send, and its followers get `error full` in place of `end`. The same may happen to a game whose host leaves at such a time. If memory runs out altogether, or partway through an event, a connection may be reset with no error.
+- All games share the broker's memory. When that's nearly used up, games that have no host and no spectator are dropped, as many as it takes, starting with the one whose stream would end soonest. Their tokens get `error bad_token`. They also make way for the most that an event could need, which is taken as 400 MB for the largest.
+- Players who are still reading such a game go last, and only when someone would otherwise get `error full`. They get that in place of the rest.
+- If memory is nearly used up even without those games, a host's next event ends its game with `error full`, and nobody can host or join. That game drops what it had yet to send, and its followers get `error full` in place of `end`. The same may happen to a game whose host leaves at such a time. If memory runs out altogether, or partway through an event, a connection may be reset with no error.

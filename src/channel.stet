@@ -20,7 +20,8 @@ pub type Channel {
   pub readonly backlog: Backlog,
   followers: Followers,
   join_count: Int = 0,
-  has_host: Bool = true,
+  pub readonly has_host: Bool = true,
+  pub readonly spectators_token: Text? = none,  // of the same game, if this is a team's channel
   ending: Entry? = none,  // the stream's last entry, once that has been added
   events: ProofOnly<List<Entry>> = proof_only([]),  // all that was published, even if it's left out
 }
@@ -140,6 +141,8 @@ fn Channel.release_due(edit self, now: MonotonicTime) {
 }
 
 // ## The host's side
+
+pub fn Channel.link(edit self, spectators_token: Str) { @spectators_token = spectators_token }
 
 // If the backlog is full, the stream ends here. Waiting for room would freeze the game, and going
 // on once there's room would leave a gap.

@@ -66,6 +66,7 @@ pub fn serve(edit connection: Connection, setup: Setup) {
   if not memory.make_room() { fail listener.EndReason.full }
   var hosted = Game(map, setup.teams)
   channels = hosted.views.map(view => open_channel(view.audience, setup, map))
+  shared_state.change(Shared, (state, _) => state.link(channels.map(each => each.token)))
   connection.send("{channels.map(each => each.token_line()).join("")}ok\n")
 
   connection.idle_timeout = forever  // A turn may take hours. TCP keepalive drops a dead host.

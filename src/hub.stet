@@ -53,6 +53,12 @@ pub fn Hub.bytes_to_release(self, token: Str) -> Size {
 
 pub fn Hub.open(edit self, token: Str, take opened: Channel) { @channels.put(token, opened) }
 
+// The tokens are those of one game, and the last is the spectators'.
+pub fn Hub.link(edit self, tokens: [Text]) {
+  last = tokens.size - 1
+  for token in tokens[..last] { @channels.at_to_edit(token).link(tokens[last]) }
+}
+
 pub fn Hub.publish(edit self, edit tx: Tx, token: Str, notices: Frozen<List<Notice>>) {
   claim before Channel.publish(_, _, now) { is_the_time(now) }
 
@@ -122,9 +128,9 @@ pub fn Hub.leave(edit self, edit tx: Tx, token: Str, follower: FollowerId) {
   @expire_if_unwatched(edit tx, token)
 }
 
-// ## Channels that nobody is connected to
+// ## Finished games
 
-// Removes such a channel now if its last line is due, and otherwise arranges to do it then.
+// Removes an unwatched channel now if its last line is due, and otherwise arranges to do it then.
 fn Hub.expire_if_unwatched(edit self, edit tx: Tx, token: Str) {
   claim every each: Text {
     identical(@channels.get(each), (old @channels).get(each))
@@ -156,4 +162,16 @@ pub fn Hub.drop_next_unwatched(edit self) {
   (_, token) = @endings.pop() else return
   @is_in_endings.remove(token)
   if @channels.get(token) is some(found) and found.is_unwatched() { @channels.remove(token) }
+}
+
+// The token of a team whose players are all that's left of their game.
+pub fn Hub.find_stranded_team(self) -> Text? {
+  claim if result is some(token) { @channels.get(token) is some(found) and not found.has_host }
+
+  @channels.keys().first_where(token => {
+    team = @channels.at(token)
+    not team.has_host
+      and team.spectators_token is some(spectators)
+      and not @channels.has(spectators)
+  })
 }

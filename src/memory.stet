@@ -9,11 +9,23 @@ import ./hub { Hub, Shared }
 // is then short even without those bytes, which may be far more than the caller will need.
 pub fn make_room(bytes: Size = 0) -> Bool {
   claim result == hub.has_memory()
-  claim result or last Hub.next_unwatched_ending returned none
+  claim result
+    or (last Hub.next_unwatched_ending returned none and last Hub.find_stranded_team returned none)
 
   while not has_room_for(bytes) {
-    if next_ending() is none { return config.has_memory_for_growth() }
+    if next_ending() is none { return drop_stranded_teams() }
     shared_state.change(Shared, (state, _) => state.drop_next_unwatched())
+  }
+
+  true
+}
+
+// Players who are still reading a finished game lose the rest only if memory is short already.
+// Returns false if it still is.
+fn drop_stranded_teams() -> Bool {
+  while not config.has_memory_for_growth() {
+    token = shared_state.read(Shared, state => state.find_stranded_team()) else return false
+    shared_state.change(Shared, (state, tx) => state.discard(edit tx, token))
   }
 
   true

@@ -53,6 +53,23 @@ def crowded_games(_pool):
         host.close()
 
 
+def stalled_players(_pool):
+    """What a finished game holds for a stalled player goes too, unless it has a spectator."""
+    hosts = [Host(["."], 60, ["red"]), Host(["."], 0, ["red"])]
+    spectator = join(hosts[0].spectator_token)
+    players = []
+    for host, count in zip(hosts, [8000, 15_000]):
+        host.play(["spawn a red pawn 0,0 0"])
+        players.append(join(host.team_tokens[0]))
+        host.play([LONG_EFFECT] * count)
+        host.close()
+    finish_game(17_000)
+    assert Client(f"join {hosts[1].team_tokens[0]}").reader.read() == "error bad_token\n"
+    assert set(players[1].lines_before("error full")) == {LONG_EFFECT}
+    expect_stream(players[0], [LONG_EFFECT + "\n"] * 8000)
+    spectator.close()
+
+
 def large_release(_pool):
     """Finished games make way for a backlog that falls due at once, whoever releases it."""
     for last_events in [[], [SHORT_EFFECT]]:
@@ -77,4 +94,5 @@ def largest_event_among_finished_games(pool):
 
 if __name__ == "__main__":
     run([restarted_games, crowded_games, large_release], STET_MEMORY="64M")
+    run([stalled_players], STET_MEMORY="64M")
     run([largest_event_among_finished_games], STET_MEMORY="512M")

@@ -53,6 +53,7 @@ type Followers {
   told: ProofOnly<List<Content>> = proof_only([]),
 }
   claim @so_far.told == @told.flat_map(content => notices_in(content))
+  claim @outbox.is_within_limit()
   claim @outbox.added.size == @told.size
     and every i, content in @told { is_written_as(content, @outbox.added[i]) }
 
@@ -71,7 +72,7 @@ spec fn notices_in(content: Content) -> [Notice] {
 }
 
 fn Followers.tell(edit self, content: Content) {
-  claim @told == old @told + [content]
+  claim @told == old @told + [content] and @outbox.has_moved_nobody(old @outbox)
 
   @told = proof_only(@told + [content])
   chunk: Chunk = match content {
@@ -135,9 +136,14 @@ pub fn Channel.bytes_to_release(self, now: MonotonicTime) -> Size {
 
 fn Channel.release_due(edit self, now: MonotonicTime) {
   claim @backlog.added == old @backlog.added and @has_host == old @has_host
+  claim @followers.outbox.has_moved_nobody(old @followers.outbox)
   claim @backlog.has_released_what_is_due(old @backlog, now)
 
-  while @backlog.pop_due(now) is some(content) { @followers.tell(content) }
+  while @backlog.pop_due(now) is some(content) {
+    invariant @followers.outbox.has_moved_nobody(old @followers.outbox)
+
+    @followers.tell(content)
+  }
 }
 
 // ## The host's side
@@ -231,6 +237,8 @@ pub fn Channel.collect(edit self, follower: FollowerId, now: MonotonicTime) -> D
   claim @backlog.added == old @backlog.added
     and @backlog.has_released_what_is_due(old @backlog, now)
 
+  claim @has_delivered(old self, follower, result)
+
   // A follower that keeps up isn't sent away while any of the game is still delayed or unsent.
   claim if result.is_last and not @followers.outbox.has_cut_off(follower) {
     (not @has_host or @has_overflowed())
@@ -245,11 +253,40 @@ pub fn Channel.collect(edit self, follower: FollowerId, now: MonotonicTime) -> D
   Delivery { text: joined(chunks), is_last, next_due: @backlog.next_due() }
 }
 
+// A delivery is the next stretch of the follower's stream. But a follower that has been cut off
+// stays so, and is told just that.
+pub spec fn Channel.has_delivered(
+  self,
+  before: Channel,
+  follower: FollowerId,
+  delivery: Delivery,
+) -> Bool {
+  outbox = @followers.outbox
+  start = before.followers.outbox.places.all.get(follower) else return false
+  stop = outbox.places.all.get(follower) else return false
+  if outbox.has_cut_off(follower) {
+    delivery.text.bytes == "error too_slow\n" and delivery.is_last and stop == start
+  } else {
+    not before.followers.outbox.has_cut_off(follower)
+      and 0 <= start <= stop <= outbox.added.size
+      and delivery.text.bytes == bytes_of(outbox.added[start..stop])
+  }
+}
+
+spec fn bytes_of(chunks: [Chunk]) -> [u8] { chunks.flat_map(chunk => chunk.bytes) }
+
 // With a write for each event, a host could outrun any follower. A large chunk comes alone, and
 // isn't copied.
 fn joined(chunks: [Chunk]) -> Chunk {
+  claim result.bytes == bytes_of(chunks)
+
   if chunks is [only] { return only }
   var text = ""
-  for chunk in chunks { text.add(chunk) }
+  for i, chunk in chunks {
+    invariant text.bytes == bytes_of(chunks[..i])
+
+    text.add(chunk)
+  }
+
   Frozen.of(text)
 }

@@ -15,6 +15,11 @@ fn leave(token: Str, id: FollowerId) {
 pub fn serve(edit connection: Connection, token: Str) {
   claim before hub.Hub.join { hub.has_memory() }
 
+  // Nothing follows a last delivery, such as `error too_slow`.
+  claim before Connection.send {
+    every deliver returned delivery { not delivery.is_last }
+  }
+
   if not memory.make_room() { fail listener.EndReason.full }
   (id, welcome) = shared_state.change(Shared, (state, _) => state.join(token))
     else return connection.send("error bad_token\n")
@@ -23,13 +28,9 @@ pub fn serve(edit connection: Connection, token: Str) {
   _ = take welcome                   // It can be 200 KB, and the connection may last for hours.
   connection.idle_timeout = forever  // TCP keepalive drops a dead follower.
   loop {
-    due_bytes = memory.bytes_to_release(token)
-    if due_bytes > 0 { _ = memory.make_room(due_bytes) }
-    Delivery { text, is_last, next_due } = shared_state.change(
-      Shared,
-      (state, _) => state.collect(token, follower.id),
-    ) else fail listener.EndReason.full
-    connection.send(text.bytes)
+    invariant every deliver returned delivery { not delivery.is_last }
+
+    Delivery { is_last, next_due, .. } = deliver(edit connection, token, follower.id)
     if is_last { return }
 
     connection.mark_idle()
@@ -40,4 +41,20 @@ pub fn serve(edit connection: Connection, token: Str) {
     )
     if woken_by is :input { return connection.send("error only_host_sends\n") }
   }
+}
+
+fn deliver(edit connection: Connection, token: Str, id: FollowerId) -> Delivery {
+  // The follower is sent what it collected, once, and nothing else.
+  claim Connection.send.calls.size <= 1
+  claim if succeeds {
+    (last hub.Hub.collect(_, token, id) returned some(collected) and collected == result)
+      and any Connection.send(_, bytes) returned _ { bytes == result.text.bytes }
+  }
+
+  due_bytes = memory.bytes_to_release(token)
+  if due_bytes > 0 { _ = memory.make_room(due_bytes) }
+  delivery = shared_state.change(Shared, (state, _) => state.collect(token, id))
+    else fail listener.EndReason.full
+  connection.send(delivery.text.bytes)
+  delivery
 }

@@ -117,6 +117,13 @@ pub fn Hub.has_news(self, token: Str, follower: FollowerId, next_due: MonotonicT
 // Returns none if the channel has been discarded.
 pub fn Hub.collect(edit self, token: Str, follower: FollowerId) -> Delivery? {
   claim before Channel.collect(_, _, now) { is_the_time(now) }
+  claim if (old @channels).get(token) is some(before) {
+    result is some(delivery)
+      and @channels.get(token) is some(after)
+      and after.has_delivered(before, follower, delivery)
+  } else {
+    result is none
+  }
 
   edit followed = @channels.get_to_edit(token) else return none
   followed.collect(follower, Clock.monotonic())

@@ -32,6 +32,8 @@ pub type Outbox {
 
 spec fn cost_of(chunks: [Chunk]) -> Int { chunks.sum(chunk => chunk.size + bytes_per_chunk) }
 
+pub spec fn Outbox.is_within_limit(self) -> Bool { @bytes <= @max_bytes }
+
 // What has been added since the follower joined, and that it hasn't taken.
 pub spec fn Outbox.owed_to(self, follower: FollowerId) -> [Chunk] {
   if @places.all.get(follower) is some(place) { @added[place..] } else { [] }
@@ -47,6 +49,11 @@ spec fn Outbox.has_cut_off_fairly(self, before: Outbox) -> Bool {
     @has_cut_off(follower)
       == (before.has_cut_off(follower) or cost_of(@owed_to(follower)) > @max_bytes)
   }
+}
+
+// No follower has moved, and none that was cut off has been let back in.
+pub spec fn Outbox.has_moved_nobody(self, before: Outbox) -> Bool {
+  identical(@places, before.places) and @dropped >= before.dropped
 }
 
 spec fn Outbox.has_moved_only(self, follower: FollowerId, before: Outbox) -> Bool {
@@ -89,7 +96,7 @@ pub fn Outbox.has_more_for(self, follower: FollowerId) -> Bool {
 }
 
 pub fn Outbox.add(edit self, chunk: Chunk) {
-  claim @added == old @added + [chunk] and identical(@places, old @places)
+  claim @added == old @added + [chunk] and @has_moved_nobody(old self)
   claim cost_of(@chunks.items) <= @max_bytes
   claim @has_cut_off_fairly(old self)
 
@@ -102,6 +109,10 @@ pub fn Outbox.add(edit self, chunk: Chunk) {
 // Returns none if the follower has been cut off, since a gap would break the order of notices.
 pub fn Outbox.take_batch(edit self, follower: FollowerId) -> List<Chunk>? {
   claim (result is none) == (old self).has_cut_off(follower)
+  claim if (old self).is_within_limit() {
+    @is_within_limit() and (result is none) == @has_cut_off(follower)
+  }
+
   claim if result is none {
     identical(self, old self)
   } else {
@@ -114,6 +125,11 @@ pub fn Outbox.take_batch(edit self, follower: FollowerId) -> List<Chunk>? {
       and (not batch.is_empty() or @owed_to(follower).is_empty())
       and (batch.size == 1 or cost_of(batch) <= max_batch_bytes)
   }
+
+  claim (old @places).all.get(follower) is some(from)
+    and if result is some(batch) {
+      @places.all.get(follower) is some(to) and from <= to and batch == @added[from..to]
+    }
 
   start = @places.of(follower)
   if start < @dropped { return none }
@@ -134,7 +150,7 @@ pub fn Outbox.take_batch(edit self, follower: FollowerId) -> List<Chunk>? {
 
 // Drops chunks that every follower has taken, and any more that don't fit.
 fn Outbox.trim(edit self) {
-  claim @added == old @added and identical(@places, old @places) and @bytes <= @max_bytes
+  claim @added == old @added and @has_moved_nobody(old self) and @bytes <= @max_bytes
   claim @has_cut_off_fairly(old self)
 
   stop = @dropped + max_chunks_per_trim

@@ -130,6 +130,19 @@ def stalled_follower(pool):
     assert stalled.reader.read() == ""
 
 
+def stalled_player(_pool):
+    """A player who's cut off gets an unbroken start of its stream, an error, and no `end`."""
+    host = Host(["."], 60, ["red"])
+    host.play(["spawn a red pawn 0,0 0"])
+    player = join(host.team_tokens[0])
+    events = [f"effect 0,0 ? {i:01000}" for i in range(40_000)]
+    host.play(events)
+    host.close()
+    *lines, last = player.reader.readlines()
+    assert last == "error too_slow\n"
+    assert lines and lines == [event + "\n" for event in events[: len(lines)]]
+
+
 def hasty_host(pool):
     """A host that doesn't wait for its replies can't outrun followers who read all the time."""
     host = Host(["."], 0, ["red"])
@@ -257,7 +270,7 @@ def run(checks, **settings):
 
 
 if __name__ == "__main__":
-    run([largest_event, many_followers, stalled_follower, hasty_host])
+    run([largest_event, many_followers, stalled_follower, stalled_player, hasty_host])
     run([full_backlog, draining_backlog])
     run([out_of_memory, out_of_connections], STET_MEMORY="64M")
     run([stalled_crowd, unruly_followers], STET_MEMORY="128M")

@@ -433,6 +433,29 @@ test "the only spectator may drop out and come back for the ending" with scenari
   })
 }
 
+test "spectators who come and go as the host leaves all get the ending" with scenarios {
+  with_broker(() => {
+    token = host_game().spectators
+    play(["spawn spy blue thief 5,0 0"])
+    _ = simulate(
+      only: [],
+      () => tasks.all(
+        () => close("host"),
+        () => tasks.each_index(2, i => {
+          expect join("fan-{i}", token) == "ready\n"
+          close("fan-{i}")
+          expect join("fan-{i}", token) == "ready\n"
+        }),
+      ),
+    )
+
+    wait(2m)
+    for i in 0..2 {
+      expect_last_words("fan-{i}", "", "appear spy blue thief 5,0 0\nend\n")
+    }
+  })
+}
+
 test "an unused spectators' token works until just before `end` is due" with scenarios {
   with_broker(() => {
     game = play_corridor()

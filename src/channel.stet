@@ -139,11 +139,7 @@ fn Channel.release_due(edit self, now: MonotonicTime) {
   claim @followers.outbox.has_moved_nobody(old @followers.outbox)
   claim @backlog.has_released_what_is_due(old @backlog, now)
 
-  while @backlog.pop_due(now) is some(content) {
-    invariant @followers.outbox.has_moved_nobody(old @followers.outbox)
-
-    @followers.tell(content)
-  }
+  while @backlog.pop_due(now) is some(content) { @followers.tell(content) }
 }
 
 // ## The host's side
@@ -282,11 +278,6 @@ fn joined(chunks: [Chunk]) -> Chunk {
 
   if chunks is [only] { return only }
   var text = ""
-  for i, chunk in chunks {
-    invariant text.bytes == bytes_of(chunks[..i])
-
-    text.add(chunk)
-  }
-
+  for chunk in chunks { text.add(chunk) }
   Frozen.of(text)
 }

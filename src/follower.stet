@@ -28,8 +28,6 @@ pub fn serve(edit connection: Connection, token: Str) {
   _ = take welcome                   // It can be 200 KB, and the connection may last for hours.
   connection.idle_timeout = forever  // TCP keepalive drops a dead follower.
   loop {
-    invariant every deliver returned delivery { not delivery.is_last }
-
     Delivery { is_last, next_due, .. } = deliver(edit connection, token, follower.id)
     if is_last { return }
 

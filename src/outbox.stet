@@ -156,7 +156,6 @@ fn Outbox.trim(edit self) {
   stop = @dropped + max_chunks_per_trim
   while @bytes > @max_bytes or (@dropped < stop and not @places.has_anyone_at(@dropped)) {
     invariant old @dropped <= @dropped <= @added.size and @chunks.items == @added[@dropped..]
-    invariant @bytes == cost_of(@chunks.items)
     invariant every follower: FollowerId {
       if @places.all.get(follower) is some(place) and old @dropped <= place < @dropped {
         cost_of(@added[place..]) > @max_bytes

@@ -163,6 +163,7 @@ pub fn Hub.drop_next_unwatched(edit self) {
     identical(@channels.get(each), (old @channels).get(each))
       or (not @channels.has(each)
         and (old @channels).get(each) is some(gone)
+        and not gone.has_host
         and gone.is_unwatched())
   }
 

@@ -11,16 +11,22 @@ None.
 5. Spectators get the game in order, with nothing early and no gap, and `end` means that their stream reached the end of the game.
 6. Nobody follows my team without its token, and nobody but the host changes the game.
 7. My game never waits for a player who stops reading, for its spectators or for their delay.
-8. My team's lines, and their order, depend only on what it can see.
+8. My team's notices, and their order, depend only on what it can see and what the host tells it.
 9. Every event that makes sense is accepted and carried out as the host asked, and any other changes nothing.
 10. A finished game that nobody is watching never costs me my live one.
+11. I collect each accepted order once, in order, unless it was withdrawn. It's really from the team that it names, and at that moment its unit is that team's and its target unit is in that team's sight.
+12. No reply lets a player tell a hidden unit from one that doesn't exist, and no team learns another's orders or what only that team was told.
+13. However much a player sends, it never holds up my game or shuts out another team's orders.
 
 ## Other rules
 - An ally's ally shares no sight.
 - Spectators need a token of their own. One who comes late gets a recap, and no replay.
 - Anyone may host, with no quota, since the broker is for a trusted network.
 - Timing needn't be hidden.
-- The broker doesn't carry players' orders to the host. That's left for a later ticket.
+- Part of a line from the host doesn't end its wait for orders, unless it's already too long.
+- A line that's too long gets its reply once it has ended.
+- While a player's buffers are full because it isn't reading, its next lines wait.
+- After a player's last line, the broker closes its own side, and ignores input until the player closes or is silent for a minute. That doesn't keep its token working.
 - The host is the referee. Units may share a tile or stand on a wall, since walls only block sight.
 - A step onto the tile where the unit already stands is told to nobody, not even spectators, so it can't overflow their stream.
 - A team that sees an effect's source, but not its tile, is told nothing of it.
@@ -33,3 +39,4 @@ None.
 - All games share the broker's memory. When that's nearly used up, games that have no host and no spectator are dropped, as many as it takes, starting with the one whose stream would end soonest. Their tokens get `error bad_token`. They also make way for the most that an event could need, which is taken as 400 MB for the largest.
 - Players who are still reading such a game go last, and only when someone would otherwise get `error full`. They get that in place of the rest.
 - If memory is nearly used up even without those games, a host's next event ends its game with `error full`, and nobody can host or join. That game drops what it had yet to send, and its followers get `error full` in place of `end`. The same may happen to a game whose host leaves at such a time. If memory runs out altogether, or partway through an event, a connection may be reset with no error.
+- Orders never use the last of the memory, since that would end games. A player whose order would be accepted within 4 MiB of that point gets `error full`, and is disconnected.

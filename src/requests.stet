@@ -10,6 +10,7 @@ pub const max_line_size = 1024
 const max_teams = 16
 const max_name_size = 40
 const max_steps = 64
+const unicode_line_breaks: [Str] = ["\u{85}", "\u{2028}", "\u{2029}"]
 
 type DelaySeconds = Int where 0 <= it <= 24 * 60 * 60
 
@@ -38,10 +39,17 @@ pub fn parse_row(line: [u8], width: Side) -> List<Bool>? {
   line.map(tile => tile == '#')
 }
 
-pub fn parse_event(line: [u8]) -> Event? {
-  // With a control character, such as CR, part of a label could pass for a line of its own.
-  if line.any(byte => byte < ' ') { return none }
+// With a control character, such as CR, or one of Unicode's line breaks, part of a label could pass
+// for a line of its own.
+fn as_one_line(line: [u8]) -> Str? {
   text = try line.utf8()
+  if line.any(byte => byte < ' ') { return none }
+  if not line.is_ascii() and unicode_line_breaks.any(each => text.contains(each)) { return none }
+  text
+}
+
+pub fn parse_event(line: [u8]) -> Event? {
+  text = try as_one_line(line)
   words = text.words().list()
   match words {
     ["spawn", name, team, kind, at, range] => :spawn(try parse_name(name), Unit {

@@ -53,6 +53,12 @@ test "a malformed event isn't read" {
   expect parse_event(concat(["effect 1,2 a ", [0xff]])) is none
 }
 
+test "a label can't hold a line break, but may hold the characters beside them" {
+  line_break = each("\u{85}", "\u{2028}", "\u{2029}")
+  expect parse_event("effect 1,2 ? hit{line_break}{each("", "end")}") is none
+  expect parse_event("effect 1,2 ? café Å … \u{84}\u{86}\u{2027}\u{202a}") is not none
+}
+
 test "a move has at most 64 steps" {
   expect parse_event("move a{" 1,1".repeat(64)}") is not none
   expect parse_event("move a{" 1,1".repeat(65)}") is none

@@ -4,7 +4,7 @@ import ./fifo { Fifo }
 import ./notice { Notice }
 
 pub const max_bytes = 128 << 20
-pub const bytes_per_notice = 256  // about what one costs to keep, besides a label
+pub const bytes_per_notice = 256  // about what one costs to keep, besides a label or a text
 
 pub type Content = notices(Frozen<List<Notice>>) | end | overflow
 pub data Entry { added_at: MonotonicTime, content: Content }
@@ -27,7 +27,11 @@ pub spec fn size_of(entries: [Entry]) -> Int {
 
 spec fn size_of_content(content: Content) -> Int {
   :notices(notices) = content else return 0
-  notices.sum(each => 256 + if each is :effect(effect) { effect.label.size } else { 0 })
+  notices.sum(each => match each {
+    :effect(effect) => 256 + effect.label.size
+    :tell(message) => 256 + message.text.size
+    else => 256
+  })
 }
 
 // The oldest entry that hasn't been released.
@@ -107,6 +111,10 @@ fn bytes_to_keep(content: Content) -> Int {
 
   :notices(notices) = content else return 0
   notices.sum(
-    each => bytes_per_notice + if each is :effect(effect) { effect.label.size } else { 0 }
+    each => bytes_per_notice + match each {
+      :effect(effect) => effect.label.size
+      :tell(message) => message.text.size
+      else => 0
+    }
   )
 }

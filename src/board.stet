@@ -67,6 +67,7 @@ pub spec fn Board.accepts(self, event: Event) -> Bool {
       and if effect.source is some(name) { @units.has(name) } else { true }
     :alliance(a, b, are_allied) =>
       a != b and @teams.has(a) and @teams.has(b) and @allies.has((a, b)) != are_allied
+    :tell(message) => if message.team is some(team) { @teams.has(team) } else { true }
   }
 }
 
@@ -75,7 +76,7 @@ pub spec fn Board.after(self, event: Event) -> Board {
     :spawn(name, unit) => @with_unit(name, unit)
     :move(name, path) => @walked(name, path)
     :remove(name) => @with_unit(name, none)
-    :effect(_) => self
+    :effect(_) | :tell(_) => self
     :alliance(a, b, are_allied) => @with_alliance(a, b, are_allied)
   }
 }

@@ -1,6 +1,6 @@
 import random
 import ./helpers { tile }
-import ./notice { Effect }
+import ./notice { Effect, Message }
 
 fn rain(count: Size) -> Frozen<List<Notice>> {
   Frozen.of(List.filled(count, Notice.effect(Effect {
@@ -32,6 +32,17 @@ test "a stream overflows just when 128 MiB of it isn't due yet" {
   expect not channel.has_overflowed()
   channel.publish(megabyte, start + later)
   expect channel.has_overflowed() == (bytes_short == 0 and later < 30s)
+}
+
+test "a tell counts toward the 128 MiB as an effect does" {
+  bytes_short = each(0, 1)
+  var channel = Channel("", 30s)
+  now = Clock.monotonic()
+  text = "z".repeat((1 << 20) - 256 - bytes_short)
+  channel.publish(Frozen.of([Notice.tell(Message { team: "red", text })]), now)
+  megabyte = event_of_size(1 << 20)
+  for _ in 0..128 { channel.publish(megabyte, now) }
+  expect channel.has_overflowed() == (bytes_short == 0)
 }
 
 test "a stream with no delay never overflows" {

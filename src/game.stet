@@ -1,6 +1,6 @@
 // Applies a host's events to the world, and trims each one for each audience.
 import ./board
-import ./notice { Effect, Notice }
+import ./notice { Effect, Message, Notice }
 import ./report
 import ./sight
 import ./terrain { Terrain, Tile }
@@ -16,6 +16,7 @@ pub type Event =
   | remove(name: Text)
   | effect(Effect)
   | alliance(a: Text, b: Text, are_allied: Bool)
+  | tell(Message)
 
 pub type Refusal =
   | unknown_team
@@ -92,6 +93,9 @@ pub fn Game.apply(edit self, event: Event) {
       for edit each in @views {
         each.relay_alliance(@truth, a, b, are_allied, names, proof_only(earlier))
       }
+    }
+    :tell(message) => {
+      for edit each in @views { each.relay_message(@truth, message) }
     }
   }
 }
@@ -173,6 +177,9 @@ fn refusal(truth: World, event: Event) -> Refusal? {
       if truth.are_allies(a, b) == are_allied {
         return if are_allied { :already_allied } else { :not_allied }
       }
+    }
+    :tell(message) => {
+      if message.team is some(team) and not truth.has_team(team) { return :unknown_team }
     }
   }
 

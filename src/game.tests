@@ -57,6 +57,7 @@ test "an event that makes no sense is refused, and nobody hears of it" {
   expect game.apply(:alliance("red", "red", false)) fails :same_team
   expect game.apply(:alliance("green", "red", true)) fails :already_allied
   expect game.apply(:alliance("red", "blue", false)) fails :not_allied
+  expect game.apply(:tell(Message { team: "pink", text: "hi" })) fails :unknown_team
   expect game.take_notices().all(notices => notices.is_empty())
 }
 

@@ -56,6 +56,7 @@ fn of_notice(told: Notice) -> Text {
     :effect(effect) => "effect {of_tile(effect.at)} {effect.source else "?"} {effect.label}\n"
     :alliance(a, b, true) => "ally {a} {b}\n"
     :alliance(a, b, false) => "unally {a} {b}\n"
+    :tell(message) => "tell {message.team else "*"} {message.text}\n"
   }
 }
 
@@ -97,6 +98,7 @@ spec fn words_of(told: Notice) -> [u8] {
       "effect " + word_of(effect.at) + " " + (effect.source else "?") + " " + effect.label
     :alliance(a, b, true) => "ally " + a + " " + b
     :alliance(a, b, false) => "unally " + a + " " + b
+    :tell(message) => "tell " + (message.team else "*") + " " + message.text
   }
 }
 

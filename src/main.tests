@@ -27,9 +27,9 @@ fn expect_last_words(connection: Str, text: Str, expected: Str) {
 
 data Tokens { red: Text, blue: Text, spectators: Text }
 
-// Two rooms, with a door at 4,1. Spectators are 90 seconds behind.
-fn host_game(connection: Str = "host") -> Tokens {
-  reply = send(connection, "host 9 3 90 red blue\n....#....\n.........\n....#....\n")
+// Two rooms, with a door at 4,1. Spectators are `delay` seconds behind.
+fn host_game(connection: Str = "host", delay: Int = 90) -> Tokens {
+  reply = send(connection, "host 9 3 {delay} red blue\n....#....\n.........\n....#....\n")
   ["team", "red", red, "team", "blue", blue, "spectators", spectators, "ok"] =
     reply.words().list() else panic("the game didn't open")
   Tokens { red, blue, spectators }
@@ -489,6 +489,44 @@ test "a shortage of memory drops a finished game, unless it's watched" with scen
     } else {
       expect_last_words("fan", "join {game.spectators}\n", "error bad_token\n")
     }
+  })
+}
+
+// ## Orders and answers
+
+// Neither unit sees the other. The spectator is 30 seconds behind, and has been told nothing yet.
+fn start_match() -> Tokens {
+  tokens = host_game(delay: 30)
+  play(["spawn guard red tower 3,0 2", "spawn spy blue thief 5,0 1"])
+  expect join("red", tokens.red) == "{guard_appears}ready\n"
+  expect join("blue", tokens.blue) == "{spy_appears}ready\n"
+  expect join("fan", tokens.spectators) == "ready\n"
+  tokens
+}
+
+const guard_appears = "appear guard red tower 3,0 2\n"
+const spy_appears = "appear spy blue thief 5,0 1\n"
+
+test "a tell reaches its team and the spectators but no ally, and ends a recap" with scenarios {
+  with_broker(() => {
+    tokens = start_match()
+    wait(1s)
+    told_at = checkpoint().at
+    expect send("host", "ally red blue\ntell * turn 1\ntell red gold 40\ntell green hi\n")
+      == "ok\nok\nok\nerror unknown_team\n"
+    expect receive("red") == "ally red blue\n{spy_appears}tell * turn 1\ntell red gold 40\n"
+    expect receive("blue") == "ally red blue\n{guard_appears}tell * turn 1\n"
+
+    wait(5s)
+    so_far = "ally blue red\n{guard_appears}{spy_appears}"
+    expect join("late-red", tokens.red) == "{so_far}tell red gold 40\nready\n"
+    expect join("late-blue", tokens.blue) == "{so_far}tell * turn 1\nready\n"
+    expect join("late-fan", tokens.spectators) == "ready\n"
+
+    expect write_bytes("fan", "", 1m).bytes().utf8_lossy() == guard_appears + spy_appears
+    expect_arrival("fan", told_at + 30_000, "ally red blue\ntell * turn 1\ntell red gold 40\n")
+    wait(5s)
+    expect join("later-fan", tokens.spectators) == "{so_far}tell red gold 40\nready\n"
   })
 }
 

@@ -2,7 +2,7 @@
 import random
 import ./game { Event }
 import ./helpers { model_sees, scout, tile, tiles_of }
-import ./notice { Effect, Notice }
+import ./notice { Effect, Message, Notice }
 import ./terrain { Terrain, Tile }
 import ./units { Unit }
 import ./world { Audience }
@@ -10,7 +10,12 @@ import ./world { Audience }
 pub const teams: List<Text> = ["red", "green", "blue"]
 pub const audiences: List<Audience> = [:team("red"), :team("green"), :team("blue"), :spectators]
 
-pub data Model { map: Terrain, pieces: Map<Text, Unit> = Map(), allies: Set<(Text, Text)> = Set() }
+pub data Model {
+  map: Terrain,
+  pieces: Map<Text, Unit> = Map(),
+  allies: Set<(Text, Text)> = Set(),
+  messages: List<Message> = [],
+}
 
 pub fn Model.sees(self, audience: Audience, target: Tile) -> Bool {
   :team(team) = audience else return true
@@ -54,6 +59,10 @@ pub fn Model.apply(edit self, audience: Audience, event: Event) -> List<Notice> 
 
       if is_party(audience, a, b) { notices.push(:alliance(a, b, are_allied)) }
     }
+    :tell(message) => {
+      @messages.push(message)
+      if hears(audience, message) { notices.push(:tell(message)) }
+    }
   }
 
   notices + @changes_since(before, audience, subject)
@@ -89,7 +98,13 @@ pub fn Model.recap(self, audience: Audience) -> List<Notice> {
     if a < b and is_party(audience, a, b) { notices.push(:alliance(a, b, true)) }
   }
 
-  notices + @changes_since(Map(), audience, "")
+  heard = @messages.filter(message => hears(audience, message)).map(message => Notice.tell(message))
+  notices + @changes_since(Map(), audience, "") + heard.last_items(1)
+}
+
+fn hears(audience: Audience, message: Message) -> Bool {
+  :team(team) = audience else return true
+  message.team is none or message.team == team
 }
 
 fn is_party(audience: Audience, a: Str, b: Str) -> Bool {
@@ -116,6 +131,7 @@ pub fn event_line(event: Event) -> Text {
     :remove(name) => "remove {name}\n"
     :effect(effect) => "effect {word(effect.at)} {effect.source else "?"} {effect.label}\n"
     :alliance(a, b, are_allied) => "{if are_allied { "ally" } else { "unally" }} {a} {b}\n"
+    :tell(message) => "tell {message.team else "*"} {message.text}\n"
   }
 }
 
@@ -134,6 +150,7 @@ pub fn notice_lines(notices: [Notice]) -> Text {
       :disappear(name, :removed) => text.add("disappear {name} removed\n")
       :effect(effect) => text.add(event_line(:effect(effect)))
       :alliance(a, b, are_allied) => text.add(event_line(:alliance(a, b, are_allied)))
+      :tell(message) => text.add(event_line(:tell(message)))
     }
   }
 
@@ -154,11 +171,12 @@ pub fn Model.random_event(self, edit rng: random.Rng) -> Event {
   (team, other) = (teams[first], teams[(first + 1 + rng.below(2)) % 3])
   at = random_tile(edit rng)
   if not @pieces.has(name) { return :spawn(name, scout(team, at.x, at.y, rng.below(5))) }
-  match rng.below(8) {
+  match rng.below(9) {
     0 => :remove(name)
     1 => :alliance(team, other, not @allies.has((team, other)))
     2 => :effect(Effect { at, source: none, label: "rain" })
     3 | 4 => :effect(Effect { at, source: name, label: "hit" })
+    5 => :tell(Message { team: if rng.below(3) == 0 { none } else { team }, text: "{name}'s turn" })
     else => :move(name, List.filled_by(1 + rng.below(4), _ => random_tile(edit rng)))
   }
 }
@@ -193,7 +211,7 @@ pub fn Model.random_detour(self, edit rng: random.Rng) -> List<Event> {
     ])
   }
 
-  events + [:alliance("blue", "green", are_allied)]
+  events + [:tell(Message { team: "blue", text: "psst" }), :alliance("blue", "green", are_allied)]
 }
 
 // Leaves out an effect, or its source, if red can't see it.

@@ -5,6 +5,9 @@ import ./units { Unit }
 // Something that happens on a tile and changes nobody's sight, such as a shot landing.
 pub data Effect { at: Tile, source: Text?, label: Text }
 
+// What the host tells one team, or every team if `team` is none.
+pub data Message { team: Text?, text: Text }
+
 // Why a unit disappeared.
 pub type Cause = fog | removed
 
@@ -14,6 +17,7 @@ pub type Notice =
   | disappear(name: Text, cause: Cause)
   | effect(Effect)
   | alliance(a: Text, b: Text, are_allied: Bool)
+  | tell(Message)
 
 // Where a reader of these notices shows the unit, or none if it doesn't show it.
 pub spec fn shown_position(notices: [Notice], name: Str) -> Tile? {
@@ -36,7 +40,7 @@ pub spec fn may_follow(earlier: [Notice], next: Notice) -> Bool {
     } else {
       true
     }
-    :alliance(_, _, _) => true
+    :alliance(_, _, _) | :tell(_) => true
   }
 }
 

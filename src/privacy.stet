@@ -34,7 +34,7 @@ pub proof fn only_sight_matters(a: Board, b: Board, audience: Audience, event: E
       b.after(event).scene(audience),
     )
     :move(name, path) => same_moves(a, b, audience, name, path)
-    :effect(_) => {}
+    :effect(_) | :tell(_) => {}
     :alliance(_, _, _) => report.equal_scenes_agree(
       a.scene(audience),
       a.after(event).scene(audience),
@@ -45,6 +45,7 @@ pub proof fn only_sight_matters(a: Board, b: Board, audience: Audience, event: E
 }
 
 // The event concerns only tiles that the team can't see, and units and teams whose sight it lacks.
+// What any other team is told counts too, even an ally.
 spec fn is_in_fog(start: Board, team: Text, event: Event) -> Bool {
   match event {
     :spawn(_, unit) => is_hidden(start, team, unit)
@@ -54,6 +55,7 @@ spec fn is_in_fog(start: Board, team: Text, event: Event) -> Bool {
     :remove(name) => start.units.get(name) is some(unit) and is_hidden(start, team, unit)
     :effect(effect) => not start.sees(:team(team), effect.at)
     :alliance(a, b, _) => team != a and team != b
+    :tell(message) => message.team is some(other) and other != team
   }
 }
 
@@ -76,7 +78,7 @@ pub proof fn the_fog_is_silent(start: Board, team: Text, event: Event) {
     :spawn(name, unit) => hidden_change_is_silent(start, team, name, unit)
     :move(name, path) => hidden_move_is_silent(start, team, name, path)
     :remove(name) => hidden_change_is_silent(start, team, name, none)
-    :effect(_) => {}
+    :effect(_) | :tell(_) => {}
     :alliance(_, _, _) => {
       report.unchanged_names_are_ignored(
         [],

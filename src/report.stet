@@ -2,7 +2,7 @@
 // is worked out from its scenes before and after, which hold only the units in its sight.
 import ./board { Board }
 import ./game { Event }
-import ./notice { Cause, Effect, Notice }
+import ./notice { Cause, Effect, Message, Notice }
 import ./terrain { Tile }
 import ./units { Unit }
 import ./world { Audience }
@@ -21,6 +21,7 @@ pub spec fn of_event(start: Board, audience: Audience, event: Event) -> [Notice]
     }
     :alliance(a, b, are_allied) =>
       of_alliance(audience, a, b, are_allied) + of_differences(before, after)
+    :tell(message) => of_message(audience, message)
   }
 }
 
@@ -43,6 +44,11 @@ pub spec fn of_alliance(audience: Audience, a: Text, b: Text, are_allied: Bool) 
   } else {
     []
   }
+}
+
+pub spec fn of_message(audience: Audience, message: Message) -> [Notice] {
+  team = message.team else return [:tell(message)]
+  if audience is :spectators or audience == :team(team) { [:tell(message)] } else { [] }
 }
 
 // The unit that the event names comes first. If it has gone out of sight, `cause` says why.

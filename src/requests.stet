@@ -1,7 +1,7 @@
 // Reads the lines that clients send. Every number's range and every name's spelling is checked
 // here.
 import ./game { Event }
-import ./notice { Effect }
+import ./notice { Effect, Message }
 import ./sight { Range }
 import ./terrain { Coordinate, Side, Tile }
 import ./units { Unit }
@@ -67,6 +67,10 @@ pub fn parse_event(line: [u8]) -> Event? {
     })
     ["ally", a, b] => :alliance(try parse_name(a), try parse_name(b), true)
     ["unally", a, b] => :alliance(try parse_name(a), try parse_name(b), false)
+    ["tell", team, _, ..] => :tell(Message {
+      team: if team == "*" { none } else { try parse_name(team) },
+      text: after_words(text, 2),
+    })
     else => none
   }
 }

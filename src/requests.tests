@@ -45,6 +45,12 @@ test "an effect's label is the rest of its line" {
     == :effect(Effect { at: tile(1, 2), source: none, label: "rain" })
 }
 
+test "a tell is for one team or for all, and its text is like a label" {
+  expect parse_event("tell  red  gold  40 ") == :tell(Message { team: "red", text: "gold  40" })
+  expect parse_event("tell * turn 1") == :tell(Message { team: none, text: "turn 1" })
+  expect parse_event("tell {each("red", "* ", "? hi", "red a\tb", "* a\u{2029}b")}") is none
+}
+
 test "a malformed event isn't read" {
   expect parse_event("move a {each("", "1", "1,", ",1", "1,2,3", "-1,0", "256,0", "1,1 x")}")
     is none

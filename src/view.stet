@@ -1,6 +1,6 @@
 // One audience's stream. Every notice passes through `View.tell`, whose callers have to prove that
 // it gives nothing away.
-import ./notice { Effect, Notice, is_orderly, may_follow, shown_position }
+import ./notice { Effect, Message, Notice, is_orderly, may_follow, shown_position }
 import ./report
 import ./terrain { Tile }
 import ./units { Unit }
@@ -29,6 +29,11 @@ spec fn may_be_told(truth: World, audience: Audience, told: Notice) -> Bool {
         true
       }
     :alliance(a, b, _) => if audience is :team(team) { team == a or team == b } else { true }
+    :tell(message) => if audience is :team(team) and message.team is some(named) {
+      team == named
+    } else {
+      true
+    }
   }
 }
 
@@ -59,7 +64,7 @@ fn View.tell(edit self, truth: World, take told: Notice) {
     :appear(name, unit) => @shown[name] = unit.at
     :step(name, to) => @shown[name] = to
     :disappear(name, _) => @shown.swap_remove(name)
-    :effect(_) | :alliance(_, _, _) => {}
+    :effect(_) | :alliance(_, _, _) | :tell(_) => {}
   }
 
   @unsent.push(told)
@@ -196,4 +201,14 @@ pub fn View.relay_alliance(
   is_outsider = @audience is :team(team) and team != a and team != b
   if not is_outsider { @tell(truth, :alliance(a, b, are_allied)) }
   @update_all(truth, names, proof_only(before), proof_only(after))
+}
+
+// What one team is told is kept even from its allies.
+pub fn View.relay_message(edit self, truth: World, message: Message) {
+  proved require @is_current(truth)
+  claim @audience == old @audience and @is_current(truth)
+  claim @unsent == old @unsent + report.of_message(@audience, message)
+
+  is_outsider = @audience is :team(team) and message.team is some(named) and team != named
+  if not is_outsider { @tell(truth, :tell(message)) }
 }

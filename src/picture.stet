@@ -44,6 +44,9 @@ pub fn Picture.apply(edit self, next: Notice) {
   }
 }
 
+// Returns none unless the unit is in sight.
+pub fn Picture.team_of(self, name: Str) -> Str? { (try @shown.get(name)).team }
+
 // The notices that bring a newcomer up to date.
 pub fn Picture.recap(self) -> List<Notice> {
   // It gives away no position but those that the stream shows now, and no `tell` but its last.

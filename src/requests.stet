@@ -1,6 +1,7 @@
 // Reads the lines that clients send. Every number's range and every name's spelling is checked
 // here.
 import ./game { Event }
+import ./inbox { Order, Target }
 import ./notice { Effect, Message }
 import ./sight { Range }
 import ./terrain { Coordinate, Side, Tile }
@@ -73,6 +74,21 @@ pub fn parse_event(line: [u8]) -> Event? {
     })
     else => none
   }
+}
+
+pub fn parse_order(line: [u8]) -> Order? {
+  text = try as_one_line(line)
+  ["order", unit, target, _, ..] = text.words().list() else return none
+  Order {
+    unit: if unit == "?" { none } else { try parse_name(unit) },
+    target: try parse_target(target),
+    text: after_words(text, 3),
+  }
+}
+
+fn parse_target(word: Str) -> Target? {
+  if word == "?" { return :nothing }
+  if word.has(',') { :tile(try parse_tile(word)) } else { :unit(try parse_name(word)) }
 }
 
 fn after_words(text: Str, count: Size) -> Str {

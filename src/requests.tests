@@ -70,9 +70,24 @@ test "a move has at most 64 steps" {
   expect parse_event("move a{" 1,1".repeat(65)}") is none
 }
 
+test "an order is read" {
+  expect parse_order(" order  a  b  hit  hard ")
+    == Order { unit: "a", target: :unit("b"), text: "hit  hard" }
+  expect parse_order("order a 255,0 go")
+    == Order { unit: "a", target: :tile(tile(255, 0)), text: "go" }
+  expect parse_order("order ? ? café") == Order { unit: none, target: :nothing, text: "café" }
+}
+
+test "a malformed order isn't read" {
+  expect parse_order(each("", "order a ? ", "orders a ? go", "order 1,1 ? go").bytes) is none
+  expect parse_order("order a {each("256,0", "1,", "1,2,3", "*")} go") is none
+  expect parse_order("order ? ? a{each("\r", "\u{85}", "\u{2028}", "\u{2029}")}b") is none
+}
+
 test "no line makes a parser panic" (rest: List<u8>) {
   line =
     concat([each("host 1 1 ", "spawn ", "move a ", "effect 1,1 ", "effect 1,1 ? ").bytes, rest])
   _ = parse_opening(line)
   _ = parse_event(line)
+  _ = parse_order(concat(["order ? ", rest]))
 }

@@ -23,7 +23,7 @@ None.
 - Spectators need a token of their own. One who comes late gets a recap, and no replay.
 - Anyone may host, with no quota, since the broker is for a trusted network.
 - Timing needn't be hidden.
-- Part of a line from the host doesn't end its wait for orders, unless it's already too long.
+- Part of a line from the host doesn't end its wait for orders.
 - A line that's too long gets its reply once it has ended.
 - While a player's buffers are full because it isn't reading, its next lines wait.
 - After a player's last line, the broker closes its own side, and ignores input until the player closes or is silent for a minute. That doesn't keep its token working.

@@ -1,7 +1,8 @@
 // Carries one audience's stream to its followers, after a delay. They take it from an outbox, so
-// nobody waits for a slow one.
+// nobody waits for a slow one. A team's channel also carries its orders the other way.
 import shared_state { Visitor }
 import ./backlog { Backlog, Content, Entry }
+import ./inbox { Accepted, Inbox, Order }
 import ./lines
 import ./notice { Notice }
 import ./outbox { Chunk, Outbox }
@@ -50,6 +51,7 @@ pub type Channel {
 type Followers {
   so_far: Picture = Picture(),  // for those who join late
   outbox: Outbox,
+  inbox: Inbox?,  // for a team whose host hasn't left
   told: ProofOnly<List<Content>> = proof_only([]),
 }
   claim @so_far.told == @told.flat_map(content => notices_in(content))
@@ -83,6 +85,7 @@ fn Followers.tell(edit self, content: Content) {
         @so_far.apply(each)
       }
 
+      if edit @inbox is some(orders) { orders.withdraw(notices) }
       Frozen.of(lines.of_notices(notices))
     }
     :end => Frozen.of("end\n")
@@ -92,7 +95,7 @@ fn Followers.tell(edit self, content: Content) {
   @outbox.add(chunk)
 }
 
-pub fn Channel.new(take greeting: Text, delay: Duration) -> Channel {
+pub fn Channel.new(take greeting: Text, delay: Duration, take inbox: Inbox? = none) -> Channel {
   claim result.backlog.delay == delay and result.backlog.added.is_empty()
 
   // A whole backlog may fall due while the broker is busy, which is no fault of a follower's.
@@ -100,7 +103,7 @@ pub fn Channel.new(take greeting: Text, delay: Duration) -> Channel {
   Channel {
     greeting: Frozen.of(greeting),
     backlog: Backlog(delay),
-    followers: Followers { outbox },
+    followers: Followers { outbox, inbox },
   }
 }
 
@@ -108,6 +111,7 @@ pub fn Channel.visit_tables(edit self, edit visitor: Visitor) {
   @backlog.visit_tables(edit visitor)
   @followers.so_far.visit_tables(edit visitor)
   @followers.outbox.visit_tables(edit visitor)
+  if edit @followers.inbox is some(orders) { orders.visit_tables(edit visitor) }
 }
 
 pub fn Channel.is_unwatched(self) -> Bool { not @has_host and @followers.outbox.places.is_empty() }
@@ -196,6 +200,7 @@ pub fn Channel.close(edit self, now: MonotonicTime) {
   }
 
   @has_host = false
+  @followers.inbox = none
   if @ending is not none { return }
   @ending = Entry { added_at: now, content: :end }
   @backlog.push(:end, now)
@@ -229,7 +234,21 @@ pub fn Channel.has_news(self, follower: FollowerId, next_due: MonotonicTime?) ->
   @followers.outbox.has_more_for(follower) or @backlog.next_due() != next_due
 }
 
-pub fn Channel.collect(edit self, follower: FollowerId, now: MonotonicTime) -> Delivery {
+pub fn Channel.end_of_stream(self) -> Int { @followers.outbox.end() }
+
+pub fn Channel.place_of(self, follower: FollowerId) -> Int { @followers.outbox.places.of(follower) }
+
+pub fn Channel.submit(edit self, order: Order, number: Int) {
+  edit orders = @followers.inbox else panic("this channel takes no orders")
+  orders.add(order, number, @followers.so_far)
+}
+
+pub fn Channel.collect(
+  edit self,
+  follower: FollowerId,
+  now: MonotonicTime,
+  stop: Int? = none,
+) -> Delivery {
   claim @backlog.added == old @backlog.added
     and @backlog.has_released_what_is_due(old @backlog, now)
 
@@ -243,7 +262,7 @@ pub fn Channel.collect(edit self, follower: FollowerId, now: MonotonicTime) -> D
   }
 
   @release_due(now)
-  chunks = @followers.outbox.take_batch(follower)
+  chunks = @followers.outbox.take_batch(follower, stop)
     else return Delivery { text: Frozen.of("error too_slow\n"), is_last: true, next_due: none }
   is_last = @has_ended() and not @followers.outbox.has_more_for(follower)
   Delivery { text: joined(chunks), is_last, next_due: @backlog.next_due() }

@@ -142,3 +142,14 @@ test "any burst that fits reaches a follower whole, and in few writes" (seed: u3
   expect writes.map(chunk => chunk[..]).join("") == expected + "end\n"
   expect writes.size <= 1 + expected.size / (16 << 10)
 }
+
+test "a follower can stop at a place in its stream, and go on from there" {
+  var channel = Channel("", 0s)
+  now = Clock.monotonic()
+  (follower, _) = channel.join(now)
+  for _ in 0..2 { channel.publish(rain(1), now) }
+  place = channel.end_of_stream()
+  channel.publish(rain(3), now)
+  expect channel.collect(follower, now, stop: place).text.count("rain") == 2
+  expect channel.collect(follower, now).text.count("rain") == 3
+}

@@ -1,10 +1,11 @@
-// A player's or a spectator's connection, which only listens to the channel that its token names.
+// A player's or a spectator's connection, which follows the channel that its token names.
 import shared_state
 import server/listener { Connection }
 import ./channel { Delivery }
 import ./hub { Shared }
 import ./memory
 import ./places { FollowerId }
+import ./player
 
 unique type Follower { token: Text, id: FollowerId } cleanup leave(token, id)
 
@@ -27,8 +28,16 @@ pub fn serve(edit connection: Connection, token: Str) {
   connection.send(welcome)
   _ = take welcome                   // It can be 200 KB, and the connection may last for hours.
   connection.idle_timeout = forever  // TCP keepalive drops a dead follower.
+  if shared_state.read(Shared, state => state.is_for_team(token)) {
+    player.serve(edit connection, token, follower.id)
+  } else {
+    watch(edit connection, token, follower.id)
+  }
+}
+
+fn watch(edit connection: Connection, token: Str, id: FollowerId) {
   loop {
-    Delivery { is_last, next_due, .. } = deliver(edit connection, token, follower.id)
+    Delivery { is_last, next_due, .. } = deliver(edit connection, token, id)
     if is_last { return }
 
     connection.mark_idle()
@@ -41,17 +50,22 @@ pub fn serve(edit connection: Connection, token: Str) {
   }
 }
 
-fn deliver(edit connection: Connection, token: Str, id: FollowerId) -> Delivery {
+pub fn deliver(
+  edit connection: Connection,
+  token: Str,
+  id: FollowerId,
+  stop: Int? = none,
+) -> Delivery {
   // The follower is sent what it collected, once, and nothing else.
   claim Connection.send.calls.size <= 1
   claim if succeeds {
-    (last hub.Hub.collect(_, token, id) returned some(collected) and collected == result)
+    (last hub.Hub.collect(_, token, id, _) returned some(collected) and collected == result)
       and any Connection.send(_, bytes) returned _ { bytes == result.text.bytes }
   }
 
   due_bytes = memory.bytes_to_release(token)
   if due_bytes > 0 { _ = memory.make_room(due_bytes) }
-  delivery = shared_state.change(Shared, (state, _) => state.collect(token, id))
+  delivery = shared_state.change(Shared, (state, _) => state.collect(token, id, stop))
     else fail listener.EndReason.full
   connection.send(delivery.text.bytes)
   delivery

@@ -9,6 +9,8 @@ import server/listener { Connection }
 import ./channel { Channel }
 import ./game { Event, Game, Refusal }
 import ./hub { Hub, Shared }
+import ./inbox { Inbox }
+import ./input
 import ./lines
 import ./memory
 import ./notice { Notice }
@@ -48,7 +50,8 @@ fn open_channel(audience: Audience, setup: Setup, map: Terrain) -> OpenChannel {
   greeting = lines.greeting(audience, setup, map)
   delay = if audience is :spectators { setup.spectator_delay } else { 0s }
   token = codec.hex(Random.bytes(16))
-  shared_state.change(Shared, (state, _) => state.open(token, Channel(greeting, delay)))
+  orders = if audience is :team(team) { some(Inbox(team, map.width, map.height)) } else { none }
+  shared_state.change(Shared, (state, _) => state.open(token, Channel(greeting, delay, orders)))
   OpenChannel { audience, token }
 }
 
@@ -74,8 +77,7 @@ pub fn serve(edit connection: Connection, setup: Setup) {
     invariant is_served_by(hosted, channels)
 
     connection.mark_idle()
-    line = connection.read_line(requests.max_line_size) catch :too_long {
-      connection.skip_line()
+    line = input.read_line(edit connection) else {
       connection.send("error too_long\n")
       continue
     }

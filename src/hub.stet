@@ -4,16 +4,19 @@ import tasks
 import server/config
 import ./backlog { Entry }
 import ./channel { Channel, Delivery }
+import ./inbox { Order }
 import ./notice { Notice }
 import ./places { FollowerId }
 
 const channel_changed = tasks.Notify.new()
+const order_added = tasks.Notify.new()
 pub const left_unwatched: tasks.Notify = tasks.Notify.new()
 
 pub shared port Shared = SharedState<Hub>
 
 pub type Hub {
   channels: Table<Text, Channel> = Table(),
+  order_count: Int = 0,
 
   // The token of each unwatched channel, by when its stream ends. A token stays here when someone
   // joins with it, so its channel has to be looked at again before it's dropped.
@@ -31,6 +34,11 @@ pub fn new() -> SharedState<Hub> { shared_state.new(Hub {}, Hub.visit_tables) }
 
 // What a channel's followers wait on.
 pub fn changes_to(token: Str) -> tasks.Notify { channel_changed.derive_from_text(token) }
+
+// What a host waits on. A game is known by its spectators' token.
+pub fn orders_for(spectators_token: Str) -> tasks.Notify {
+  order_added.derive_from_text(spectators_token)
+}
 
 // The channels' delays are proved for whatever time they're given, so it has to be the clock's.
 spec fn is_the_time(now: MonotonicTime) -> Bool {
@@ -115,8 +123,8 @@ pub fn Hub.has_news(self, token: Str, follower: FollowerId, next_due: MonotonicT
 }
 
 // Returns none if the channel has been discarded.
-pub fn Hub.collect(edit self, token: Str, follower: FollowerId) -> Delivery? {
-  claim before Channel.collect(_, _, now) { is_the_time(now) }
+pub fn Hub.collect(edit self, token: Str, follower: FollowerId, stop: Int?) -> Delivery? {
+  claim before Channel.collect(_, _, now, _) { is_the_time(now) }
   claim if (old @channels).get(token) is some(before) {
     result is some(delivery)
       and @channels.get(token) is some(after)
@@ -126,13 +134,36 @@ pub fn Hub.collect(edit self, token: Str, follower: FollowerId) -> Delivery? {
   }
 
   edit followed = @channels.get_to_edit(token) else return none
-  followed.collect(follower, Clock.monotonic())
+  followed.collect(follower, Clock.monotonic(), stop)
 }
 
 pub fn Hub.leave(edit self, edit tx: Tx, token: Str, follower: FollowerId) {
   edit left = @channels.get_to_edit(token) else return  // It's discarded, or a cleanup ran twice.
   left.leave(follower)
   @expire_if_unwatched(edit tx, token)
+}
+
+// ## For players
+
+pub fn Hub.is_for_team(self, token: Str) -> Bool {
+  @channels.get(token) is some(found) and found.spectators_token is not none
+}
+
+pub fn Hub.has_host(self, token: Str) -> Bool {
+  @channels.get(token) is some(found) and found.has_host
+}
+
+pub fn Hub.end_of_stream(self, token: Str) -> Int { @channels.at(token).end_of_stream() }
+
+pub fn Hub.has_reached(self, token: Str, follower: FollowerId, place: Int) -> Bool {
+  @channels.get(token) is some(found) and found.place_of(follower) >= place
+}
+
+pub fn Hub.submit(edit self, edit tx: Tx, token: Str, order: Order) {
+  edit team = @channels.at_to_edit(token)
+  team.submit(order, @order_count)
+  tx.wake_all(orders_for(team.spectators_token else panic("the channel isn't linked")))
+  @order_count += 1
 }
 
 // ## Finished games

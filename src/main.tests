@@ -104,7 +104,8 @@ test "a connection that never finishes its opening is closed" with scenarios {
 test "a player can't send events" with scenarios {
   with_broker(() => {
     _ = join("red", host_game().red)
-    expect_last_words("red", "ally red blue\n", "error only_host_sends\n")
+    expect send("red", "ally red blue\n") == "error bad_line\n"
+    expect send("host", "unally red blue\n") == "error not_allied\n"
   })
 }
 
@@ -527,6 +528,84 @@ test "a tell reaches its team and the spectators but no ally, and ends a recap" 
     expect_arrival("fan", told_at + 30_000, "ally red blue\ntell * turn 1\ntell red gold 40\n")
     wait(5s)
     expect join("later-fan", tokens.spectators) == "{so_far}tell red gold 40\nready\n"
+  })
+}
+
+// Sends orders that should all be accepted.
+fn give(connection: Str, orders: [Str]) {
+  expect send(connection, orders.map(order => "order {order}\n").join(""))
+    == "ok\n".repeat(orders.size)
+}
+
+test "each of a player's lines gets one reply, and a spectator may send none" with scenarios {
+  with_broker(() => {
+    _ = start_match()
+    for (line, reason) in [
+      ("order spy ? flee", "not_yours"),
+      ("order nobody ? flee", "not_yours"),
+      ("order spy 9,0 walk", "not_yours"),
+      ("order guard spy shoot", "not_in_sight"),
+      ("order guard nobody shoot", "not_in_sight"),
+      ("order guard 9,0 walk", "off_map"),
+      ("order guard 256,0 walk", "bad_line"),
+      ("order guard ?", "bad_line"),
+      ("move guard 2,0", "bad_line"),
+      ("orders 0", "bad_line"),
+      ("POST / HTTP/1.1", "bad_line"),
+      ("", "bad_line"),
+    ] {
+      expect send("red", "{line}\n") == "error {reason}\n"
+    }
+
+    expect send("red", "{"x".repeat(2000)}\n") == "error too_long\n"
+    give("red", ["guard ? wait"])
+    expect_last_words("fan", "order guard ? wait\n", "error only_host_sends\n")
+  })
+}
+
+test "half of a line holds up no notice, however long it is" with scenarios {
+  (size, ending) = (each(20, 1024, 1025, 100_000), each("", "\r"))
+  with_broker(() => {
+    _ = start_match()
+    expect send("red", "order ? ? ".pad_end(size, 'z') + ending) == ""
+    play(["move guard 2,0"])
+    expect receive("red") == "move guard 2,0\n"
+    expect send("red", "\norder ? ? next\n")
+      == if size > 1024 { "error too_long\nok\n" } else { "ok\nok\n" }
+  })
+}
+
+test "a player that leaves a line unfinished for a minute is closed" with scenarios {
+  with_broker(() => {
+    _ = start_match()
+    expect send("red", "z".repeat(each(1, 2000))) == ""
+    wait(55s)
+    play(["move guard 2,0"])
+    expect receive("red") == "move guard 2,0\n"
+    wait(5s)
+    expect_last_words("red", "", "error idle\n")
+  })
+}
+
+test "a player that's behind gets its reply after the notices that explain it" with scenarios {
+  with_broker(() => {
+    _ = start_match()
+    event = "effect 3,0 ? {"z".repeat(1000)}"
+    for _ in 0..6 { play(List.filled(40, event[..])) }
+    play(["remove guard"])
+    expect send("red", "order guard ? wait\n")
+      == "{event}\n".repeat(240) + "disappear guard removed\nerror not_yours\n"
+  })
+}
+
+test "an order that there's no memory for closes only its own connection" with scenarios {
+  with_broker(() => {
+    _ = start_match()
+    runtime.simulate_memory_shortage(true)
+    expect send("red", "order spy ? flee\n") == "error not_yours\n"
+    expect_last_words("red", "order ? ? pass\n", "error full\n")
+    runtime.simulate_memory_shortage(false)
+    give("blue", ["? ? pass"])
   })
 }
 

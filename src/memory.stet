@@ -6,14 +6,15 @@ import server/config
 import ./hub { Hub, Shared }
 
 // Drops such games until there's room for `bytes` more, or none are left. Returns false if memory
-// is then short even without those bytes, which may be far more than the caller will need.
-pub fn make_room(bytes: Size = 0) -> Bool {
+// is then short even without those bytes, which may be far more than the caller will need. With
+// `spare`, memory counts as short that many bytes sooner.
+pub fn make_room(bytes: Size = 0, spare: Size = 0) -> Bool {
   claim result == hub.has_memory()
   claim result
     or (last Hub.next_unwatched_ending returned none and last Hub.find_stranded_team returned none)
 
-  while not has_room_for(bytes) {
-    if next_ending() is none { return drop_stranded_teams() }
+  while not has_room_for(bytes + spare) {
+    if next_ending() is none { return drop_stranded_teams(spare) }
     shared_state.change(Shared, (state, _) => state.drop_next_unwatched())
   }
 
@@ -22,8 +23,8 @@ pub fn make_room(bytes: Size = 0) -> Bool {
 
 // Players who are still reading a finished game lose the rest only if memory is short already.
 // Returns false if it still is.
-fn drop_stranded_teams() -> Bool {
-  while not config.has_memory_for_growth() {
+fn drop_stranded_teams(spare: Size) -> Bool {
+  while not config.has_memory_for_growth(spare) {
     token = shared_state.read(Shared, state => state.find_stranded_team()) else return false
     shared_state.change(Shared, (state, tx) => state.discard(edit tx, token))
   }

@@ -69,7 +69,7 @@ pub fn Outbox.visit_tables(edit self, edit visitor: Visitor) {
   @places.visit_tables(edit visitor)
 }
 
-fn Outbox.end(self) -> Int {
+pub fn Outbox.end(self) -> Int {
   claim result == @added.size
 
   @dropped + @chunks.size()
@@ -106,8 +106,9 @@ pub fn Outbox.add(edit self, chunk: Chunk) {
   @trim()
 }
 
-// Returns none if the follower has been cut off, since a gap would break the order of notices.
-pub fn Outbox.take_batch(edit self, follower: FollowerId) -> List<Chunk>? {
+// Returns none if the follower has been cut off, since a gap would break the order of notices. If
+// there's a `stop`, the follower doesn't pass that place.
+pub fn Outbox.take_batch(edit self, follower: FollowerId, stop: Int? = none) -> List<Chunk>? {
   claim (result is none) == (old self).has_cut_off(follower)
   claim if (old self).is_within_limit() {
     @is_within_limit() and (result is none) == @has_cut_off(follower)
@@ -122,13 +123,18 @@ pub fn Outbox.take_batch(edit self, follower: FollowerId) -> List<Chunk>? {
   // The follower gets its chunks in order and with no gap, and at least one if there are any.
   claim if result is some(batch) {
     batch + @owed_to(follower) == (old self).owed_to(follower)
-      and (not batch.is_empty() or @owed_to(follower).is_empty())
+      and (not batch.is_empty()
+        or @owed_to(follower).is_empty()
+        or (stop is some(place) and @places.all.get(follower) is some(at) and at >= place))
       and (batch.size == 1 or cost_of(batch) <= max_batch_bytes)
   }
 
   claim (old @places).all.get(follower) is some(from)
     and if result is some(batch) {
-      @places.all.get(follower) is some(to) and from <= to and batch == @added[from..to]
+      @places.all.get(follower) is some(to)
+        and from <= to
+        and batch == @added[from..to]
+        and if stop is some(place) { to <= max(from, place) }
     }
 
   start = @places.of(follower)
@@ -137,6 +143,7 @@ pub fn Outbox.take_batch(edit self, follower: FollowerId) -> List<Chunk>? {
   for place in start..@end() {
     invariant batch == @added[start..place] and cost == cost_of(batch)
 
+    if stop is some(limit) and place >= limit { break }
     chunk = @chunks.at(place - @dropped)
     cost += chunk.size + bytes_per_chunk
     if cost > max_batch_bytes and not batch.is_empty() { break }

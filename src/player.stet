@@ -1,0 +1,63 @@
+// A follower with a team's token, who may also give orders.
+import shared_state
+import tasks
+import server/listener { Connection }
+import ./follower { deliver }
+import ./hub { Hub, Shared }
+import ./inbox { Refusal }
+import ./input
+import ./memory
+import ./places { FollowerId }
+import ./requests
+
+// Orders leave this much memory unused, since a shortage would end their host's game.
+const bytes_kept_for_hosts = 4 << 20
+
+pub fn serve(edit connection: Connection, token: Str, id: FollowerId) {
+  while not deliver(edit connection, token, id).is_last {
+    connection.mark_idle()
+    if not has_host(token) { continue }
+    has_line = input.wait_for_line_or(
+      edit connection,
+      hub.changes_to(token),
+      forever,
+      () => shared_state.read(Shared, state => state.has_news(token, id, none)),
+    )
+
+    if has_line and answer_line(edit connection, token, id) is :stream_ended { return }
+    _ = tasks.yield_now()
+  }
+}
+
+fn has_host(token: Str) -> Bool { shared_state.read(Shared, state => state.has_host(token)) }
+
+type Outcome = goes_on | stream_ended
+
+// The reply goes at just the place in the stream where the order was judged. Otherwise a player
+// couldn't tell whether a `disappear` near its `ok` had withdrawn the order.
+fn answer_line(edit connection: Connection, token: Str, id: FollowerId) -> Outcome {
+  line = input.read_line(edit connection)
+  if not has_host(token) { return :goes_on }
+  reply = if line is some(whole) { submit(token, whole) } else { "error too_long" }
+  place = shared_state.read(Shared, state => state.end_of_stream(token))
+  while not shared_state.read(Shared, state => state.has_reached(token, id, place)) {
+    if deliver(edit connection, token, id, stop: place).is_last { return :stream_ended }
+  }
+
+  connection.send("{reply}\n")
+  connection.mark_idle()
+  :goes_on
+}
+
+fn submit(token: Str, line: [u8]) -> Text {
+  order = requests.parse_order(line) else return "error bad_line"
+  has_room = memory.make_room(spare: bytes_kept_for_hosts)
+  shared_state.change(Shared, (state, tx) => {
+    state.submit(edit tx, token, order)
+    if not has_room { fail listener.EndReason.full }  // A refusal needs no room.
+  }) catch Refusal(reason) {
+    return "error {reason.name}"
+  }
+
+  "ok"
+}

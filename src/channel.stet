@@ -186,6 +186,14 @@ pub spec fn Channel.has_published(
   @backlog.added == earlier + [Entry { added_at: now, content }]
 }
 
+pub fn Channel.has_orders(self) -> Bool {
+  @followers.inbox is some(orders) and not orders.waiting.is_empty()
+}
+
+pub fn Channel.take_orders(edit self) -> Frozen<List<Frozen<Accepted>>> {
+  if edit @followers.inbox is some(orders) { orders.take_all() } else { Frozen.of([]) }
+}
+
 // The end of the game is delayed too, so a host that leaves doesn't hurry the stream. This runs in
 // a cleanup, which mustn't run out of memory, so it leaves the followers to release what's due.
 pub fn Channel.close(edit self, now: MonotonicTime) {

@@ -23,6 +23,7 @@ import ./world { Audience }
 pub const long_move_work = 8000
 
 const max_bytes_per_notice = 400  // to work one out and publish it, with the longest names
+const orders_per_write = 64       // All of them at once could be 17 MB.
 
 // However the host's connection ends, dropping this closes the channel.
 unique type OpenChannel { audience: Audience, token: Text } cleanup close_channel(token)
@@ -69,7 +70,8 @@ pub fn serve(edit connection: Connection, setup: Setup) {
   if not memory.make_room() { fail listener.EndReason.full }
   var hosted = Game(map, setup.teams)
   channels = hosted.views.map(view => open_channel(view.audience, setup, map))
-  shared_state.change(Shared, (state, _) => state.link(channels.map(each => each.token)))
+  tokens = channels.map(each => each.token)
+  shared_state.change(Shared, (state, _) => state.link(tokens))
   connection.send("{channels.map(each => each.token_line()).join("")}ok\n")
 
   connection.idle_timeout = forever  // A turn may take hours. TCP keepalive drops a dead host.
@@ -79,6 +81,12 @@ pub fn serve(edit connection: Connection, setup: Setup) {
     connection.mark_idle()
     line = input.read_line(edit connection) else {
       connection.send("error too_long\n")
+      continue
+    }
+
+    if requests.parse_orders_request(line) is some(patience) {
+      if wait_for_orders(edit connection, tokens, patience) { send_orders(edit connection, tokens) }
+      connection.send("ok\n")
       continue
     }
 
@@ -236,4 +244,34 @@ fn read_map(edit connection: Connection, setup: Setup) -> Terrain? {
   }
 
   Terrain { width: setup.width, height: setup.height, walls }
+}
+
+// ## Orders
+
+// Returns whether any is waiting. The host's next line ends the wait, and is left unread.
+fn wait_for_orders(edit connection: Connection, tokens: [Text], patience: Duration) -> Bool {
+  deadline = Clock.monotonic() + patience
+  order_added = hub.orders_for(tokens[tokens.size - 1])
+  while not has_orders(tokens) {
+    left = deadline - Clock.monotonic()
+    if left <= 0s { break }
+    connection.mark_idle()  // A shutdown needn't wait for this reply.
+    if input.wait_for_line_or(edit connection, order_added, left, () => has_orders(tokens)) {
+      break
+    }
+  }
+
+  has_orders(tokens)
+}
+
+fn has_orders(tokens: [Text]) -> Bool {
+  shared_state.read(Shared, state => state.has_orders(tokens))
+}
+
+fn send_orders(edit connection: Connection, tokens: [Text]) {
+  _ = memory.make_room()
+  orders = shared_state.change(Shared, (state, _) => state.take_orders(tokens))
+  for batch in orders.chunks(orders_per_write) {
+    connection.send(batch.map(each => lines.of_order(each)).join(""))
+  }
 }

@@ -4,7 +4,7 @@ import tasks
 import server/config
 import ./backlog { Entry }
 import ./channel { Channel, Delivery }
-import ./inbox { Order }
+import ./inbox { Accepted, Order }
 import ./notice { Notice }
 import ./places { FollowerId }
 
@@ -85,6 +85,18 @@ pub fn Hub.publish(edit self, edit tx: Tx, token: Str, notices: Frozen<List<Noti
   if notices.is_empty() { return }
   @channels.at_to_edit(token).publish(notices, Clock.monotonic())
   tx.wake_all(changes_to(token))
+}
+
+pub fn Hub.has_orders(self, tokens: [Text]) -> Bool {
+  tokens.any(token => @channels.at(token).has_orders())
+}
+
+// Returns the orders that were given with any of these tokens, oldest first.
+pub fn Hub.take_orders(edit self, tokens: [Text]) -> List<Frozen<Accepted>> {
+  var orders = List<Frozen<Accepted>>()
+  for token in tokens { orders.extend(@channels.at_to_edit(token).take_orders()) }
+  orders.sort_by(each => each.number)
+  orders
 }
 
 pub fn Hub.close(edit self, edit tx: Tx, token: Str) {

@@ -1,4 +1,5 @@
-// Writes the lines that players and spectators receive.
+// Writes the lines that players and spectators receive, and the orders that hosts do.
+import ./inbox { Accepted }
 import ./notice { Notice }
 import ./requests { Setup }
 import ./terrain { Terrain, Tile }
@@ -58,6 +59,17 @@ fn of_notice(told: Notice) -> Text {
     :alliance(a, b, false) => "unally {a} {b}\n"
     :tell(message) => "tell {message.team else "*"} {message.text}\n"
   }
+}
+
+pub fn of_order(accepted: Accepted) -> Text {
+  order = accepted.order
+  target = match order.target {
+    :nothing => "?"
+    :unit(name) => name
+    :tile(tile) => of_tile(tile)
+  }
+
+  "order {accepted.team} {order.unit else "?"} {target} {order.text}\n"
 }
 
 fn of_tile(tile: Tile) -> Text { "{tile.x},{tile.y}" }

@@ -537,6 +537,24 @@ fn give(connection: Str, orders: [Str]) {
     == "ok\n".repeat(orders.size)
 }
 
+fn expect_orders(orders: [Str]) {
+  expect send("host", "orders 0\n") == orders.map(order => "order {order}\n").join("") + "ok\n"
+}
+
+test "the host collects each order once, and nobody else hears of it" with scenarios {
+  with_broker(() => {
+    _ = join("second", start_match().red)
+    give("blue", ["spy 0,1 sneak"])
+    close("blue")
+    give("red", ["? ? end turn"])
+    expect_orders(["blue spy 0,1 sneak", "red ? ? end turn"])
+    expect_orders([])
+    wait(1m)
+    expect receive("second") == ""
+    expect receive("fan") == guard_appears + spy_appears
+  })
+}
+
 test "each of a player's lines gets one reply, and a spectator may send none" with scenarios {
   with_broker(() => {
     _ = start_match()
@@ -559,7 +577,122 @@ test "each of a player's lines gets one reply, and a spectator may send none" wi
 
     expect send("red", "{"x".repeat(2000)}\n") == "error too_long\n"
     give("red", ["guard ? wait"])
+    expect_orders(["red guard ? wait"])
     expect_last_words("fan", "order guard ? wait\n", "error only_host_sends\n")
+  })
+}
+
+test "an order is withdrawn when a unit that it names disappears, even for a step" with scenarios {
+  with_broker(() => {
+    _ = start_match()
+    play(["move spy 5,1 4,1"])
+    expect receive("red") == "appear spy blue thief 4,1 1\n"
+    expect receive("blue") == "move spy 5,1 4,1\n"
+    give("red", ["guard spy shoot", "guard 4,1 burn"])
+    give("blue", ["spy ? hide"])
+    play(["move spy 5,1 4,1"])
+    expect receive("red") == "disappear spy fog\nappear spy blue thief 4,1 1\n"
+    expect_orders(["red guard 4,1 burn", "blue spy ? hide"])
+    give("red", ["guard ? wait"])
+    play(["remove guard", "spawn guard red tower 3,0 2"])
+    expect_orders([])
+  })
+}
+
+test "an ally's unit can be a target while the alliance lasts, but takes no orders" with scenarios {
+  with_broker(() => {
+    _ = start_match()
+    play(["ally red blue"])
+    expect receive("red") == "ally red blue\n{spy_appears}"
+    expect send("red", "order spy ? flee\n") == "error not_yours\n"
+    give("red", ["guard spy heal"])
+    play(["unally red blue"])
+    expect_orders([])
+    expect send("red", "order guard spy heal\n")
+      == "unally red blue\ndisappear spy fog\nerror not_in_sight\n"
+  })
+}
+
+test "a host waits until there's an order, its time is up, it sends more or it leaves"
+    with scenarios {
+  with_broker(() => {
+    _ = start_match()
+    expect send("host", "orders 3601\n") == "error bad_line\n"
+    asked_at = checkpoint().at
+    expect send("host", "orders 3\n") == ""
+    expect_arrival("host", asked_at + 3000, "ok\n")
+
+    expect write_bytes("host", "orders 60\n", 2s).bytes().is_empty()
+    give("red", ["? ? pass"])
+    expect receive("host") == "order red ? ? pass\nok\n"
+
+    expect write_bytes("host", "orders 60\n", 2s).bytes().is_empty()
+    expect send("host", "remove spy\n") == "ok\nok\n"
+
+    expect write_bytes("host", "orders 60\n", 2s).bytes().is_empty()
+    close("host")
+    expect_last_words("red", "", "end\n")
+  })
+}
+
+test "half of a host's line neither ends its wait nor holds up its replies" with scenarios {
+  with_broker(() => {
+    _ = start_match()
+    expect send("host", "remove spy\norders 60\norders") == "ok\n"
+    give("red", ["? ? pass"])
+    expect receive("host") == "order red ? ? pass\nok\n"
+    asked_at = checkpoint().at
+    expect send("host", " 3\n{"z".repeat(5000)}") == ""
+    expect_arrival("host", asked_at + 3000, "ok\n")
+    expect send("host", "\n") == "error too_long\n"
+  })
+}
+
+test "a host can wait for a whole hour, and a shutdown doesn't wait with it" with scenarios {
+  with_broker(() => {
+    _ = start_match()
+    give("red", ["? ? pass"])
+    expect send("host", "orders 3600\norders 3600\n") == "order red ? ? pass\nok\n"
+    wait(59m)
+    expect receive("host") == ""
+    wait(1m)
+    expect send("host", "orders 3600\n") == "ok\n"
+    since = checkpoint()
+    send_sigterm()
+    expect since.exit_codes() == [0]
+    expect checkpoint().at - since.at < 1000
+    for name in ["host", "red"] { expect receive(name) == "error shutdown\n" }
+  })
+}
+
+test "a team's connections share its 1,000 waiting orders, and another team has its own"
+    with scenarios {
+  with_broker(() => {
+    _ = join("second", start_match().red)
+    give("red", List.filled(600, "? ? n"[..]))
+    expect send("second", "order ? ? n\n".repeat(401))
+      == "ok\n".repeat(400) + "error too_many_orders\n"
+    give("blue", ["? ? pass"])
+    expect send("host", "orders 0\n")
+      == "order red ? ? n\n".repeat(1000) + "order blue ? ? pass\nok\n"
+    give("red", ["? ? n"])
+  })
+}
+
+test "an order may come in pieces, but can't hold a line break" with scenarios {
+  with_broker(() => {
+    _ = start_match()
+    expect send("red", "order guard ? wa") == ""
+    play(["move guard 2,0"])
+    expect receive("red") == "move guard 2,0\n"
+    expect send("red", "it\n") == "ok\n"
+    expect send("red", "order ? ? hi\u{2028}order blue ? ? resign\n") == "error bad_line\n"
+    for text in ["a\u{85}b", "a\u{2029}b"] {
+      expect send("host", "effect 2,0 ? {text}\ntell * {text}\n") == "error bad_line\n".repeat(2)
+    }
+
+    give("red", ["? ? café"])
+    expect_orders(["red guard ? wait", "red ? ? café"])
   })
 }
 
@@ -606,6 +739,7 @@ test "an order that there's no memory for closes only its own connection" with s
     expect_last_words("red", "order ? ? pass\n", "error full\n")
     runtime.simulate_memory_shortage(false)
     give("blue", ["? ? pass"])
+    expect_orders(["blue ? ? pass"])
   })
 }
 

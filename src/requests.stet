@@ -14,6 +14,7 @@ const max_steps = 64
 const unicode_line_breaks: [Str] = ["\u{85}", "\u{2028}", "\u{2029}"]
 
 type DelaySeconds = Int where 0 <= it <= 24 * 60 * 60
+type WaitSeconds = Int where 0 <= it <= 60 * 60
 
 pub data Setup { width: Side, height: Side, spectator_delay: Duration, teams: List<Text> }
 
@@ -74,6 +75,12 @@ pub fn parse_event(line: [u8]) -> Event? {
     })
     else => none
   }
+}
+
+// Returns how long the host will wait for an order.
+pub fn parse_orders_request(line: [u8]) -> Duration? {
+  seconds = try line.trim_chars(" ").strip_prefix("orders ")
+  Duration.from_seconds(try WaitSeconds.of(try seconds.trim_chars(" ").parse_digits(10)))
 }
 
 pub fn parse_order(line: [u8]) -> Order? {

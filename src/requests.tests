@@ -84,6 +84,13 @@ test "a malformed order isn't read" {
   expect parse_order("order ? ? a{each("\r", "\u{85}", "\u{2028}", "\u{2029}")}b") is none
 }
 
+test "a host may wait up to an hour for orders" {
+  expect parse_orders_request("orders 0") == 0s
+  expect parse_orders_request(" orders  3600 ") == 1h
+  expect parse_orders_request("orders{each("", " ", "1", " 3601", " -1", " 1.5", " 1 2", " 1\t")}")
+    is none
+}
+
 test "no line makes a parser panic" (rest: List<u8>) {
   line =
     concat([each("host 1 1 ", "spawn ", "move a ", "effect 1,1 ", "effect 1,1 ? ").bytes, rest])

@@ -30,6 +30,8 @@ pub fn serve(edit connection: Connection, token: Str) {
   connection.idle_timeout = forever  // TCP keepalive drops a dead follower.
   if shared_state.read(Shared, state => state.is_for_team(token)) {
     player.serve(edit connection, token, follower.id)
+    _ = take follower
+    player.linger(edit connection)
   } else {
     watch(edit connection, token, follower.id)
   }

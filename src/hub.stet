@@ -9,6 +9,7 @@ import ./notice { Notice }
 import ./places { FollowerId }
 
 const channel_changed = tasks.Notify.new()
+const channel_closed = tasks.Notify.new()
 const order_added = tasks.Notify.new()
 pub const left_unwatched: tasks.Notify = tasks.Notify.new()
 
@@ -34,6 +35,9 @@ pub fn new() -> SharedState<Hub> { shared_state.new(Hub {}, Hub.visit_tables) }
 
 // What a channel's followers wait on.
 pub fn changes_to(token: Str) -> tasks.Notify { channel_changed.derive_from_text(token) }
+
+// Woken only when the channel loses its host.
+pub fn closing_of(token: Str) -> tasks.Notify { channel_closed.derive_from_text(token) }
 
 // What a host waits on. A game is known by its spectators' token.
 pub fn orders_for(spectators_token: Str) -> tasks.Notify {
@@ -104,6 +108,7 @@ pub fn Hub.close(edit self, edit tx: Tx, token: Str) {
 
   edit closing = @channels.get_to_edit(token) else return  // A cleanup may run twice.
   closing.close(Clock.monotonic())
+  tx.wake_all(closing_of(token))
   tx.wake_all(changes_to(token))
   @expire_if_unwatched(edit tx, token)
 }
@@ -111,6 +116,7 @@ pub fn Hub.close(edit self, edit tx: Tx, token: Str) {
 // Gives a channel's memory back at once, along with whatever it had yet to send.
 pub fn Hub.discard(edit self, edit tx: Tx, token: Str) {
   @channels.remove(token)
+  tx.wake_all(closing_of(token))
   tx.wake_all(changes_to(token))
 }
 

@@ -743,6 +743,38 @@ test "an order that there's no memory for closes only its own connection" with s
   })
 }
 
+test "a player that's still sending when the host leaves gets its notices and `end`"
+    with scenarios {
+  (round_count, unfinished) = (each(0, 1, 6), each("", "order ? ? ha"))
+  with_broker(() => {
+    tokens = start_match()
+    expect send("red", "order ? ? pass\n{unfinished}") == "ok\n"
+    event = "effect 3,0 ? {"z".repeat(1000)}"
+    for _ in 0..round_count { play(List.filled(40, event[..])) }
+    close("host")
+    wait(20s)
+    expect_last_words(
+      "red",
+      "order ? ? n\n".repeat(100),
+      "{event}\n".repeat(40 * round_count) + "end\n",
+    )
+    expect_last_words("late", "join {tokens.red}\n", "error bad_token\n")
+  })
+}
+
+test "a shutdown doesn't wait for a player who stays after `end`" with scenarios {
+  with_broker(() => {
+    _ = start_match()
+    close("host")
+    wait(1s)
+    since = checkpoint()
+    send_sigterm()
+    expect since.exit_codes() == [0]
+    expect checkpoint().at - since.at < 1000
+    expect_last_words("red", "", "end\n")
+  })
+}
+
 // ## Random games
 
 // Returns the tokens in the order of the model's audiences.

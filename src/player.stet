@@ -1,4 +1,5 @@
 // A follower with a team's token, who may also give orders.
+import net
 import shared_state
 import tasks
 import server/listener { Connection }
@@ -13,7 +14,17 @@ import ./requests
 // Orders leave this much memory unused, since a shortage would end their host's game.
 const bytes_kept_for_hosts = 4 << 20
 
+const linger_timeout = 60s
+
 pub fn serve(edit connection: Connection, token: Str, id: FollowerId) {
+  socket = connection.socket
+  tasks.cancel_when(
+    () => relay(edit connection, token, id),
+    () => ignore_input_after_game(socket, token),
+  )
+}
+
+fn relay(edit connection: Connection, token: Str, id: FollowerId) {
   while not deliver(edit connection, token, id).is_last {
     connection.mark_idle()
     if not has_host(token) { continue }
@@ -60,4 +71,27 @@ fn submit(token: Str, line: [u8]) -> Text {
   }
 
   "ok"
+}
+
+// ## Players who are still sending when their stream ends
+
+// This has a task of its own, since a player that's stuck in a write may not be reading, and the
+// write of its last notices would then be stuck too.
+fn ignore_input_after_game(socket: net.ConnId, token: Str) {
+  _ = hub.closing_of(token).wait_until(forever, () => not has_host(token))
+  var ignored = List<u8>()
+  while tasks.yield_now() and Net.read(socket, edit ignored, 64 << 10) is :ok(_) { ignored.clear() }
+  _ = tasks.sleep(forever)  // To return would cancel those notices.
+}
+
+// Input on a closed socket resets it, and the player would lose the lines that it hadn't read.
+pub fn linger(edit connection: Connection) {
+  connection.flush()
+  Net.shutdown(connection.socket)
+  connection.idle_timeout = linger_timeout
+  loop {
+    connection.skip(connection.buffered_size())
+    connection.mark_idle()
+    connection.fill_buffer()  // This fails once the player has left or fallen silent.
+  }
 }

@@ -5,7 +5,7 @@ import tasks
 import server/scenarios { checkpoint, close, send_sigterm, wait, write_bytes }
 import ./game { Event }
 import ./host
-import ./model { Model, audiences }
+import ./model { Model, ModelOrder, audiences }
 import ./terrain { Terrain }
 
 fn with_broker(scenario: fn()) {
@@ -762,6 +762,33 @@ test "a player that's still sending when the host leaves gets its notices and `e
   })
 }
 
+test "orders that race each other reach their own game's host, once and in order" with scenarios {
+  with_broker(() => {
+    tokens = start_match()
+    _ = join("second", tokens.red)
+    _ = join("stranger", host_game("other-host").red)
+    senders = [("red", "red"), ("second", "red"), ("blue", "blue"), ("stranger", "red")]
+    (early, _) = simulate(
+      only: [],
+      () => tasks.all(
+        () => send("host", "orders 0\norders 60\n"),
+        () => tasks.each_index(senders.size, i => {
+          for n in 0..2 { give(senders[i].0, ["? ? {i}-{n}"]) }
+        }),
+      ),
+    )
+
+    collected = early + send("host", "orders 0\n")
+    expect collected.count("ok\n") == 3 and collected.count("order") == 6
+    for i, (_, team) in senders[..3] {
+      expect collected.lines().filter(line => line.contains("{i}-")).join(",")
+        == "order {team} ? ? {i}-0,order {team} ? ? {i}-1"
+    }
+
+    expect send("other-host", "orders 0\n") == "order red ? ? 3-0\norder red ? ? 3-1\nok\n"
+  })
+}
+
 test "a shutdown doesn't wait for a player who stays after `end`" with scenarios {
   with_broker(() => {
     _ = start_match()
@@ -874,5 +901,40 @@ test "red can't tell apart two games that differ only in the fog" (seed: u32) wi
     }
 
     expect streams[0] == streams[1]
+  })
+}
+
+test "orders are judged, withdrawn and collected as the model says" (seed: u32) with scenarios {
+  with_broker(() => {
+    var rng = random.new(seed)
+    map = model.random_map(edit rng)
+    tokens = host_model_game("host", map, 0s)
+    var truth = Model { map }, waiting = List<ModelOrder>()
+    for i, team in model.teams { _ = send(team, "join {tokens[i]}\n") }
+    for round in 0..8 {
+      var events = List<Event>()
+      for _ in 0..5 {
+        event = truth.random_event(edit rng)
+        waiting = truth.orders_kept(event, waiting)
+        _ = truth.apply(:spectators, event)
+        events.push(event)
+      }
+
+      play_events("host", events)
+      if round == 7 or rng.below(3) == 0 {
+        collected = waiting.map(order => "order {order.team} {order.words()}\n").join("")
+        expect send("host", "orders 0\n") == "{collected}ok\n"
+        waiting.clear()
+      }
+
+      for _ in 0..2 {
+        team = model.teams[rng.below(3)]
+        expect not receive(team).contains("plan")
+        orders = List.filled_by(6, _ => model.random_order(edit rng, team))
+        expect send(team, orders.map(order => "order {order.words()}\n").join(""))
+          == orders.map(order => truth.reply_to(order)).join("")
+        waiting.append(orders.filter(order => truth.reply_to(order) == "ok\n"))
+      }
+    }
   })
 }

@@ -221,3 +221,50 @@ pub fn Model.as_red_knows_it(self, event: Event) -> Event? {
   is_hidden = effect.source is some(name) and not @sees(:team("red"), @pieces[name].at)
   if is_hidden { :effect(Effect { ..effect, source: none }) } else { event }
 }
+
+// ## Orders
+
+// An order's words, as a player writes them.
+pub data ModelOrder { team: Text, unit: Text, target: Text, text: Text }
+
+pub fn ModelOrder.words(self) -> Text { "{@unit} {@target} {@text}" }
+
+pub fn random_order(edit rng: random.Rng, team: Str) -> ModelOrder {
+  unit = if rng.below(2) == 0 { "?" } else { "unit-{rng.below(7)}" }
+  target = match rng.below(6) {
+    0 => "?"
+    1 => "{rng.below(8)},{rng.below(6)}"
+    else => "unit-{rng.below(7)}"
+  }
+
+  ModelOrder { team, unit, target, text: "plan {rng.below(1000)}" }
+}
+
+// This goes by the whole truth, where the broker goes by what the team was told.
+pub fn Model.reply_to(self, order: ModelOrder) -> Text {
+  if order.unit != "?" and @pieces.get(order.unit)?.team != order.team {
+    return "error not_yours\n"
+  }
+
+  if order.target == "?" { return "ok\n" }
+  if order.target.has(',') {
+    return if tiles_of(@map).any(at => word(at) == order.target) {
+      "ok\n"
+    } else {
+      "error off_map\n"
+    }
+  }
+
+  if @seen(:team(order.team)).has(order.target) { "ok\n" } else { "error not_in_sight\n" }
+}
+
+// The orders that would still be waiting after the event.
+pub fn Model.orders_kept(self, event: Event, waiting: [ModelOrder]) -> List<ModelOrder> {
+  waiting.filter(order => {
+    var after = copy self
+    notices = after.apply(:team(order.team), event)
+    not notices.any(
+      each => each is :disappear(name, _) and (name == order.unit or name == order.target)
+    )
+  })
+}

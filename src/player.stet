@@ -36,7 +36,9 @@ fn relay(edit connection: Connection, token: Str, id: FollowerId) {
     )
 
     if has_line and answer_line(edit connection, token, id) is :stream_ended { return }
-    _ = tasks.yield_now()
+
+    // With a whole time slice each, a few players who never stop sending would slow every host.
+    if connection.buffered_size() > 0 { _ = tasks.sleep(0s) }
   }
 }
 

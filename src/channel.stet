@@ -43,6 +43,7 @@ pub type Channel {
 
   claim every event in @events { event.content is :notices(_) }
   claim @backlog.delay > 0s or not @has_overflowed()
+  claim @has_host or @followers.inbox is none
 
   // Followers are told what the backlog has released, in order, and nothing else.
   claim @followers.told == @backlog.released.map(entry => entry.content)
@@ -55,9 +56,19 @@ type Followers {
   told: ProofOnly<List<Content>> = proof_only([]),
 }
   claim @so_far.told == @told.flat_map(content => notices_in(content))
+  // A view's stream is always orderly.
+  claim if @inbox is some(orders) and notice.is_orderly(@so_far.told) {
+    every each in orders.waiting { each.order.fits(each.team, @so_far.told) }
+  }
   claim @outbox.is_within_limit()
   claim @outbox.added.size == @told.size
     and every i, content in @told { is_written_as(content, @outbox.added[i]) }
+
+pub spec fn Channel.inbox(self) -> Inbox? { @followers.inbox }
+
+pub spec fn Channel.waiting_orders(self) -> [Frozen<Accepted>] {
+  if @followers.inbox is some(orders) { orders.waiting } else { [] }
+}
 
 pub fn Channel.has_overflowed(self) -> Bool { @ending is some(last) and last.content is :overflow }
 
@@ -75,6 +86,7 @@ spec fn notices_in(content: Content) -> [Notice] {
 
 fn Followers.tell(edit self, content: Content) {
   claim @told == old @told + [content] and @outbox.has_moved_nobody(old @outbox)
+  claim (@inbox is none) == (old @inbox is none)
 
   @told = proof_only(@told + [content])
   chunk: Chunk = match content {
@@ -85,7 +97,15 @@ fn Followers.tell(edit self, content: Content) {
         @so_far.apply(each)
       }
 
-      if edit @inbox is some(orders) { orders.withdraw(notices) }
+      if edit @inbox is some(orders) {
+        orders.withdraw(notices)
+        prove every each in orders.waiting {
+          if notice.is_orderly(@so_far.told) { each.order.fits(each.team, @so_far.told) }
+        } by {
+          inbox.a_kept_order_still_fits(each.order, each.team, old @so_far.told, notices)
+        }
+      }
+
       Frozen.of(lines.of_notices(notices))
     }
     :end => Frozen.of("end\n")
@@ -96,7 +116,9 @@ fn Followers.tell(edit self, content: Content) {
 }
 
 pub fn Channel.new(take greeting: Text, delay: Duration, take inbox: Inbox? = none) -> Channel {
+  proved require if inbox is some(orders) { orders.waiting.is_empty() }
   claim result.backlog.delay == delay and result.backlog.added.is_empty()
+  claim identical(result.inbox(), inbox)
 
   // A whole backlog may fall due while the broker is busy, which is no fault of a follower's.
   outbox = Outbox(max_lag_bytes + if delay > 0s { backlog.max_bytes } else { 0 })
@@ -191,6 +213,8 @@ pub fn Channel.has_orders(self) -> Bool {
 }
 
 pub fn Channel.take_orders(edit self) -> Frozen<List<Frozen<Accepted>>> {
+  claim result[..] == (old self).waiting_orders() and @waiting_orders().is_empty()
+
   if edit @followers.inbox is some(orders) { orders.take_all() } else { Frozen.of([]) }
 }
 
@@ -247,8 +271,20 @@ pub fn Channel.end_of_stream(self) -> Int { @followers.outbox.end() }
 pub fn Channel.place_of(self, follower: FollowerId) -> Int { @followers.outbox.places.of(follower) }
 
 pub fn Channel.submit(edit self, order: Order, number: Int) {
+  claim if succeeds { @has_accepted(old self, order, number) }
+
+  // No follower hears of it.
+  claim identical(@backlog, old @backlog) and identical(@followers.outbox, old @followers.outbox)
+
   edit orders = @followers.inbox else panic("this channel takes no orders")
   orders.add(order, number, @followers.so_far)
+}
+
+pub spec fn Channel.has_accepted(self, before: Channel, order: Order, number: Int) -> Bool {
+  orders = before.inbox() else return false
+  orders.verdict(order, before.followers.so_far.told) is none
+    and @waiting_orders()
+      == before.waiting_orders() + [Frozen.of(Accepted { number, team: orders.team, order })]
 }
 
 pub fn Channel.collect(

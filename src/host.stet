@@ -48,6 +48,15 @@ fn open_channel(audience: Audience, setup: Setup, map: Terrain) -> OpenChannel {
       and opened.backlog.delay == if audience is :spectators { setup.spectator_delay } else { 0s }
   }
 
+  // Orders that are given with a team's token bear that team's name.
+  claim before Hub.open(_, _, opened) {
+    if opened.inbox() is some(orders) {
+      audience == :team(orders.team) and orders.width == map.width and orders.height == map.height
+    } else {
+      audience is :spectators
+    }
+  }
+
   greeting = lines.greeting(audience, setup, map)
   delay = if audience is :spectators { setup.spectator_delay } else { 0s }
   token = codec.hex(Random.bytes(16))

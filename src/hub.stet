@@ -57,6 +57,10 @@ spec fn Hub.stream_of(self, token: Str) -> [Entry] {
   if @channels.get(token) is some(found) { found.backlog.added } else { [] }
 }
 
+spec fn Hub.orders_of(self, token: Str) -> [Frozen<Accepted>] {
+  if @channels.get(token) is some(found) { found.waiting_orders() } else { [] }
+}
+
 pub fn Hub.bytes_to_release(self, token: Str) -> Size {
   if @channels.get(token) is some(found) { found.bytes_to_release(Clock.monotonic()) } else { 0 }
 }
@@ -95,10 +99,34 @@ pub fn Hub.has_orders(self, tokens: [Text]) -> Bool {
   tokens.any(token => @channels.at(token).has_orders())
 }
 
+spec fn are_distinct(tokens: [Text]) -> Bool {
+  every j in 0..tokens.size { not tokens[..j].has(tokens[j]) }
+}
+
 // Returns the orders that were given with any of these tokens, oldest first.
 pub fn Hub.take_orders(edit self, tokens: [Text]) -> List<Frozen<Accepted>> {
+  claim if are_distinct(tokens) {
+    is_permutation(result, tokens.flat_map(token => (old self).orders_of(token)))
+  }
+
+  claim every i in 1..result.size { result[i - 1].number <= result[i].number }
+  claim every each: Text {
+    @orders_of(each) == if tokens.has(each) { [] } else { (old self).orders_of(each) }
+  }
+
   var orders = List<Frozen<Accepted>>()
-  for token in tokens { orders.extend(@channels.at_to_edit(token).take_orders()) }
+  for i, token in tokens {
+    invariant if are_distinct(tokens) {
+      orders == tokens[..i].flat_map(each => (old self).orders_of(each))
+    }
+
+    invariant every each: Text {
+      @orders_of(each) == if tokens[..i].has(each) { [] } else { (old self).orders_of(each) }
+    }
+
+    orders.extend(@channels.at_to_edit(token).take_orders())
+  }
+
   orders.sort_by(each => each.number)
   orders
 }
@@ -178,6 +206,19 @@ pub fn Hub.has_reached(self, token: Str, follower: FollowerId, place: Int) -> Bo
 }
 
 pub fn Hub.submit(edit self, edit tx: Tx, token: Str, order: Order) {
+  // The order waits in this token's channel and no other, and is in no stream.
+  claim if succeeds {
+    @channels.get(token) is some(after)
+      and (old @channels).get(token) is some(before)
+      and after.has_accepted(before, order, old @order_count)
+      and @order_count > old @order_count
+  }
+
+  claim every each: Text {
+    @stream_of(each) == (old self).stream_of(each)
+      and (each == token or @orders_of(each) == (old self).orders_of(each))
+  }
+
   edit team = @channels.at_to_edit(token)
   team.submit(order, @order_count)
   tx.wake_all(orders_for(team.spectators_token else panic("the channel isn't linked")))

@@ -11,13 +11,19 @@ import ./channel
 import ./follower
 import ./host
 import ./hub { Shared }
+import ./inbox
 import ./memory
+import ./player
 import ./privacy  // so that a release proves it
 import ./talk
 
 // Notices reach a channel by no way but the one that's proved.
 claim never uses hub.Hub.publish except [host.play]
 claim never uses channel.Channel.publish except [hub.Hub.publish]
+
+// Orders come only from players, and go only to hosts.
+claim never uses hub.Hub.submit except [player.submit]
+claim never uses inbox.Inbox.take_all except [host.send_orders]
 
 // These callers are proved to check that there's memory.
 claim never uses hub.Hub.close except [host.close_channel]

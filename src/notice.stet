@@ -30,6 +30,18 @@ pub spec fn shown_position(notices: [Notice], name: Str) -> Tile? {
   }
 }
 
+// Whose unit a reader of these notices shows it as, or none if it doesn't show it.
+pub spec fn shown_team(notices: [Notice], name: Str) -> Text? {
+  claim result is none or shown_position(notices, name) is not none
+
+  last = notices.last() else return none
+  match last {
+    :appear(who, unit) if who == name => unit.team
+    :disappear(who, _) if who == name => none
+    else => shown_team(notices[..notices.size - 1], name)
+  }
+}
+
 // A unit appears only while it's hidden, and is otherwise mentioned only while it's shown.
 pub spec fn may_follow(earlier: [Notice], next: Notice) -> Bool {
   match next {

@@ -1,7 +1,7 @@
 // What a stream has added up to so far. It's built from the notices alone, so a follower that joins
 // late learns nothing that the others weren't told.
 import shared_state { Table, Visitor }
-import ./notice { Message, Notice, shown_position }
+import ./notice { Message, Notice, shown_position, shown_team }
 import ./units { Unit }
 
 pub type Picture {
@@ -11,6 +11,7 @@ pub type Picture {
   pub readonly told: ProofOnly<List<Notice>> = proof_only([]),
 }
   claim every name: Text { @shown.get(name)?.at == shown_position(@told, name) }
+  claim every name: Text { @shown.get(name)?.team == shown_team(@told, name) }
   claim if @last_message is some(message) {
     last_tell(@told) == [:tell(message)]
   } else {
@@ -45,7 +46,11 @@ pub fn Picture.apply(edit self, next: Notice) {
 }
 
 // Returns none unless the unit is in sight.
-pub fn Picture.team_of(self, name: Str) -> Str? { (try @shown.get(name)).team }
+pub fn Picture.team_of(self, name: Str) -> Str? {
+  claim result == shown_team(@told, name)
+
+  (try @shown.get(name)).team
+}
 
 // The notices that bring a newcomer up to date.
 pub fn Picture.recap(self) -> List<Notice> {

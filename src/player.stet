@@ -63,6 +63,10 @@ fn answer_line(edit connection: Connection, token: Str, id: FollowerId) -> Outco
 }
 
 fn submit(token: Str, line: [u8]) -> Text {
+  // The player is told `ok` just when its order was accepted, under its own token.
+  claim before Hub.submit(_, _, sender, _) { sender == token }
+  claim if succeeds { (result == "ok") == (last Hub.submit returned _) }
+
   order = requests.parse_order(line) else return "error bad_line"
   has_room = memory.make_room(spare: bytes_kept_for_hosts)
   shared_state.change(Shared, (state, tx) => {

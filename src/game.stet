@@ -1,5 +1,6 @@
 // Applies a host's events to the world, and trims each one for each audience.
 import ./board
+import ./inbox { Order }
 import ./notice { Effect, Message, Notice }
 import ./report
 import ./sight
@@ -31,6 +32,7 @@ pub type Refusal =
 pub type Game { pub readonly truth: World, pub readonly views: List<View> }
   // Between events, each stream shows exactly the units that its audience can see, where they are.
   claim every each in @views { each.is_current(@truth) }
+  claim every each in @views { each.has_right_teams(@truth) }
   claim every each in @views { @truth.board.has_audience(each.audience) }
 
 // The views are in the order of `teams`, and then comes the spectators'.
@@ -117,6 +119,10 @@ pub fn Game.take_notices(edit self) -> List<List<Notice>> {
 
 fn Game.put(edit self, name: Str, unit: Unit?) {
   proved require if unit is some(placed) { @truth.board.has_tile(placed.at) }
+  proved require if unit is some(placed) and @truth.units.by_name.get(name) is some(before) {
+    placed.team == before.team
+  }
+
   claim identical(@truth.board, (old @truth.board).with_unit(name, unit))
   claim @views.size == old @views.size
   claim every i, each in old @views {
@@ -202,4 +208,18 @@ pub proof fn a_team_is_shown_what_it_sees(game: Game, stream: View, team: Text, 
 
   // Whatever the walls and ranges, a team never loses track of a unit whose sight it has.
   claim if game.truth.has_sight_of(team, game.truth.units.by_name[name].team) { shown == target }
+}
+
+// Every waiting order fits its team's stream. This is what that comes to for the host.
+pub proof fn a_fitting_order_is_true(game: Game, stream: View, team: Text, order: Order) {
+  require any each in game.views { identical(each, stream) }
+  require stream.audience == :team(team), order.fits(team, stream.sent + stream.unsent)
+
+  spec now = game.truth.board
+  claim if order.unit is some(name) { now.units.get(name) is some(unit) and unit.team == team }
+  claim if order.target is :unit(name) {
+    now.units.get(name) is some(unit) and now.sees(:team(team), unit.at)
+  }
+
+  world.sight_is_the_boards(game.truth, :team(team))
 }

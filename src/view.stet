@@ -1,6 +1,6 @@
 // One audience's stream. Every notice passes through `View.tell`, whose callers have to prove that
 // it gives nothing away.
-import ./notice { Effect, Message, Notice, is_orderly, may_follow, shown_position }
+import ./notice { Effect, Message, Notice, is_orderly, may_follow, shown_position, shown_team }
 import ./report
 import ./terrain { Tile }
 import ./units { Unit }
@@ -46,6 +46,16 @@ pub spec fn View.is_current(self, truth: World) -> Bool {
   every name: Text { @is_right_about(truth, name) }
 }
 
+// No unit is shown as another team's. Orders are judged by this.
+pub spec fn View.has_right_teams(self, truth: World) -> Bool {
+  every name: Text {
+    if shown_team(@sent + @unsent, name) is some(team)
+        and truth.units.by_name.get(name) is some(unit) {
+      unit.team == team
+    }
+  }
+}
+
 pub fn View.new(take audience: Audience) -> View { View { audience } }
 
 pub fn View.take_unsent(edit self) -> List<Notice> {
@@ -74,6 +84,7 @@ fn View.tell(edit self, truth: World, take told: Notice) {
 pub fn View.update(edit self, truth: World, name: Str) {
   proved require truth.board.has_audience(@audience)
   claim @audience == old @audience and @is_right_about(truth, name)
+  claim if (old self).has_right_teams(truth) { @has_right_teams(truth) }
   claim every other: Text {
     other == name or @shown.get(other) == (old @shown).get(other)
   }
@@ -115,6 +126,7 @@ fn View.update_all(
   }
 
   claim @audience == old @audience and @is_current(truth)
+  claim if (old self).has_right_teams(truth) { @has_right_teams(truth) }
   claim @unsent == old @unsent + report.of_units(names, before, after)
 
   for i, name in names {
@@ -142,6 +154,7 @@ pub fn View.relay_change(
   }
 
   claim @audience == old @audience and @is_current(truth)
+  claim if (old self).has_right_teams(truth) { @has_right_teams(truth) }
   claim @unsent
     == old @unsent + report.of_change(
       name,
@@ -164,6 +177,7 @@ pub fn View.relay_effect(edit self, truth: World, effect: Effect) {
   proved require truth.board.has_audience(@audience), truth.board.has_tile(effect.at)
   proved require @is_current(truth)
   claim @audience == old @audience and @is_current(truth)
+  claim if (old self).has_right_teams(truth) { @has_right_teams(truth) }
   claim @unsent.size == old @unsent.size + Int(truth.is_visible(@audience, effect.at))
   claim @unsent == old @unsent + report.of_event(truth.board, @audience, :effect(effect))
 
@@ -189,6 +203,7 @@ pub fn View.relay_alliance(
   proved require report.is_ascending(names),
     every name: Text { names.has(name) == truth.units.by_name.has(name) }
   claim @audience == old @audience and @is_current(truth)
+  claim if (old self).has_right_teams(truth) { @has_right_teams(truth) }
   claim @unsent
     == old @unsent
       + report.of_alliance(@audience, a, b, are_allied)
@@ -207,6 +222,7 @@ pub fn View.relay_alliance(
 pub fn View.relay_message(edit self, truth: World, message: Message) {
   proved require @is_current(truth)
   claim @audience == old @audience and @is_current(truth)
+  claim if (old self).has_right_teams(truth) { @has_right_teams(truth) }
   claim @unsent == old @unsent + report.of_message(@audience, message)
 
   is_outsider = @audience is :team(team) and message.team is some(named) and team != named

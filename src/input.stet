@@ -12,6 +12,8 @@ pub fn read_line(edit connection: Connection) -> List<u8>? {
   }
 }
 
+pub fn has_line(connection: Connection) -> Bool { connection.buffered().has('\n') }
+
 // Waits for more input, for `test` or for the timeout. Returns whether a whole line has arrived, in
 // which case `read_line` won't wait.
 pub fn wait_for_line_or(
@@ -20,7 +22,7 @@ pub fn wait_for_line_or(
   timeout: Duration,
   test: concurrent nonblocking fn() -> Bool,
 ) -> Bool {
-  if connection.buffered().has('\n') { return true }
+  if has_line(connection) { return true }
 
   // Of an endless line, this keeps just enough that it's still too long without a final CR.
   excess = connection.buffered_size() - (max_line_size + 2)
@@ -33,5 +35,5 @@ pub fn wait_for_line_or(
     connection.fill_buffer()  // A client that always has more to be sent is still heard.
   }
 
-  connection.buffered().has('\n')
+  has_line(connection)
 }

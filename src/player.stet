@@ -27,6 +27,10 @@ pub fn serve(edit connection: Connection, token: Str, id: FollowerId) {
 fn relay(edit connection: Connection, token: Str, id: FollowerId) {
   while not deliver(edit connection, token, id).is_last {
     connection.mark_idle()
+
+    // Once the host has left, another task takes the input, and a read here might never end. So
+    // anything that may wait comes before the check.
+    if not input.has_line(connection) { connection.flush() }
     if not has_host(token) { continue }
     has_line = input.wait_for_line_or(
       edit connection,
@@ -85,6 +89,7 @@ fn submit(token: Str, line: [u8]) -> Text {
 // write of its last notices would then be stuck too.
 fn ignore_input_after_game(socket: net.ConnId, token: Str) {
   _ = hub.closing_of(token).wait_until(forever, () => not has_host(token))
+  _ = tasks.sleep(100ms)  // This lets a read that has already begun take its input first.
   var ignored = List<u8>()
   while tasks.yield_now() and Net.read(socket, edit ignored, 64 << 10) is :ok(_) { ignored.clear() }
   _ = tasks.sleep(forever)  // To return would cancel those notices.

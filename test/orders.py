@@ -1,6 +1,7 @@
 #!/usr/bin/env python3
 """Gives the built broker as many orders as it will take, and far more."""
 
+import random
 import socket
 import sys
 import threading
@@ -50,6 +51,26 @@ def sender_after_a_pause(_pool):
     player.send([SHORT_ORDER])
     time.sleep(0.1)
     assert notices_in(player.reader.read()) == [LONG_EFFECT] * 300 + ["end"]
+
+
+def senders_who_stop(_pool):
+    """Input that races the host's leaving doesn't leave the broker waiting for more."""
+    rng = random.Random(1)
+    for _ in range(60):
+        host = host_pawn()
+        players = [join(host.team_tokens[0]) for _ in range(4)]
+        count = rng.choice([10, 100, 6000])
+        host.play([LONG_EFFECT] * count)
+        for player in players:
+            player.socket.sendall(b"order")
+        host.close()
+        for player in players:
+            start = ""
+            for _ in range(rng.randrange(100)):
+                start += player.reader.read(60_000)
+                player.socket.sendall(b"z")
+            assert start + player.reader.read() == f"{LONG_EFFECT}\n" * count + "end\n"
+            player.close()
 
 
 def fullest_inboxes(_pool):
@@ -121,5 +142,6 @@ def orders_without_memory(_pool):
 
 
 if __name__ == "__main__":
-    run([sender_after_a_pause, sender_who_reads_later, fullest_inboxes, flood])
+    run([sender_after_a_pause, sender_who_reads_later, senders_who_stop])
+    run([fullest_inboxes, flood])
     run([orders_without_memory], STET_MEMORY="64M")

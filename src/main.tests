@@ -541,6 +541,19 @@ fn expect_orders(orders: [Str]) {
   expect send("host", "orders 0\n") == orders.map(order => "order {order}\n").join("") + "ok\n"
 }
 
+test "a whole turn goes as README.md shows" with scenarios {
+  with_broker(() => {
+    _ = start_match()
+    play(["move spy 0,1"])
+    expect send("host", "tell * red to move\norders 60\n") == "ok\n"
+    expect receive("red") == "tell * red to move\n"
+    give("red", ["guard 2,1 chase"])
+    expect receive("host") == "order red guard 2,1 chase\nok\n"
+    play(["move guard 2,1"])
+    expect receive("red") == "move guard 2,1\nappear spy blue thief 0,1 1\n"
+  })
+}
+
 test "the host collects each order once, and nobody else hears of it" with scenarios {
   with_broker(() => {
     _ = join("second", start_match().red)

@@ -1,7 +1,7 @@
 # Notes
 
 ## Open questions
-None.
+- Should a team's waiting orders for a unit come back if the unit is given away, and given back before the host collects? The ticket doesn't say. For now they don't: a `give` withdraws them for good, as a `disappear` does.
 
 ## What must always hold
 1. My team never receives the position of an enemy that it can't see, even as the source of an effect that it can.
@@ -17,6 +17,8 @@ None.
 11. I collect each accepted order once, in order, unless it was withdrawn. It's really from the team that it names, and at that moment its unit is that team's and its target unit is in that team's sight.
 12. No reply lets a player tell a hidden unit from one that doesn't exist, and no team learns another's orders or what only that team was told.
 13. However much a player sends, it never holds up my game or shuts out another team's orders.
+14. A unit that changes sides never seems to die, or to blink out for a team that sees it throughout.
+15. Every unit that I'm shown is shown under its true team.
 
 ## Other rules
 - An ally's ally shares no sight.
@@ -29,6 +31,7 @@ None.
 - After a player's last line, the broker closes its own side, and ignores input until the player closes or is silent for a minute. That doesn't keep its token working.
 - The host is the referee. Units may share a tile or stand on a wall, since walls only block sight.
 - A step onto the tile where the unit already stands is told to nobody, not even spectators, so it can't overflow their stream.
+- A `give` withdraws the old team's waiting orders for that unit, even if the team still sees it, and even if they're aimed at the unit itself. Rule 11 needs that.
 - A team that sees an effect's source, but not its tile, is told nothing of it.
 - A removed unit's name may be used again, but it can't be an effect's source until then.
 - A coordinate over 255 is a `bad_line`, and a smaller one outside the map is `off_map`.

@@ -1,5 +1,5 @@
 import random
-import ./helpers { tile }
+import ./helpers { scout, tile }
 import ./notice { Effect, Message }
 
 fn rain(count: Size) -> Frozen<List<Notice>> {
@@ -43,6 +43,27 @@ test "a tell counts toward the 128 MiB as an effect does" {
   megabyte = event_of_size(1 << 20)
   for _ in 0..128 { channel.publish(megabyte, now) }
   expect channel.has_overflowed() == (bytes_short == 0)
+}
+
+test "a give counts as 256 bytes, however long its names are" {
+  bytes_short = each(0, 1)
+  var channel = Channel("", 30s)
+  now = Clock.monotonic()
+  channel.publish(Frozen.of([Notice.give("u".repeat(40), "t".repeat(40))]), now)
+  channel.publish(event_of_size((1 << 20) - 256 - bytes_short), now)
+  megabyte = event_of_size(1 << 20)
+  for _ in 0..128 { channel.publish(megabyte, now) }
+  expect channel.has_overflowed() == (bytes_short == 0)
+}
+
+test "a give is passed on, and a later recap has the new team in its place" {
+  var channel = Channel("", 0s)
+  now = Clock.monotonic()
+  channel.publish(Frozen.of([Notice.appear("a", scout("red", 0, 0, 1))]), now)
+  (follower, _) = channel.join(now)
+  channel.publish(Frozen.of([Notice.give("a", "blue")]), now)
+  expect channel.collect(follower, now).text[..] == "give a blue\n"
+  expect channel.join(now).1 == "appear a blue scout 0,0 1\nready\n"
 }
 
 test "a stream with no delay never overflows" {

@@ -40,12 +40,16 @@ pub spec fn Order.fits(self, team: Text, told: [Notice]) -> Bool {
 }
 
 pub spec fn Order.is_withdrawn_by(self, notices: [Notice]) -> Bool {
-  (@unit is some(name) and disappears(name, notices))
+  (@unit is some(name) and (disappears(name, notices) or is_given(name, notices)))
     or (@target is :unit(other) and disappears(other, notices))
 }
 
 spec fn disappears(name: Text, notices: [Notice]) -> Bool {
   any each in notices { each is :disappear(who, _) and who == name }
+}
+
+spec fn is_given(name: Text, notices: [Notice]) -> Bool {
+  any each in notices { each is :give(who, _) and who == name }
 }
 
 // Why an order should be refused. Nothing here knows of a unit that the team isn't shown.
@@ -90,16 +94,22 @@ pub fn Inbox.add(edit self, order: Order, number: Int, seen: Picture) {
 }
 
 // Withdraws the orders that name a unit which disappears in these notices, even if it comes back.
+// A unit that changes sides loses its own orders, but those that are aimed at it keep waiting.
 pub fn Inbox.withdraw(edit self, notices: [Notice]) {
   claim @waiting[..] == (old @waiting).filter(each => not each.order.is_withdrawn_by(notices))
 
-  var gone = Set<Text>()
+  var gone = Set<Text>(), given = Set<Text>()
   for i, each in notices {
     invariant every name: Text {
       gone.has(name) == ((old @named).has(name) and disappears(name, notices[..i]))
         and @named.has(name) == ((old @named).has(name) and not gone.has(name))
     }
 
+    invariant every name: Text {
+      not @named.has(name) or given.has(name) == is_given(name, notices[..i])
+    }
+
+    if each is :give(name, _) and @named.has(name) { given.add(name) }
     if each is :disappear(name, _) and @named.has(name) {
       @named.remove(name)
       gone.add(name)
@@ -107,15 +117,16 @@ pub fn Inbox.withdraw(edit self, notices: [Notice]) {
   }
 
   prove every each in @waiting {
-    each.order.names_any(gone) == each.order.is_withdrawn_by(notices)
+    each.order.is_void(gone, given) == each.order.is_withdrawn_by(notices)
   }
 
-  if gone.is_empty() { return }
-  @waiting = Frozen.of(@waiting.filter(each => not each.order.names_any(gone)))
+  if gone.is_empty() and given.is_empty() { return }
+  @waiting = Frozen.of(@waiting.filter(each => not each.order.is_void(gone, given)))
 }
 
-fn Order.names_any(self, names: Set<Text>) -> Bool {
-  (@unit is some(name) and names.has(name)) or (@target is :unit(other) and names.has(other))
+fn Order.is_void(self, gone: Set<Text>, given: Set<Text>) -> Bool {
+  (@unit is some(name) and (gone.has(name) or given.has(name)))
+    or (@target is :unit(other) and gone.has(other))
 }
 
 pub fn Inbox.take_all(edit self) -> Frozen<List<Frozen<Accepted>>> {

@@ -40,3 +40,15 @@ test "a unit that disappears for one step takes just the orders that name it" {
   expect inbox.take_all().map(kept => kept.order.text).join(",")
     == if name == "spy" { "b,d,guard spy" } else { "c,guard spy" }
 }
+
+test "a unit that changes sides loses its own orders, and stays a target until it disappears" {
+  var inbox = Inbox("red", 9, 3)
+  for number, words in ["guard spy a", "guard guard b", "? guard c", "? spy d"] {
+    inbox.add(order_of(words), number, guard_and_spy())
+  }
+
+  inbox.withdraw([:give("guard", "blue")])
+  expect inbox.waiting.map(kept => kept.order.text).join(",") == "c,d"
+  inbox.withdraw([:disappear("guard", :fog)])
+  expect inbox.waiting.map(kept => kept.order.text).join(",") == "d"
+}

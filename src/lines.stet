@@ -54,6 +54,7 @@ fn of_notice(told: Notice) -> Text {
     :appear(name, unit) => "appear {name} {unit.team} {unit.kind} {of_tile(unit.at)} {unit.range}\n"
     :step(name, to) => "move {name} {of_tile(to)}\n"
     :disappear(name, cause) => "disappear {name} {cause.name}\n"
+    :give(name, team) => "give {name} {team}\n"
     :effect(effect) => "effect {of_tile(effect.at)} {effect.source else "?"} {effect.label}\n"
     :alliance(a, b, true) => "ally {a} {b}\n"
     :alliance(a, b, false) => "unally {a} {b}\n"
@@ -106,6 +107,7 @@ spec fn words_of(told: Notice) -> [u8] {
     :step(name, to) => "move " + name + " " + word_of(to)
     :disappear(name, :fog) => "disappear " + name + " fog"
     :disappear(name, :removed) => "disappear " + name + " removed"
+    :give(name, team) => "give " + name + " " + team
     :effect(effect) =>
       "effect " + word_of(effect.at) + " " + (effect.source else "?") + " " + effect.label
     :alliance(a, b, true) => "ally " + a + " " + b

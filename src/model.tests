@@ -148,6 +148,7 @@ pub fn notice_lines(notices: [Notice]) -> Text {
       }
       :disappear(name, :fog) => text.add("disappear {name} fog\n")
       :disappear(name, :removed) => text.add("disappear {name} removed\n")
+      :give(name, team) => text.add("give {name} {team}\n")
       :effect(effect) => text.add(event_line(:effect(effect)))
       :alliance(a, b, are_allied) => text.add(event_line(:alliance(a, b, are_allied)))
       :tell(message) => text.add(event_line(:tell(message)))

@@ -15,6 +15,7 @@ pub type Notice =
   | appear(name: Text, unit: Unit)
   | step(name: Text, to: Tile)
   | disappear(name: Text, cause: Cause)
+  | give(name: Text, team: Text)
   | effect(Effect)
   | alliance(a: Text, b: Text, are_allied: Bool)
   | tell(Message)
@@ -37,6 +38,7 @@ pub spec fn shown_team(notices: [Notice], name: Str) -> Text? {
   last = notices.last() else return none
   match last {
     :appear(who, unit) if who == name => unit.team
+    :give(who, team) if who == name and shown_position(notices, name) is not none => team
     :disappear(who, _) if who == name => none
     else => shown_team(notices[..notices.size - 1], name)
   }
@@ -46,7 +48,8 @@ pub spec fn shown_team(notices: [Notice], name: Str) -> Text? {
 pub spec fn may_follow(earlier: [Notice], next: Notice) -> Bool {
   match next {
     :appear(name, _) => shown_position(earlier, name) is none
-    :step(name, _) | :disappear(name, _) => shown_position(earlier, name) is not none
+    :step(name, _) | :disappear(name, _) | :give(name, _) =>
+      shown_position(earlier, name) is not none
     :effect(effect) => if effect.source is some(name) {
       shown_position(earlier, name) is not none
     } else {

@@ -39,6 +39,7 @@ pub fn Picture.apply(edit self, next: Notice) {
     :appear(name, unit) => @shown.put(name, unit)
     :step(name, to) => @shown.at_to_edit(name).at = to
     :disappear(name, _) => @shown.remove(name)
+    :give(name, team) => @shown.at_to_edit(name).team = team
     :alliance(a, b, are_allied) => @alliances.put(if a < b { (a, b) } else { (b, a) }, are_allied)
     :tell(message) => @last_message = Frozen.of(message)
     :effect(_) => {}

@@ -22,6 +22,7 @@ spec fn may_be_told(truth: World, audience: Audience, told: Notice) -> Bool {
       truth.units.by_name.get(name) == unit and truth.is_visible(audience, unit.at)
     :step(name, to) => truth.visible_position(audience, name) == to
     :disappear(name, _) => truth.visible_position(audience, name) is none
+    :give(name, team) => truth.units.by_name.get(name)?.team == team
     :effect(effect) => truth.is_visible(audience, effect.at)
       and if effect.source is some(name) {
         truth.visible_position(audience, name) is not none
@@ -74,7 +75,7 @@ fn View.tell(edit self, truth: World, take told: Notice) {
     :appear(name, unit) => @shown[name] = unit.at
     :step(name, to) => @shown[name] = to
     :disappear(name, _) => @shown.swap_remove(name)
-    :effect(_) | :alliance(_, _, _) | :tell(_) => {}
+    :give(_, _) | :effect(_) | :alliance(_, _, _) | :tell(_) => {}
   }
 
   @unsent.push(told)

@@ -63,6 +63,7 @@ pub spec fn Board.accepts(self, event: Event) -> Bool {
       not @units.has(name) and @units.size() < 1000 and @teams.has(unit.team) and @has_tile(unit.at)
     :move(name, path) => @units.has(name) and every tile in path { @has_tile(tile) }
     :remove(name) => @units.has(name)
+    :give(name, team) => @units.get(name) is some(unit) and @teams.has(team) and unit.team != team
     :effect(effect) => @has_tile(effect.at)
       and if effect.source is some(name) { @units.has(name) } else { true }
     :alliance(a, b, are_allied) =>
@@ -76,6 +77,7 @@ pub spec fn Board.after(self, event: Event) -> Board {
     :spawn(name, unit) => @with_unit(name, unit)
     :move(name, path) => @walked(name, path)
     :remove(name) => @with_unit(name, none)
+    :give(name, team) => @with_owner(name, team)
     :effect(_) | :tell(_) => self
     :alliance(a, b, are_allied) => @with_alliance(a, b, are_allied)
   }
@@ -94,6 +96,12 @@ pub spec fn Board.walked(self, name: Text, path: [Tile]) -> Board {
   before = @walked(name, path[..path.size - 1])
   unit = before.units.get(name) else return before
   before.with_unit(name, Unit { ..unit, at })
+}
+
+// The unit keeps its name, kind, tile and range.
+spec fn Board.with_owner(self, name: Text, team: Text) -> Board {
+  unit = @units.get(name) else return self
+  @with_unit(name, Unit { ..unit, team })
 }
 
 pub spec fn Board.with_alliance(self, a: Text, b: Text, are_allied: Bool) -> Board {

@@ -15,6 +15,7 @@ pub type Event =
   | spawn(name: Text, unit: Unit)
   | move(name: Text, path: List<Tile>)
   | remove(name: Text)
+  | give(name: Text, team: Text)
   | effect(Effect)
   | alliance(a: Text, b: Text, are_allied: Bool)
   | tell(Message)
@@ -85,6 +86,13 @@ pub fn Game.apply(edit self, event: Event) {
       }
     }
     :remove(name) => @put(name, none)
+    :give(name, team) => {
+      spec earlier = @truth
+      others = sort_names(@truth.put(name, Unit { ..@truth.units.by_name[name], team }))
+      for edit each in @views {
+        each.relay_give(@truth, name, team, others, proof_only(earlier))
+      }
+    }
     :effect(effect) => {
       for edit each in @views { each.relay_effect(@truth, effect) }
     }
@@ -173,6 +181,11 @@ fn refusal(truth: World, event: Event) -> Refusal? {
       if not path.all(tile => map.has(tile)) { return :off_map }
     }
     :remove(name) => if not by_name.has(name) { return :unknown_unit }
+    :give(name, team) => {
+      unit = by_name.get(name) else return :unknown_unit
+      if not truth.has_team(team) { return :unknown_team }
+      if unit.team == team { return :same_team }
+    }
     :effect(effect) => {
       if effect.source is some(name) and not by_name.has(name) { return :unknown_unit }
       if not map.has(effect.at) { return :off_map }

@@ -41,6 +41,11 @@ pub fn Model.apply(edit self, audience: Audience, event: Event) -> List<Notice> 
       @pieces.swap_remove(name)
       subject = name
     }
+    :give(name, team) => {
+      @pieces[name].team = team
+      if before.has(name) { notices.push(:give(name, team)) }
+      subject = name
+    }
     :move(name, path) => {
       for at in path {
         @pieces[name].at = at
@@ -83,7 +88,7 @@ fn Model.changes_since(
       notices.push(:appear(name, after[name]))
     } else if not after.has(name) {
       notices.push(:disappear(name, if @pieces.has(name) { :fog } else { :removed }))
-    } else if before[name] != after[name] {
+    } else if before[name].at != after[name].at {
       notices.push(:step(name, after[name].at))
     }
   }
@@ -129,6 +134,7 @@ pub fn event_line(event: Event) -> Text {
     :spawn(name, unit) => "spawn {name} {unit_words(unit)}\n"
     :move(name, path) => "move {name} {path.map(word).join(" ")}\n"
     :remove(name) => "remove {name}\n"
+    :give(name, team) => "give {name} {team}\n"
     :effect(effect) => "effect {word(effect.at)} {effect.source else "?"} {effect.label}\n"
     :alliance(a, b, are_allied) => "{if are_allied { "ally" } else { "unally" }} {a} {b}\n"
     :tell(message) => "tell {message.team else "*"} {message.text}\n"
@@ -148,7 +154,7 @@ pub fn notice_lines(notices: [Notice]) -> Text {
       }
       :disappear(name, :fog) => text.add("disappear {name} fog\n")
       :disappear(name, :removed) => text.add("disappear {name} removed\n")
-      :give(name, team) => text.add("give {name} {team}\n")
+      :give(name, team) => text.add(event_line(:give(name, team)))
       :effect(effect) => text.add(event_line(:effect(effect)))
       :alliance(a, b, are_allied) => text.add(event_line(:alliance(a, b, are_allied)))
       :tell(message) => text.add(event_line(:tell(message)))
@@ -172,12 +178,13 @@ pub fn Model.random_event(self, edit rng: random.Rng) -> Event {
   (team, other) = (teams[first], teams[(first + 1 + rng.below(2)) % 3])
   at = random_tile(edit rng)
   if not @pieces.has(name) { return :spawn(name, scout(team, at.x, at.y, rng.below(5))) }
-  match rng.below(9) {
+  match rng.below(11) {
     0 => :remove(name)
     1 => :alliance(team, other, not @allies.has((team, other)))
     2 => :effect(Effect { at, source: none, label: "rain" })
     3 | 4 => :effect(Effect { at, source: name, label: "hit" })
     5 => :tell(Message { team: if rng.below(3) == 0 { none } else { team }, text: "{name}'s turn" })
+    6 | 7 => :give(name, if @pieces[name].team == team { other } else { team })
     else => :move(name, List.filled_by(1 + rng.below(4), _ => random_tile(edit rng)))
   }
 }
@@ -210,6 +217,11 @@ pub fn Model.random_detour(self, edit rng: random.Rng) -> List<Event> {
       :move(name, [here, unit.at]),
       :remove("decoy"),
     ])
+
+    rival = if unit.team == "green" { "blue" } else { "green" }
+    if not @allies.has(("red", rival)) {
+      events.append([:give(name, rival), :give(name, unit.team)])
+    }
   }
 
   events + [:tell(Message { team: "blue", text: "psst" }), :alliance("blue", "green", are_allied)]
@@ -264,8 +276,10 @@ pub fn Model.orders_kept(self, event: Event, waiting: [ModelOrder]) -> List<Mode
   waiting.filter(order => {
     var after = copy self
     notices = after.apply(:team(order.team), event)
-    not notices.any(
-      each => each is :disappear(name, _) and (name == order.unit or name == order.target)
-    )
+    is_still_theirs = order.unit == "?" or after.pieces.get(order.unit)?.team == order.team
+    is_still_theirs
+      and not notices.any(
+        each => each is :disappear(name, _) and (name == order.unit or name == order.target)
+      )
   })
 }

@@ -26,7 +26,7 @@ pub proof fn only_sight_matters(a: Board, b: Board, audience: Audience, event: E
   claim report.of_event(a, audience, event) == report.of_event(b, audience, event)
 
   match event {
-    :spawn(name, _) | :remove(name) => same_changes(
+    :spawn(name, _) | :remove(name) | :give(name, _) => same_changes(
       name,
       a.scene(audience),
       a.after(event).scene(audience),
@@ -53,6 +53,9 @@ spec fn is_in_fog(start: Board, team: Text, event: Event) -> Bool {
       and is_hidden(start, team, unit)
       and every tile in path { not start.sees(:team(team), tile) }
     :remove(name) => start.units.get(name) is some(unit) and is_hidden(start, team, unit)
+    :give(name, owner) => start.units.get(name) is some(unit)
+      and is_hidden(start, team, unit)
+      and not start.has_sight_of(team, owner)
     :effect(effect) => not start.sees(:team(team), effect.at)
     :alliance(a, b, _) => team != a and team != b
     :tell(message) => message.team is some(other) and other != team
@@ -78,6 +81,7 @@ pub proof fn the_fog_is_silent(start: Board, team: Text, event: Event) {
     :spawn(name, unit) => hidden_change_is_silent(start, team, name, unit)
     :move(name, path) => hidden_move_is_silent(start, team, name, path)
     :remove(name) => hidden_change_is_silent(start, team, name, none)
+    :give(name, _) => hidden_change_is_silent(start, team, name, start.after(event).units.get(name))
     :effect(_) | :tell(_) => {}
     :alliance(_, _, _) => {
       report.unchanged_names_are_ignored(

@@ -13,6 +13,7 @@ pub spec fn of_event(start: Board, audience: Audience, event: Event) -> [Notice]
   match event {
     :spawn(name, _) => of_change(name, before, after, :fog)
     :remove(name) => of_change(name, before, after, :removed)
+    :give(name, team) => of_give(name, team, before, after)
     :move(name, path) => of_move(start, audience, name, path)
     :effect(effect) => if start.sees(audience, effect.at) {
       [of_effect(effect, before)]
@@ -31,6 +32,16 @@ pub spec fn of_move(start: Board, audience: Audience, name: Text, path: [Tile]) 
   before = start.walked(name, earlier).scene(audience)
   after = start.walked(name, path).scene(audience)
   of_move(start, audience, name, earlier) + of_change(name, before, after, :fog)
+}
+
+pub spec fn of_give(
+  name: Text,
+  team: Text,
+  before: SpecMap<Text, Unit>,
+  after: SpecMap<Text, Unit>,
+) -> [Notice] {
+  changes = of_change(name, before, after, :fog)
+  if before.has(name) { [Notice.give(name, team)] + changes } else { changes }
 }
 
 pub spec fn of_effect(effect: Effect, scene: SpecMap<Text, Unit>) -> Notice {

@@ -62,6 +62,7 @@ pub fn parse_event(line: [u8]) -> Event? {
     })
     ["move", name, _, ..] => :move(try parse_name(name), try parse_path(words[2..]))
     ["remove", name] => :remove(try parse_name(name))
+    ["give", name, team] => :give(try parse_name(name), try parse_name(team))
     ["effect", at, source, _, ..] => :effect(Effect {
       at: try parse_tile(at),
       source: if source == "?" { none } else { try parse_name(source) },

@@ -34,6 +34,7 @@ test "each event is read" {
   expect parse_event("spawn a red scout 0,255 400") == :spawn("a", scout("red", 0, 255, 400))
   expect parse_event(" move  a 1,2 2,2 ") == :move("a", [tile(1, 2), tile(2, 2)])
   expect parse_event("remove a") == :remove("a")
+  expect parse_event("give a red") == :give("a", "red")
   expect parse_event("ally red blue") == :alliance("red", "blue", true)
   expect parse_event("unally red blue") == :alliance("red", "blue", false)
 }

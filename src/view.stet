@@ -173,6 +173,38 @@ pub fn View.relay_change(
   @update_all(truth, others, proof_only(before), proof_only(after))
 }
 
+// Whoever saw the unit just before is told of its new team, and then of what that has changed.
+pub fn View.relay_give(
+  edit self,
+  truth: World,
+  name: Str,
+  team: Str,
+  others: [Text],
+  earlier: ProofOnly<World>,
+) {
+  proved require truth.board.has_audience(@audience), @is_current(earlier)
+  proved require truth.units.by_name.get(name)?.team == team
+  proved require report.is_ascending(others),
+    every other in others { other != name and truth.units.by_name.has(other) }
+  proved require every other: Text {
+    other == name or others.has(other) or @is_right_about(truth, other)
+  }
+
+  proved require @has_right_teams(earlier),
+    every other: Text {
+      other == name or truth.units.by_name.get(other) == earlier.units.by_name.get(other)
+    }
+
+  claim @audience == old @audience and @is_current(truth) and @has_right_teams(truth)
+  claim @unsent
+    == old @unsent
+      + report.of_give(name, team, earlier.board.scene(@audience), truth.board.scene(@audience))
+
+  proof world.sight_is_the_boards(earlier, @audience)
+  if @shown.has(name) { @tell(truth, :give(name, team)) }
+  @relay_change(truth, name, others, earlier)
+}
+
 // An effect whose source is hidden looks just like one that has none.
 pub fn View.relay_effect(edit self, truth: World, effect: Effect) {
   proved require truth.board.has_audience(@audience), truth.board.has_tile(effect.at)

@@ -111,6 +111,31 @@ def largest_event(pool):
     assert len(list(checks)) == 17
 
 
+def largest_give(pool):
+    """A scout that sees 999 units is passed to and fro between their team and an alliance of 15."""
+    teams = [f"team-{i}".ljust(40, "x") for i in range(16)]
+    alliances = [f"ally {teams[0]} {team}\n" for team in teams[1:15]]
+    crowd = [f"{i:040} {teams[15]} {'k' * 40} 255,255 400" for i in range(999)]
+    crowd_appears = "".join(f"appear {unit}\n" for unit in crowd)
+    crowd_disappears = "".join(f"disappear {i:040} fog\n" for i in range(999))
+    scout = "s" * 40
+    ours, theirs = [f"appear {scout} {team} scout 0,0 400\n" for team in (teams[0], teams[15])]
+    gives = [f"give {scout} {team}\n" for team in (teams[0], teams[15])] * 30
+
+    allied = [ours, crowd_appears, gives[1], f"disappear {scout} fog\n", crowd_disappears] * 30
+    streams = [alliances + allied] + [[alliance] + allied for alliance in alliances]
+    streams += [[crowd_appears, theirs] + gives, alliances + [crowd_appears, theirs] + gives]
+
+    host = Host(["." * 256] * 256, 0, teams)
+    tokens = host.team_tokens + [host.spectator_token]
+    checks = pool.map(expect_stream, [join(token) for token in tokens], streams)
+    host.play([alliance.strip() for alliance in alliances])
+    host.play([f"spawn {unit}" for unit in crowd] + [f"spawn {scout} {teams[15]} scout 0,0 400"])
+    host.play([give.strip() for give in gives])
+    host.close()
+    assert len(list(checks)) == 17
+
+
 def many_followers(_pool):
     host = Host(["."], 0, ["red"])
     followers = [join(host.team_tokens[0]) for _ in range(300)]
@@ -271,6 +296,7 @@ def run(checks, **settings):
 
 if __name__ == "__main__":
     run([largest_event, many_followers, stalled_follower, stalled_player, hasty_host])
+    run([largest_give])
     run([full_backlog, draining_backlog])
     run([out_of_memory, out_of_connections], STET_MEMORY="64M")
     run([stalled_crowd, unruly_followers], STET_MEMORY="128M")

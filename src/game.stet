@@ -223,6 +223,18 @@ pub proof fn a_team_is_shown_what_it_sees(game: Game, stream: View, team: Text, 
   claim if game.truth.has_sight_of(team, game.truth.units.by_name[name].team) { shown == target }
 }
 
+// However often a unit has changed sides, and whoever was watching when it did.
+pub proof fn a_shown_unit_is_under_its_true_team(game: Game, stream: View, name: Text) {
+  require any each in game.views { identical(each, stream) }
+
+  spec told = stream.sent + stream.unsent
+  claim if notice.shown_position(told, name) is not none {
+    game.truth.units.by_name.get(name) is some(unit) and notice.shown_team(told, name) == unit.team
+  }
+
+  notice.a_shown_unit_has_a_team(told, name)
+}
+
 // Every waiting order fits its team's stream. This is what that comes to for the host.
 pub proof fn a_fitting_order_is_true(game: Game, stream: View, team: Text, order: Order) {
   require any each in game.views { identical(each, stream) }

@@ -75,3 +75,10 @@ pub proof fn appearances_alternate(notices: [Notice], name: Str) {
 
   if not notices.is_empty() { appearances_alternate(notices[..notices.size - 1], name) }
 }
+
+pub proof fn a_shown_unit_has_a_team(notices: [Notice], name: Str) {
+  require is_orderly(notices)
+  claim if shown_position(notices, name) is not none { shown_team(notices, name) is not none }
+
+  if not notices.is_empty() { a_shown_unit_has_a_team(notices[..notices.size - 1], name) }
+}

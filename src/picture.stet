@@ -55,10 +55,12 @@ pub fn Picture.team_of(self, name: Str) -> Str? {
 
 // The notices that bring a newcomer up to date.
 pub fn Picture.recap(self) -> List<Notice> {
-  // It gives away no position but those that the stream shows now, and no `tell` but its last.
+  // It has no position or team but those that the stream shows now, and no `tell` but its last.
   claim every each in result {
     each is :alliance(_, _, true)
-      or (each is :appear(name, unit) and shown_position(@told, name) == unit.at)
+      or (each is :appear(name, unit)
+        and shown_position(@told, name) == unit.at
+        and shown_team(@told, name) == unit.team)
       or (each is :tell(_) and [each] == last_tell(@told))
   }
 

@@ -98,6 +98,47 @@ pub spec fn of_unit(name: Text, before: Tile?, after: Unit?, cause: Cause) -> [N
   []
 }
 
+// When a unit changes sides, no unit seems to die, and none that stays in sight blinks out.
+pub proof fn a_give_makes_nothing_blink(start: Board, audience: Audience, name: Text, team: Text) {
+  spec before = start.scene(audience)
+  spec after = start.after(:give(name, team)).scene(audience)
+  claim every each in of_event(start, audience, :give(name, team)) {
+    is_only_a_change_of_sight(each, before, after)
+  }
+
+  units_only_change_sight(
+    in_order(before.without(name).keys() + after.without(name).keys()),
+    before.without(name),
+    after.without(name),
+  )
+}
+
+spec fn is_only_a_change_of_sight(
+  told: Notice,
+  before: SpecMap<Text, Unit>,
+  after: SpecMap<Text, Unit>,
+) -> Bool {
+  match told {
+    :appear(name, _) => after.has(name) and not before.has(name)
+    :disappear(name, cause) => cause is :fog and before.has(name) and not after.has(name)
+    else => true
+  }
+}
+
+proof fn units_only_change_sight(
+  names: [Text],
+  before: SpecMap<Text, Unit>,
+  after: SpecMap<Text, Unit>,
+) {
+  claim every each in of_units(names, before, after) {
+    is_only_a_change_of_sight(each, before, after)
+  }
+
+  if not names.is_empty() {
+    units_only_change_sight(names[..names.size - 1], before, after)
+  }
+}
+
 // ## The order of names
 
 pub spec fn is_ascending(names: [Text]) -> Bool {

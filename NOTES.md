@@ -31,7 +31,7 @@
 - After a player's last line, the broker closes its own side, and ignores input until the player closes or is silent for a minute. That doesn't keep its token working.
 - The host is the referee. Units may share a tile or stand on a wall, since walls only block sight.
 - A step onto the tile where the unit already stands is told to nobody, not even spectators, so it can't overflow their stream.
-- A `give` withdraws the old team's waiting orders for that unit, even if the team still sees it, and even if they're aimed at the unit itself. Rule 11 needs that.
+- A `give` withdraws an order whose UNIT and TARGET are both that unit, though other orders aimed at it keep waiting. Rule 11 needs that.
 - A team that sees an effect's source, but not its tile, is told nothing of it.
 - A removed unit's name may be used again, but it can't be an effect's source until then.
 - A coordinate over 255 is a `bad_line`, and a smaller one outside the map is `off_map`.

@@ -1140,3 +1140,40 @@ test "orders are judged, withdrawn and collected as the model says" (seed: u32) 
     }
   })
 }
+
+// ## Followers who stop reading
+
+// How much work it takes to answer a line ten times, once it has been answered once.
+fn cost_of(connection: Str, line: Str) -> Int {
+  _ = send(connection, "{line}\n")
+  start = runtime.read(:test_steps) else panic("steps aren't counted")
+  expect send(connection, "{line}\n".repeat(10)).count("\n") == 10
+  (runtime.read(:test_steps) else panic("steps aren't counted")) - start
+}
+
+test "no line costs more because followers have stalled with a backlog due" with scenarios {
+  (sender, line) = each(
+    ("host", "move guard 3,0"),
+    ("host", "move guard 3,1 3,0"),
+    ("host", "remove nobody"),
+    ("host", "tell blue hello"),
+    ("host", "nonsense"),
+    ("host", "orders 0"),
+    ("blue", "order ? ? pass"),
+    ("other-host", "tell * hello"),
+  )
+
+  with_broker(() => {
+    _ = start_match()
+    _ = host_game("other-host")
+    usual = cost_of(sender, line)
+
+    // The long lines fill red's and the fan's buffers, and the short ones fall due behind them.
+    event = "tell red {"z".repeat(1000)}"
+    for _ in 0..4 { play(List.filled(40, event[..])) }
+    wait(1s)
+    for _ in 0..4 { play(List.filled(500, "tell red z")) }
+    wait(31s)
+    expect cost_of(sender, line) < usual * 3 / 2
+  })
+}

@@ -118,11 +118,9 @@ fn max_bytes_for(hosted: Game, event: Event?) -> Size {
 // Running out of memory partway through an event ends its game, so finished games make way first.
 // If memory is short even without them, this game is ended, since refusing just the event would
 // leave the broker judging sight from an old world.
-fn reserve_room(channels: [OpenChannel], event_bytes: Size) -> runtime.Reservation? {
+fn reserve_room(channels: [OpenChannel], bytes: Size) -> runtime.Reservation? {
   claim succeeds == hub.has_memory()
 
-  spectators = channels[channels.size - 1]
-  bytes = event_bytes + memory.bytes_to_release(spectators.token)
   if memory.make_room(bytes) { return runtime.reserve(bytes) }
 
   // All of them go, even if the first frees just enough, or the next game would be ended too.
@@ -153,7 +151,7 @@ fn play(edit hosted: Game, channels: [OpenChannel], parsed: Event?) -> Text {
       result == "ok"
         and identical(hosted.truth.board, start.after(event))
         and every each in channels { Hub.publish(token: each.token) called }
-        and shared_state.change.calls.size == 1
+        and publish.calls.size == 1
     } else {
       result != "ok" and identical(hosted, old hosted) and Hub.publish never called
     }
@@ -171,13 +169,24 @@ fn play(edit hosted: Game, channels: [OpenChannel], parsed: Event?) -> Text {
     return "error {reason.name}"
   }
 
+  // An event that spectators don't hear of releases nothing, so it mustn't pay for what's due.
+  spectators = channels.size - 1
+  if not batches[spectators].is_empty() {
+    _ = memory.make_room(memory.bytes_to_release(channels[spectators].token))
+  }
+
+  publish(channels, batches)
+  "ok"
+}
+
+fn publish(channels: [OpenChannel], batches: [Frozen<List<Notice>>]) {
+  claim shared_state.change.calls.size == 1
+
   shared_state.change(Shared, (state, tx) => {
     claim Hub.publish.calls.size == channels.size
 
     for i, each in channels { state.publish(edit tx, each.token, batches[i]) }
   })
-
-  "ok"
 }
 
 // The event has been carried out, and each view's notices have been moved to its batch.

@@ -1151,7 +1151,7 @@ fn cost_of(connection: Str, line: Str) -> Int {
   (runtime.read(:test_steps) else panic("steps aren't counted")) - start
 }
 
-test "no line costs more because followers have stalled with a backlog due" with scenarios {
+test "no line costs more once a backlog is due to followers who have stalled" with scenarios {
   (sender, line) = each(
     ("host", "move guard 3,0"),
     ("host", "move guard 3,1 3,0"),
@@ -1166,14 +1166,16 @@ test "no line costs more because followers have stalled with a backlog due" with
   with_broker(() => {
     _ = start_match()
     _ = host_game("other-host")
-    usual = cost_of(sender, line)
 
     // The long lines fill red's and the fan's buffers, and the short ones fall due behind them.
     event = "tell red {"z".repeat(1000)}"
     for _ in 0..4 { play(List.filled(40, event[..])) }
     wait(1s)
     for _ in 0..4 { play(List.filled(500, "tell red z")) }
+
+    // In a test, editing a table costs steps for each of its rows, so both counts have that many.
+    before_due = cost_of(sender, line)
     wait(31s)
-    expect cost_of(sender, line) < usual * 3 / 2
+    expect cost_of(sender, line) < before_due * 3 / 2
   })
 }

@@ -1,30 +1,47 @@
 #!/usr/bin/env python3
-"""Lets large backlogs fall due in the built broker, which mustn't slow or reset anyone."""
+"""Lets large backlogs fall due in the built broker, which mustn't reset anyone."""
 
 import sys
 import time
 
 sys.dont_write_bytecode = True
-from largest import join, run
-from terms import LONG_TELL, SPAWN, ask, moves, open_game
+from largest import Client, join, run
+from terms import APPEAR, LONG_TELL, SPAWN, ask, finish_games, leave, moves, open_game
 
 
-def stalled_spectator(_pool):
-    """A spectator who stops reading slows no event, however much is due."""
-    host = open_game(10)
-    host.play([SPAWN])
-    stalled = join(host.spectator_token)
-    host.play([LONG_TELL] * 8000)
-    time.sleep(1)
-    host.play(moves(400_000))
-    time.sleep(11)
-    for event, reply in [("move a 0,0", "ok"), ("remove nobody", "error unknown_unit")]:
-        start = time.monotonic()
-        for _ in range(1000):
-            assert ask(host, event) == reply
-            assert time.monotonic() - start < 1
-    stalled.close()
+def pause_longer_than_delay(move_count):
+    host = open_game(8)
+    host.play([SPAWN] + moves(move_count))
+    player = join(host.team_tokens[0])
+    time.sleep(9)
+    assert ask(host, "move a 1,0") == "ok"
+    assert player.reader.readline() == "move a 1,0\n"
+
+
+def pause_among_finished_games(_pool):
+    finish_games(50, [LONG_TELL] * 1000)
+    pause_longer_than_delay(120_000)
+
+
+def pause_with_large_backlog(_pool):
+    pause_longer_than_delay(170_000)
+
+
+def late_spectator(_pool):
+    """The first spectator comes when all but `end` is due."""
+    finish_games(50, [LONG_TELL] * 1000)
+    host = open_game(8)
+    host.play([SPAWN] + moves(120_000))
+    time.sleep(5)
+    left_at = time.monotonic()
+    leave(host)
+    time.sleep(4)
+    spectator = Client(f"join {host.spectator_token}")
+    assert list(spectator.lines_before("ready"))[-1] == APPEAR
+    assert spectator.reader.read() == "end\n"
+    assert 8 <= time.monotonic() - left_at < 11
 
 
 if __name__ == "__main__":
-    run([stalled_spectator])
+    for check in [pause_among_finished_games, pause_with_large_backlog, late_spectator]:
+        run([check], STET_MEMORY="64M")

@@ -23,6 +23,17 @@ def leave(host):
     host.close()
 
 
+def finish_games(count, events):
+    """Leaves games that nobody watches, and returns their spectators' tokens."""
+    tokens = []
+    for _ in range(count):
+        host = open_game(86400)
+        host.play(events)
+        leave(host)
+        tokens.append(host.spectator_token)
+    return tokens
+
+
 def ask(client, line):
     client.send([line])
     return client.reader.readline().rstrip("\n")

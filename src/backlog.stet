@@ -41,12 +41,16 @@ pub spec fn Backlog.is_due(self, entry: Entry, now: MonotonicTime) -> Bool {
   now - entry.added_at >= @delay
 }
 
-// All that has been released since `before` had waited out the delay, and what's next hasn't.
-pub spec fn Backlog.has_released_what_is_due(self, before: Backlog, now: MonotonicTime) -> Bool {
+// All that has been released since `before` had waited out the delay.
+pub spec fn Backlog.has_released_nothing_early(self, before: Backlog, now: MonotonicTime) -> Bool {
   @delay == before.delay
     and before.released.is_prefix_of(@released)
-    and (every entry in @released[before.released.size..] { @is_due(entry, now) })
-    and not (@next() is some(entry) and @is_due(entry, now))
+    and every entry in @released[before.released.size..] { @is_due(entry, now) }
+}
+
+// The same, and what's next hasn't.
+pub spec fn Backlog.has_released_what_is_due(self, before: Backlog, now: MonotonicTime) -> Bool {
+  @has_released_nothing_early(before, now) and not (@next() is some(entry) and @is_due(entry, now))
 }
 
 pub fn Backlog.new(delay: Duration) -> Backlog { Backlog { delay } }
@@ -71,15 +75,8 @@ pub fn Backlog.next_due(self) -> MonotonicTime? {
   (try @pending.first()).added_at + @delay
 }
 
-pub fn Backlog.bytes_due(self, now: MonotonicTime) -> Size {
-  var bytes = 0
-  for i in 0..@pending.size() {
-    entry = @pending.at(i)
-    if now - entry.added_at < @delay { break }
-    bytes += bytes_to_keep(entry.content)
-  }
-
-  bytes
+pub fn Backlog.has_more_due_than(self, count: Size, now: MonotonicTime) -> Bool {
+  count < @pending.size() and now - @pending.at(count).added_at >= @delay
 }
 
 pub fn Backlog.push(edit self, take content: Content, now: MonotonicTime) {

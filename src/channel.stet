@@ -12,6 +12,9 @@ import ./places { FollowerId }
 // How far a follower may fall behind. The largest event fits twice over.
 const max_lag_bytes = 16 << 20
 
+// A change frees nothing until it's committed, so a release needs about as much memory again.
+const entries_per_batch = 256
+
 // What to send a follower next. If `is_last` is set, its connection ends after that. Otherwise it
 // has to collect again by `next_due`, since no timer releases what's pending.
 pub data Delivery { text: Chunk, is_last: Bool, next_due: MonotonicTime? }
@@ -154,10 +157,22 @@ pub fn Channel.has_expired(self, now: MonotonicTime) -> Bool {
 
 fn Channel.has_ended(self) -> Bool { @ending is not none and @backlog.is_empty() }
 
-// A release frees nothing until it's committed. Meanwhile it holds the followers' lines, and a
-// draft of each table that it edits.
-pub fn Channel.bytes_to_release(self, now: MonotonicTime) -> Size {
-  if @followers.outbox.places.is_empty() { 0 } else { 2 * @backlog.bytes_due(now) }
+// Whether too much is due for one change. `publish`, `join` and `collect` release all of it, so
+// their callers first call `release_batch` until this is false.
+pub fn Channel.is_overdue(self, now: MonotonicTime) -> Bool {
+  @backlog.has_more_due_than(entries_per_batch, now)
+}
+
+pub fn Channel.release_batch(edit self, now: MonotonicTime) {
+  claim @backlog.added == old @backlog.added
+    and @backlog.has_released_nothing_early(old @backlog, now)
+
+  claim @followers.outbox.has_moved_nobody(old @followers.outbox)
+
+  for _ in 0..entries_per_batch {
+    content = @backlog.pop_due(now) else return
+    @followers.tell(content)
+  }
 }
 
 fn Channel.release_due(edit self, now: MonotonicTime) {

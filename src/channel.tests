@@ -101,6 +101,19 @@ test "each notice is released once, as soon as its delay is up" (delay_ms: u8, g
   }
 }
 
+test "a backlog that's released in batches arrives whole, and no sooner" (due: u8, later: u8) {
+  var channel = Channel("", 30s)
+  start = Clock.monotonic()
+  (follower, _) = channel.join(start)
+  for _ in 0..3 * Int(due) { channel.publish(rain(1), start) }
+  for _ in 0..later { channel.publish(rain(1), start + 1ms) }
+  while channel.is_overdue(start + 30s) { channel.release_batch(start + 30s) }
+  expect 3 * Int(due) - channel.end_of_stream() <= entries_per_batch
+  channel.release_batch(start + 30s)
+  expect channel.end_of_stream() == 3 * Int(due)
+  expect channel.collect(follower, start + 30s).text.count("rain") == 3 * Int(due)
+}
+
 test "a stream ends once, even for a follower who joins after it has" {
   var channel = Channel("hello\n", 30s)
   start = Clock.monotonic()

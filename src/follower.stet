@@ -21,6 +21,7 @@ pub fn serve(edit connection: Connection, token: Str) {
     every deliver returned delivery { not delivery.is_last }
   }
 
+  memory.catch_up(token)
   if not memory.make_room() { fail listener.EndReason.full }
   (id, welcome) = shared_state.change(Shared, (state, _) => state.join(token))
     else return connection.send("error bad_token\n")
@@ -65,8 +66,7 @@ pub fn deliver(
       and any Connection.send(_, bytes) returned _ { bytes == result.text.bytes }
   }
 
-  due_bytes = memory.bytes_to_release(token)
-  if due_bytes > 0 { _ = memory.make_room(due_bytes) }
+  memory.catch_up(token)
   delivery = shared_state.change(Shared, (state, _) => state.collect(token, id, stop))
     else fail listener.EndReason.full
   connection.send(delivery.text.bytes)

@@ -171,10 +171,7 @@ fn play(edit hosted: Game, channels: [OpenChannel], parsed: Event?) -> Text {
 
   // An event that spectators don't hear of releases nothing, so it mustn't pay for what's due.
   spectators = channels.size - 1
-  if not batches[spectators].is_empty() {
-    _ = memory.make_room(memory.bytes_to_release(channels[spectators].token))
-  }
-
+  if not batches[spectators].is_empty() { memory.catch_up(channels[spectators].token) }
   publish(channels, batches)
   "ok"
 }

@@ -61,9 +61,18 @@ spec fn Hub.orders_of(self, token: Str) -> [Frozen<Accepted>] {
   if @channels.get(token) is some(found) { found.waiting_orders() } else { [] }
 }
 
-pub fn Hub.bytes_to_release(self, token: Str) -> Size {
-  if @channels.get(token) is some(found) { found.bytes_to_release(Clock.monotonic()) } else { 0 }
+pub fn Hub.is_overdue(self, token: Str) -> Bool {
+  @channels.get(token) is some(found) and found.is_overdue(Clock.monotonic())
 }
+
+// Spectators who are waiting needn't be woken, since they wake when their next line is due.
+pub fn Hub.release_batch(edit self, token: Str) {
+  claim before Channel.release_batch(_, now) { is_the_time(now) }
+
+  @channels.at_to_edit(token).release_batch(Clock.monotonic())
+}
+
+pub fn Hub.is_unwatched(self, token: Str) -> Bool { @channels.at(token).is_unwatched() }
 
 // ## For hosts
 

@@ -39,9 +39,16 @@ fn has_room_for(bytes: Size) -> Bool {
   config.has_memory_for_growth(bytes) and runtime.reserve(bytes + margin) is not none
 }
 
-// What the next change to this token's channel needs in order to release what has fallen due.
-pub fn bytes_to_release(token: Str) -> Size {
-  shared_state.read(Shared, state => state.bytes_to_release(token))
+// Releases a channel's due backlog a batch at a time, until the rest fits in one change.
+pub fn catch_up(token: Str) {
+  while shared_state.read(Shared, state => state.is_overdue(token)) {
+    shared_state.change(Shared, (state, _) => state.release_batch(token))
+
+    // Lines that are kept for a follower may take more memory than was freed. An unwatched game
+    // keeps none, and making room might drop it just as its first spectator comes.
+    if not shared_state.read(Shared, state => state.is_unwatched(token)) { _ = make_room() }
+    _ = tasks.yield_now()
+  }
 }
 
 fn next_ending() -> MonotonicTime? {

@@ -1,12 +1,15 @@
 #!/usr/bin/env python3
 """Has the built broker's followers stop reading, which mustn't slow or end a live game."""
 
+import select
 import sys
 import time
 
 sys.dont_write_bytecode = True
 from largest import join, run
-from terms import LONG_TELL, SPAWN, ask, moves, open_game
+from terms import LONG_TELL, SPAWN, ask, moves, open_game, play_slowly, read_until_cut_off
+
+TOO_SLOW = "error too_slow"
 
 
 def stalled_spectator(_pool):
@@ -26,5 +29,61 @@ def stalled_spectator(_pool):
     stalled.close()
 
 
+def spectator_pays(pool):
+    """A stalled spectator is cut off, and the game and its player go on."""
+    host = open_game(1)
+    player, stalled = join(host.team_tokens[0]), join(host.spectator_token)
+    tells = [LONG_TELL] * 60_000
+    received = pool.submit(read_until_cut_off, player, tells)
+    play_slowly(host, tells)
+    assert received.result() is None
+    assert read_until_cut_off(stalled, tells) == TOO_SLOW
+    join(host.spectator_token).close()
+
+
+def stall_four_players():
+    host = open_game(0, "abcd")
+    players = [join(token) for token in host.team_tokens]
+    tells = [LONG_TELL] * 14_000
+    play_slowly(host, tells[:5000])
+    players[0].send(["order ? ? x"])
+    play_slowly(host, tells[5000:])
+    return [read_until_cut_off(player, tells) for player in players]
+
+
+def players_pay(_pool):
+    """No more are cut off than it takes."""
+    assert set(stall_four_players()) == {None, TOO_SLOW}
+
+
+def players_with_memory_to_spare(_pool):
+    assert stall_four_players() == [None] * 4
+
+
+def spectator_behind_a_pause(_pool):
+    host = open_game(8)
+    stalled = join(host.spectator_token)
+    tells = [LONG_TELL] * 25_000
+    host.play(tells)
+    time.sleep(9)
+    host.play(["tell * x"])
+    assert read_until_cut_off(stalled, tells) in [None, TOO_SLOW]
+
+
+def furthest_first(_pool):
+    """What's due counts even if its game is paused, and what isn't due doesn't."""
+    games = [open_game(delay) for delay in [1, 0, 86400]]
+    stalled = [join(host.spectator_token) for host in games]
+    for host, count in zip(games, [18_000, 9000, 5000]):
+        host.play([LONG_TELL] * count)
+    time.sleep(1)
+    open_game(86400).play([LONG_TELL] * 15_000)
+    assert read_until_cut_off(stalled[0], [LONG_TELL] * 18_000) == TOO_SLOW
+    assert read_until_cut_off(stalled[1], [LONG_TELL] * 9000) is None
+    assert not select.select([stalled[2].socket], [], [], 0)[0]
+
+
 if __name__ == "__main__":
-    run([stalled_spectator])
+    run([stalled_spectator, players_with_memory_to_spare])
+    for check in [spectator_pays, players_pay, spectator_behind_a_pause, furthest_first]:
+        run([check], STET_MEMORY="64M")

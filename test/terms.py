@@ -1,6 +1,7 @@
 """The games and followers that the scripts about backlogs share."""
 
 import socket
+import time
 
 from largest import Host
 
@@ -32,6 +33,24 @@ def finish_games(count, events):
         leave(host)
         tokens.append(host.spectator_token)
     return tokens
+
+
+def play_slowly(host, events):
+    """Leaves a follower who reads enough time to keep up."""
+    for start in range(0, len(events), 200):
+        host.play(events[start : start + 200])
+        time.sleep(0.02)
+
+
+def read_until_cut_off(follower, expected):
+    """Reads a start of these lines, with no gap. Returns the error that cut it short, if any."""
+    for wanted in expected:
+        while (line := follower.reader.readline()) == "ok\n":
+            pass  # the reply to an order
+        if line != wanted + "\n":
+            assert line.startswith("error ") and follower.reader.read() == "", line[:100]
+            return line[:-1]
+    return None
 
 
 def ask(client, line):

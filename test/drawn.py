@@ -7,8 +7,8 @@ import sys
 import time
 
 sys.dont_write_bytecode = True
-from largest import join, run
-from terms import LONG_TELL, SPAWN, ask, finish_games, leave, moves, open_game
+from largest import Host, join, run
+from terms import LONG_TELL, SPAWN, ask, finish_games, leave, moves, open_game, read_until_cut_off
 
 # Pairs of events, and about how many of each pair a fresh broker of 64 MB can delay.
 FILLERS = [
@@ -51,10 +51,46 @@ def falling_due(rng):
     assert player.reader.read() == "end\n"
 
 
+def stalled_followers(rng):
+    """Whatever is kept for followers who stall or leave, every live game goes on."""
+    stalled, hosts = [], []
+    for _ in range(3):
+        host = open_game(rng.randrange(2), "abcdefgh"[: rng.choice([1, 4, 8])])
+        hosts.append(host)
+        followers = [join(token) for token in host.team_tokens + [host.spectator_token]]
+        event, count = rng.choice([(LONG_TELL, 60_000), ("tell * z", 600_000)])
+        events = [event] * (count // len(followers))
+        host.play(events[: len(events) // 2])
+        followers[0].send(["order ? ? x"])
+        host.play(events[len(events) // 2 :])
+        time.sleep(1)
+        for follower in followers:
+            if rng.randrange(3) == 0:
+                follower.close()
+            else:
+                stalled.append((follower, events))
+    open_game(86400).play(draw_events(rng, 0.6))
+    for host in hosts:
+        host.play(["tell * x"])
+    for follower, events in stalled:
+        assert read_until_cut_off(follower, events) in [None, "error too_slow"]
+
+
+def stalled_in_large_events(rng):
+    """That includes followers who each stall in the middle of a different large event."""
+    host = Host([".."], 0, ["a", "b"])
+    host.play([f"spawn {i:040} b {'k' * 40} 1,0 0" for i in range(999)] + ["spawn a a k 0,0 0"])
+    stalled = []
+    for _ in range(16):
+        stalled.append(join(host.team_tokens[0]))
+        host.play(["move a" + " 1,0 0,0" * rng.randrange(24, 33)])
+    assert stalled[0].reader.read().endswith("\nerror too_slow\n")
+
+
 if __name__ == "__main__":
     first_seed = int(os.environ.get("SEED", 0))
     for seed in range(first_seed, first_seed + int(os.environ.get("ROUNDS", 3))):
-        for check in [falling_due]:
+        for check in [falling_due, stalled_followers, stalled_in_large_events]:
             name = f"{check.__name__}, seed {seed}"
             print(name, flush=True)
             run([lambda _pool: check(random.Random(name))], STET_MEMORY="64M")

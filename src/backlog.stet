@@ -79,6 +79,17 @@ pub fn Backlog.has_more_due_than(self, count: Size, now: MonotonicTime) -> Bool 
   count < @pending.size() and now - @pending.at(count).added_at >= @delay
 }
 
+// This visits every entry that's due.
+pub fn Backlog.sum_due(self, now: MonotonicTime, size: fn(Content) -> Int) -> Int {
+  var sum = 0, i = 0
+  while @has_more_due_than(i, now) {
+    sum += size(@pending.at(i).content)
+    i += 1
+  }
+
+  sum
+}
+
 pub fn Backlog.push(edit self, take content: Content, now: MonotonicTime) {
   claim @added == old @added + [Entry { added_at: now, content }] and @released == old @released
 

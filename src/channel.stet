@@ -92,30 +92,32 @@ fn Followers.tell(edit self, content: Content) {
   claim (@inbox is none) == (old @inbox is none)
 
   @told = proof_only(@told + [content])
-  chunk: Chunk = match content {
-    :notices(notices) => {
-      for i, each in notices {
-        invariant @so_far.told == old @so_far.told + notices[..i]
+  if content is :notices(notices) {
+    for i, each in notices {
+      invariant @so_far.told == old @so_far.told + notices[..i]
 
-        @so_far.apply(each)
-      }
-
-      if edit @inbox is some(orders) {
-        orders.withdraw(notices)
-        prove every each in orders.waiting {
-          if notice.is_orderly(@so_far.told) { each.order.fits(each.team, @so_far.told) }
-        } by {
-          inbox.a_kept_order_still_fits(each.order, each.team, old @so_far.told, notices)
-        }
-      }
-
-      Frozen.of(lines.of_notices(notices))
+      @so_far.apply(each)
     }
-    :end => Frozen.of("end\n")
-    :overflow => Frozen.of("error overflow\n")
+
+    if edit @inbox is some(orders) {
+      orders.withdraw(notices)
+      prove every each in orders.waiting {
+        if notice.is_orderly(@so_far.told) { each.order.fits(each.team, @so_far.told) }
+      } by {
+        inbox.a_kept_order_still_fits(each.order, each.team, old @so_far.told, notices)
+      }
+    }
   }
 
-  @outbox.add(chunk)
+  @outbox.add(Frozen.of(lines_of(content)))
+}
+
+fn lines_of(content: Content) -> Text {
+  match content {
+    :notices(notices) => lines.of_notices(notices)
+    :end => "end\n"
+    :overflow => "error overflow\n"
+  }
 }
 
 pub fn Channel.new(take greeting: Text, delay: Duration, take inbox: Inbox? = none) -> Channel {
@@ -124,11 +126,11 @@ pub fn Channel.new(take greeting: Text, delay: Duration, take inbox: Inbox? = no
   claim identical(result.inbox(), inbox)
 
   // A whole backlog may fall due while the broker is busy, which is no fault of a follower's.
-  outbox = Outbox(max_lag_bytes + if delay > 0s { backlog.max_bytes } else { 0 })
+  max_bytes = max_lag_bytes + if delay > 0s { backlog.max_bytes } else { 0 }
   Channel {
     greeting: Frozen.of(greeting),
     backlog: Backlog(delay),
-    followers: Followers { outbox, inbox },
+    followers: Followers { outbox: Outbox(max_bytes), inbox },
   }
 }
 
@@ -182,6 +184,32 @@ fn Channel.release_due(edit self, now: MonotonicTime) {
 
   while @backlog.pop_due(now) is some(content) { @followers.tell(content) }
 }
+
+// ## When memory is short
+
+// Whether `tidy` would do anything. What's due stays in the backlog while a follower is far behind,
+// since releasing it then would only move it.
+pub fn Channel.is_untidy(self, now: MonotonicTime) -> Bool {
+  @followers.outbox.has_leftovers()
+    or (@followers.outbox.unsafe_lag() is none and @backlog.has_more_due_than(0, now))
+}
+
+// Frees some of what's kept for nobody.
+pub fn Channel.tidy(edit self, now: MonotonicTime) {
+  claim @backlog.added == old @backlog.added
+    and @backlog.has_released_nothing_early(old @backlog, now)
+
+  @followers.outbox.trim()
+  @release_batch(now)
+}
+
+// As `Outbox.unsafe_lag`, but with the lines that are due and haven't been released.
+pub fn Channel.unsafe_lag(self, now: MonotonicTime) -> Int? {
+  released = try @followers.outbox.unsafe_lag()
+  released + @backlog.sum_due(now, content => outbox.cost(lines_of(content)))
+}
+
+pub fn Channel.cut_off_furthest(edit self) { @followers.outbox.cut_off_furthest() }
 
 // ## The host's side
 
@@ -335,15 +363,15 @@ pub spec fn Channel.has_delivered(
   follower: FollowerId,
   delivery: Delivery,
 ) -> Bool {
-  outbox = @followers.outbox
+  after = @followers.outbox
   start = before.followers.outbox.places.all.get(follower) else return false
-  stop = outbox.places.all.get(follower) else return false
-  if outbox.has_cut_off(follower) {
+  stop = after.places.all.get(follower) else return false
+  if after.has_cut_off(follower) {
     delivery.text.bytes == "error too_slow\n" and delivery.is_last and stop == start
   } else {
     not before.followers.outbox.has_cut_off(follower)
-      and 0 <= start <= stop <= outbox.added.size
-      and delivery.text.bytes == bytes_of(outbox.added[start..stop])
+      and 0 <= start <= stop <= after.added.size
+      and delivery.text.bytes == bytes_of(after.added[start..stop])
   }
 }
 

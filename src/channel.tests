@@ -137,6 +137,22 @@ test "a follower that falls 16 MiB behind is told so, and sent away" {
   expect delivery.text[..] == "error too_slow\n" and delivery.is_last
 }
 
+test "a follower is as far behind as the lines that are due, released or not" {
+  var channel = Channel("", 30s)
+  start = Clock.monotonic()
+  _ = channel.join(start)
+  event = downpour()
+  for second in 0..3 {
+    channel.publish(event, start + Duration.from_seconds(second))
+  }
+
+  expect not channel.is_untidy(start + 29s) and channel.unsafe_lag(start + 29s) is none
+  expect channel.is_untidy(start + 30s)
+  channel.tidy(start + 30s)
+  expect not channel.is_untidy(start + 31s)
+  expect channel.unsafe_lag(start + 31s) == 2 * (lines.of_notices(event).size + 64)
+}
+
 // Collects until the stream ends, and returns what would be sent, a write at a time.
 fn Channel.drain(edit self, follower: FollowerId, now: MonotonicTime) -> List<Chunk> {
   var writes = List<Chunk>()

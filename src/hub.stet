@@ -282,3 +282,35 @@ pub fn Hub.find_stranded_team(self) -> Text? {
       and not @channels.has(spectators)
   })
 }
+
+// ## Followers who are behind
+
+pub fn Hub.find_untidy(self) -> Text? {
+  now = Clock.monotonic()
+  copy try @channels.keys_where((_, each) => each.is_untidy(now)).first()
+}
+
+pub fn Hub.tidy(edit self, token: Str) {
+  claim before Channel.tidy(_, now) { is_the_time(now) }
+
+  @channels.at_to_edit(token).tidy(Clock.monotonic())
+}
+
+// The token of the follower who's furthest behind, if that's far enough to be cut off.
+pub fn Hub.find_furthest_behind(self) -> Text? {
+  now = Clock.monotonic()
+  var furthest: Text? = none, greatest_lag = 0
+  for token in @channels.keys() {
+    if @channels.at(token).unsafe_lag(now) is some(lag) and lag > greatest_lag {
+      furthest = token
+      greatest_lag = lag
+    }
+  }
+
+  furthest
+}
+
+// They needn't be woken, since a follower who's behind isn't waiting for news.
+pub fn Hub.cut_off_furthest(edit self, token: Str) {
+  @channels.at_to_edit(token).cut_off_furthest()
+}

@@ -13,6 +13,7 @@ import ./host
 import ./hub { Shared }
 import ./inbox
 import ./memory
+import ./outbox
 import ./player
 import ./privacy  // so that a release proves it
 import ./talk
@@ -29,8 +30,10 @@ claim never uses inbox.Inbox.take_all except [host.send_orders]
 claim never uses hub.Hub.close except [host.close_channel]
 claim never uses hub.Hub.join except [follower.serve]
 
-// Nobody is turned away for lack of memory until the unwatched games have been dropped.
+// Nobody is turned away for lack of memory until finished games and slow followers have given way,
+// and those followers give way for nothing else.
 claim never uses config.has_memory_for_growth except [memory.make_room]
+claim never uses outbox.Outbox.cut_off_furthest except [memory.make_room]
 
 data Options is cli.Cli {
   listen: net.Address,  // where hosts, players and spectators connect

@@ -1,32 +1,47 @@
-// Gives back the memory of finished games that nobody is watching.
+// Decides what gives way when memory is short, so that a live game is the last to go.
 import runtime
 import shared_state
 import tasks
 import server/config
 import ./hub { Hub, Shared }
 
-// Drops such games until there's room for `bytes` more, or none are left. Returns false if memory
-// is then short even without those bytes, which may be far more than the caller will need. With
-// `spare`, memory counts as short that many bytes sooner.
+// Drops unwatched games until there's room for `bytes` more, or none are left. Returns false if
+// memory is then short even without those bytes, which may be far more than the caller will need.
+// With `spare`, memory counts as short that many bytes sooner.
 pub fn make_room(bytes: Size = 0, spare: Size = 0) -> Bool {
   claim result == hub.has_memory()
-  claim result
-    or (last Hub.next_unwatched_ending returned none and last Hub.find_stranded_team returned none)
+  claim result or (has_no_finished_game() and last Hub.find_furthest_behind returned none)
+  claim before Hub.cut_off_furthest(_, token) {
+    has_no_finished_game() and last Hub.find_furthest_behind returned some(token)
+  }
 
   while not has_room_for(bytes + spare) {
-    if next_ending() is none { return drop_stranded_teams(spare) }
+    if next_ending() is none { return press_followers(spare) }
     shared_state.change(Shared, (state, _) => state.drop_next_unwatched())
   }
 
   true
 }
 
-// Players who are still reading a finished game lose the rest only if memory is short already.
-// Returns false if it still is.
-fn drop_stranded_teams(spare: Size) -> Bool {
+// Nor is anything kept for nobody.
+spec fn has_no_finished_game() -> Bool {
+  last Hub.next_unwatched_ending returned none
+    and last Hub.find_untidy returned none
+    and last Hub.find_stranded_team returned none
+}
+
+// Followers lose the rest of their streams only if memory is short already. Returns false if it
+// still is.
+fn press_followers(spare: Size) -> Bool {
   while not config.has_memory_for_growth(spare) {
-    token = shared_state.read(Shared, state => state.find_stranded_team()) else return false
-    shared_state.change(Shared, (state, tx) => state.discard(edit tx, token))
+    if shared_state.read(Shared, state => state.find_untidy()) is some(token) {
+      shared_state.change(Shared, (state, _) => state.tidy(token))
+    } else if shared_state.read(Shared, state => state.find_stranded_team()) is some(token) {
+      shared_state.change(Shared, (state, tx) => state.discard(edit tx, token))
+    } else {
+      token = shared_state.read(Shared, state => state.find_furthest_behind()) else return false
+      shared_state.change(Shared, (state, _) => state.cut_off_furthest(token))
+    }
   }
 
   true

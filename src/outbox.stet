@@ -6,6 +6,9 @@ import ./places { FollowerId, Places }
 
 const bytes_per_chunk = 64  // about what a chunk costs besides its text
 
+// However short memory is, a follower may be this far behind.
+const safe_lag_bytes = 1 << 20
+
 // A follower holds on to what it has taken for as long as its client isn't reading.
 const max_batch_bytes = 64 << 10
 
@@ -62,6 +65,9 @@ spec fn Outbox.has_moved_only(self, follower: FollowerId, before: Outbox) -> Boo
   }
 }
 
+// What lines count for, when they're kept as one chunk.
+pub fn cost(text: Str) -> Int { text.size + bytes_per_chunk }
+
 pub fn Outbox.new(max_bytes: Size) -> Outbox { Outbox { max_bytes } }
 
 pub fn Outbox.visit_tables(edit self, edit visitor: Visitor) {
@@ -101,7 +107,7 @@ pub fn Outbox.add(edit self, chunk: Chunk) {
   claim @has_cut_off_fairly(old self)
 
   @added = proof_only(@added + [chunk])
-  @bytes += chunk.size + bytes_per_chunk
+  @bytes += cost(chunk)
   @chunks.push(chunk)
   @trim()
 }
@@ -139,14 +145,14 @@ pub fn Outbox.take_batch(edit self, follower: FollowerId, stop: Int? = none) -> 
 
   start = @places.of(follower)
   if start < @dropped { return none }
-  var batch = List<Chunk>(), cost = 0
+  var batch = List<Chunk>(), bytes = 0
   for place in start..@end() {
-    invariant batch == @added[start..place] and cost == cost_of(batch)
+    invariant batch == @added[start..place] and bytes == cost_of(batch)
 
     if stop is some(limit) and place >= limit { break }
     chunk = @chunks.at(place - @dropped)
-    cost += chunk.size + bytes_per_chunk
-    if cost > max_batch_bytes and not batch.is_empty() { break }
+    bytes += cost(chunk)
+    if bytes > max_batch_bytes and not batch.is_empty() { break }
     batch.push(chunk)
   }
 
@@ -155,8 +161,38 @@ pub fn Outbox.take_batch(edit self, follower: FollowerId, stop: Int? = none) -> 
   batch
 }
 
+// Whether it still has chunks that no follower is waiting for.
+pub fn Outbox.has_leftovers(self) -> Bool {
+  not @chunks.is_empty() and not @places.has_anyone_at(@dropped)
+}
+
+// How far behind the furthest follower is, if that's far enough to be cut off when memory is short.
+pub fn Outbox.unsafe_lag(self) -> Int? {
+  claim (result is not none) == any follower: FollowerId { @is_first_to_go(follower) }
+
+  if @bytes > safe_lag_bytes and @places.has_anyone_at(@dropped) { @bytes } else { none }
+}
+
+// The follower is more than 1 MiB behind, and nothing older is kept than what it's waiting for.
+spec fn Outbox.is_first_to_go(self, follower: FollowerId) -> Bool {
+  @places.all.get(follower) == @dropped and cost_of(@owed_to(follower)) > 1024 * 1024
+}
+
+pub fn Outbox.cut_off_furthest(edit self) {
+  claim @added == old @added and @has_moved_nobody(old self) and @bytes <= old @bytes
+  claim every follower: FollowerId {
+    @has_cut_off(follower)
+      == ((old self).has_cut_off(follower) or (old self).is_first_to_go(follower))
+  }
+
+  if @unsafe_lag() is none { return }
+  chunk = @chunks.pop() else panic("a follower is behind, so there's a chunk")
+  @bytes -= cost(chunk)
+  @dropped += 1
+}
+
 // Drops chunks that every follower has taken, and any more that don't fit.
-fn Outbox.trim(edit self) {
+pub fn Outbox.trim(edit self) {
   claim @added == old @added and @has_moved_nobody(old self) and @bytes <= @max_bytes
   claim @has_cut_off_fairly(old self)
 
@@ -170,7 +206,7 @@ fn Outbox.trim(edit self) {
     }
 
     chunk = @chunks.pop() else break
-    @bytes -= chunk.size + bytes_per_chunk
+    @bytes -= cost(chunk)
     @dropped += 1
   }
 }

@@ -31,6 +31,20 @@ test "a follower that falls too far behind gets nothing more" {
   expect outbox.bytes == 0
 }
 
+test "a shortage cuts off the furthest follower, if it's more than 1 MiB behind" {
+  extra = each("", "x")
+  var outbox = Outbox(16 << 20)
+  outbox.join(stalled)
+  outbox.add(megabyte())
+  outbox.join(keen)
+  outbox.add(Frozen.of(megabyte()[..] + extra))
+  outbox.cut_off_furthest()
+  expect outbox.take_batch(stalled) is none
+  expect outbox.unsafe_lag() == if extra == "" { none } else { (1 << 20) + 1 }
+  outbox.cut_off_furthest()
+  expect (outbox.take_batch(keen) is none) == (extra == "x")
+}
+
 test "what a follower leaves behind is dropped a little at a time" {
   var outbox = Outbox(16 << 20)
   outbox.join(stalled)

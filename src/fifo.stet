@@ -2,14 +2,20 @@
 // proved about what comes out of one.
 import shared_state { Table, Visitor }
 
+// A table doubles as it grows, and shrinks only once it's empty. With one for each page, a queue's
+// memory follows its size, and never jumps past the point where room would have been made.
+const page_size = 1024
+
 pub type Fifo<T: Copy + Owned> {
-  rows: Table<Int, T> = Table(),
+  pages: Table<Int, Table<Int, T>> = Table(),
   front: Int = 0,
   back: Int = 0,
   pub readonly items: ProofOnly<List<T>> = proof_only([]),
 }
-  claim @back - @front == @items.size
-  claim every at in @front..@back { identical(@rows.get(at), some(@items[at - @front])) }
+  claim 0 <= @front and @back - @front == @items.size
+  claim every at in @front..@back {
+    @pages.get(at / page_size) is some(page) and identical(page.get(at), some(@items[at - @front]))
+  }
 
 pub fn Fifo.new<T: Copy + Owned>() -> Fifo<T> {
   claim result.items.is_empty()
@@ -20,7 +26,7 @@ pub fn Fifo.new<T: Copy + Owned>() -> Fifo<T> {
 pub fn Fifo.visit(edit self, edit visitor: Visitor) {
   claim identical(@items, old @items)
 
-  @rows.visit(edit visitor)
+  @pages.visit_with_rows(edit visitor, Table.visit)
 }
 
 pub fn Fifo.is_empty(self) -> Bool {
@@ -39,20 +45,20 @@ pub fn Fifo.at(self, index: Int) -> read T {
   proved require 0 <= index < @items.size
   claim identical(result, @items[index])
 
-  @rows.at(@front + index)
+  @pages.at((@front + index) / page_size).at(@front + index)
 }
 
 pub fn Fifo.first(self) -> read T? {
   claim identical(result, @items.first())
 
-  if @is_empty() { none } else { @rows.get(@front) }
+  if @is_empty() { none } else { @at(0) }
 }
 
 pub fn Fifo.push(edit self, take item: T) {
   claim identical(@items, old @items + [item])
 
   @items = proof_only(@items + [item])
-  @rows.put(@back, item)
+  @pages.get_or_insert(@back / page_size, Table()).put(@back, item)
   @back += 1
 }
 
@@ -61,8 +67,10 @@ pub fn Fifo.pop(edit self) -> T? {
   claim identical(@items, (old @items)[Int(result is not none)..])
 
   item = copy try @first()
-  @rows.remove(@front)
+  page = @front / page_size
+  @pages.at_to_edit(page).remove(@front)
   @front += 1
+  if @front % page_size == 0 { @pages.remove(page) }
   @items = proof_only(@items[1..])
   item
 }

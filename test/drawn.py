@@ -69,11 +69,12 @@ def stalled_followers(rng):
                 follower.close()
             else:
                 stalled.append((follower, events))
-    open_game(86400).play(draw_events(rng, 0.6))
+    open_game(86400).play([SPAWN] + draw_events(rng, 0.6))
     for host in hosts:
         host.play(["tell * x"])
     for follower, events in stalled:
-        assert read_until_cut_off(follower, events) in [None, "error too_slow"]
+        error = read_until_cut_off(follower, events)
+        assert error in [None, "error too_slow"], error
 
 
 def stalled_in_large_events(rng):

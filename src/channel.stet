@@ -5,7 +5,7 @@ import ./backlog { Backlog, Content, Entry }
 import ./inbox { Accepted, Inbox, Order }
 import ./lines
 import ./notice { Notice }
-import ./outbox { Chunk, Outbox }
+import ./outbox { Chunk, Outbox, bytes_of }
 import ./picture { Picture }
 import ./places { FollowerId }
 
@@ -64,8 +64,8 @@ type Followers {
     every each in orders.waiting { each.order.fits(each.team, @so_far.told) }
   }
   claim @outbox.is_within_limit()
-  claim @outbox.added.size == @told.size
-    and every i, content in @told { is_written_as(content, @outbox.added[i]) }
+  claim bytes_of(@outbox.added) == @told.flat_map(content => written(content))
+  claim @outbox.has_whole_lines()
 
 pub spec fn Channel.inbox(self) -> Inbox? { @followers.inbox }
 
@@ -75,11 +75,11 @@ pub spec fn Channel.waiting_orders(self) -> [Frozen<Accepted>] {
 
 pub fn Channel.has_overflowed(self) -> Bool { @ending is some(last) and last.content is :overflow }
 
-spec fn is_written_as(content: Content, chunk: Chunk) -> Bool {
+spec fn written(content: Content) -> [u8] {
   match content {
-    :notices(notices) => chunk.bytes == lines.written(notices)
-    :end => chunk.bytes == "end\n"
-    :overflow => chunk.bytes == "error overflow\n"
+    :notices(notices) => lines.written(notices)
+    :end => "end\n"
+    :overflow => "error overflow\n"
   }
 }
 
@@ -109,10 +109,12 @@ fn Followers.tell(edit self, content: Content) {
     }
   }
 
-  @outbox.add(Frozen.of(lines_of(content)))
+  @outbox.add_lines(lines_of(content))
 }
 
 fn lines_of(content: Content) -> Text {
+  claim result.bytes == written(content)
+
   match content {
     :notices(notices) => lines.of_notices(notices)
     :end => "end\n"
@@ -374,8 +376,6 @@ pub spec fn Channel.has_delivered(
       and delivery.text.bytes == bytes_of(after.added[start..stop])
   }
 }
-
-spec fn bytes_of(chunks: [Chunk]) -> [u8] { chunks.flat_map(chunk => chunk.bytes) }
 
 // With a write for each event, a host could outrun any follower. A large chunk comes alone, and
 // isn't copied.

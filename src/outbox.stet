@@ -35,6 +35,8 @@ pub type Outbox {
 
 spec fn cost_of(chunks: [Chunk]) -> Int { chunks.sum(chunk => chunk.size + bytes_per_chunk) }
 
+pub spec fn bytes_of(chunks: [Chunk]) -> [u8] { chunks.flat_map(chunk => chunk.bytes) }
+
 pub spec fn Outbox.is_within_limit(self) -> Bool { @bytes <= @max_bytes }
 
 // What has been added since the follower joined, and that it hasn't taken.
@@ -101,7 +103,34 @@ pub fn Outbox.has_more_for(self, follower: FollowerId) -> Bool {
   @places.of(follower) < @end()
 }
 
-pub fn Outbox.add(edit self, chunk: Chunk) {
+// A large event becomes several chunks. Otherwise a follower who stalled partway through it would
+// hold on to all of it, even once it had been cut off.
+pub fn Outbox.add_lines(edit self, take text: Text) {
+  claim bytes_of(@added) == bytes_of(old @added) + (old text).bytes
+  claim @has_moved_nobody(old self) and @is_within_limit()
+
+  // A follower is never cut off in the middle of a line.
+  claim if is_whole(old text) and (old self).has_whole_lines() { @has_whole_lines() }
+
+  if text.size <= max_batch_bytes { return @add(Frozen.of(text)) }
+  var start = 0
+  while start < text.size {
+    invariant bytes_of(@added) == bytes_of(old @added) + text.bytes[..start]
+
+    least = min(start + max_batch_bytes, text.size) - 1
+    stop = if text.bytes[least..].find('\n') is some(at) { least + at + 1 } else { text.size }
+    @add(Frozen.of(Text(text[start..stop])))
+    start = stop
+  }
+}
+
+pub spec fn Outbox.has_whole_lines(self) -> Bool {
+  every chunk in @added { is_whole(chunk) }
+}
+
+spec fn is_whole(text: Str) -> Bool { text.is_empty() or text.bytes.last() == '\n' }
+
+fn Outbox.add(edit self, chunk: Chunk) {
   claim @added == old @added + [chunk] and @has_moved_nobody(old self)
   claim cost_of(@chunks.items) <= @max_bytes
   claim @has_cut_off_fairly(old self)

@@ -45,6 +45,16 @@ test "a shortage cuts off the furthest follower, if it's more than 1 MiB behind"
   expect (outbox.take_batch(keen) is none) == (extra == "x")
 }
 
+test "a large event is taken as whole lines, about 64 KiB at a time" (size: u8, count: u16) {
+  var outbox = Outbox(64 << 20)
+  outbox.join(keen)
+  text = "{"é".repeat(size)}\n".repeat(count / 16)
+  outbox.add_lines(text)
+  chunks = outbox.take_all(keen) else panic("it was cut off")
+  expect chunks.map(chunk => chunk[..]).join("") == text
+  expect chunks.all(chunk => chunk.size < (65 << 10) and (text.is_empty() or chunk.ends_with("\n")))
+}
+
 test "what a follower leaves behind is dropped a little at a time" {
   var outbox = Outbox(16 << 20)
   outbox.join(stalled)

@@ -7,6 +7,7 @@ import time
 
 sys.dont_write_bytecode = True
 from largest import LONG_EFFECT, SHORT_EFFECT, Client, Host, expect_stream, join, largest_event, run
+from terms import LONG_TELL, glimpse_crowd, leave, open_crowded_game, open_game, read_until_cut_off
 
 
 def finish_game(effect_count):
@@ -70,6 +71,35 @@ def stalled_players(_pool):
     spectator.close()
 
 
+def stalled_players_and_a_long_move(_pool):
+    """They give way to a live game's event, and are told so even if they've sent an order."""
+    live = open_crowded_game()
+    host = open_game(0, "ab")
+    players = [join(token) for token in host.team_tokens]
+    tells = [LONG_TELL] * 15_000
+    host.play(tells)
+    players[0].send(["order ? ? x"])
+    assert read_until_cut_off(players[0], tells[:1000]) is None
+    time.sleep(0.5)
+    leave(host)
+    time.sleep(0.5)
+    glimpse_crowd(live, 16)
+    for player, unread in zip(players, [tells[1000:], tells]):
+        assert read_until_cut_off(player, unread + ["end"]) in [None, "error full"]
+
+
+def deserted_game(_pool):
+    """A spectator who has been cut off isn't watching, so it doesn't keep a finished game."""
+    host = open_game(5)
+    stalled = join(host.spectator_token)
+    host.play([LONG_TELL] * 10_000)
+    time.sleep(5)
+    host.play([LONG_TELL] * 22_000)
+    leave(host)
+    open_game(86400).play([LONG_TELL] * 30_000)
+    assert read_until_cut_off(stalled, [LONG_TELL] * 32_000) == "error too_slow"
+
+
 def large_release(_pool):
     """Finished games make way for a backlog that falls due at once, whoever releases it."""
     for last_events in [[], [SHORT_EFFECT]]:
@@ -94,5 +124,6 @@ def largest_event_among_finished_games(pool):
 
 if __name__ == "__main__":
     run([restarted_games, crowded_games, large_release], STET_MEMORY="64M")
-    run([stalled_players], STET_MEMORY="64M")
+    for check in [stalled_players, stalled_players_and_a_long_move, deserted_game]:
+        run([check], STET_MEMORY="64M")
     run([largest_event_among_finished_games], STET_MEMORY="512M")

@@ -7,7 +7,8 @@ import time
 
 sys.dont_write_bytecode = True
 from largest import join, run
-from terms import LONG_TELL, SPAWN, ask, moves, open_game, play_slowly, read_until_cut_off
+from terms import LONG_TELL, SPAWN, ask, glimpse_crowd, moves, open_crowded_game, open_game
+from terms import play_slowly, read_until_cut_off
 
 TOO_SLOW = "error too_slow"
 
@@ -82,7 +83,21 @@ def furthest_first(_pool):
     assert not select.select([stalled[2].socket], [], [], 0)[0]
 
 
+def moves_that_need_little(_pool):
+    """Nobody is cut off for what a move might have needed, but didn't."""
+    host, live = open_game(0), open_crowded_game()
+    stalled = join(host.team_tokens[0])
+    tells = [LONG_TELL] * 12_000
+    host.play(tells)
+    live.play(["move u0" + " 1,0" * 64, "move u0" + " 0,0 1,0" * 32])
+    assert ask(live, "move nobody" + " 1,0" * 64) == "error unknown_unit"
+    assert ask(live, "move s" + " 1,0 0,0" * 31 + " 2,0") == "error off_map"
+    glimpse_crowd(live, 1)
+    assert read_until_cut_off(stalled, tells) is None
+
+
 if __name__ == "__main__":
     run([stalled_spectator, players_with_memory_to_spare])
     for check in [spectator_pays, players_pay, spectator_behind_a_pause, furthest_first]:
         run([check], STET_MEMORY="64M")
+    run([moves_that_need_little], STET_MEMORY="64M")

@@ -3,7 +3,7 @@
 import socket
 import time
 
-from largest import Host
+from largest import Host, join
 
 SPAWN = "spawn a a k 0,0 1"
 APPEAR = "appear a a k 0,0 1"
@@ -33,6 +33,23 @@ def finish_games(count, events):
         leave(host)
         tokens.append(host.spectator_token)
     return tokens
+
+
+def open_crowded_game():
+    """When s steps onto 1,0, three teams see 999 units."""
+    host = open_game(0, "abcd")
+    host.play(["ally a b", "ally a c"] + [f"spawn u{i} d k 1,0 0" for i in range(999)])
+    host.play(["spawn s a k 0,0 0"])
+    return host
+
+
+def glimpse_crowd(host, count):
+    """Makes one move in a crowded game, and checks what team d is told of it."""
+    player = join(host.team_tokens[3])
+    host.play(["move s" + " 1,0 0,0" * count])
+    glimpses = "appear s a k 1,0 0\ndisappear s fog\n" * count
+    assert player.reader.read(len(glimpses)) == glimpses
+    player.close()
 
 
 def play_slowly(host, events):

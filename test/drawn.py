@@ -8,7 +8,8 @@ import time
 
 sys.dont_write_bytecode = True
 from largest import Host, join, run
-from terms import LONG_TELL, SPAWN, ask, finish_games, leave, moves, open_game, read_until_cut_off
+from terms import LONG_TELL, SPAWN, ask, finish_games, glimpse_crowd, leave, moves
+from terms import open_crowded_game, open_game, read_until_cut_off
 
 # Pairs of events, and about how many of each pair a fresh broker of 64 MB can delay.
 FILLERS = [
@@ -88,10 +89,30 @@ def stalled_in_large_events(rng):
     assert stalled[0].reader.read().endswith("\nerror too_slow\n")
 
 
+def room_for_events(rng):
+    """An event that fits in a fresh broker fits whatever else is kept, and whoever it's kept for."""
+    live, hosts, stalled = open_crowded_game(), [], []
+    for _ in range(3):
+        host = open_game(rng.choice([0, 86400]), "ab"[: rng.randrange(1, 3)])
+        tells = [LONG_TELL] * rng.randrange(5000, 12_000)
+        players = [join(token) for token in host.team_tokens]
+        host.play(tells)
+        leave(host)
+        stalled += [(player, tells + ["end"]) for player in players]
+    if rng.randrange(2):
+        hosts.append(open_game(0))
+        stalled.append((join(hosts[0].spectator_token), tells))
+        hosts[0].play(tells)
+    for _ in range(3):
+        glimpse_crowd(live, rng.choice([4, 12, 16]))
+    for follower, lines in stalled:
+        assert read_until_cut_off(follower, lines) in [None, "error full", "error too_slow"]
+
+
 if __name__ == "__main__":
     first_seed = int(os.environ.get("SEED", 0))
     for seed in range(first_seed, first_seed + int(os.environ.get("ROUNDS", 3))):
-        for check in [falling_due, stalled_followers, stalled_in_large_events]:
+        for check in [falling_due, stalled_followers, stalled_in_large_events, room_for_events]:
             name = f"{check.__name__}, seed {seed}"
             print(name, flush=True)
             run([lambda _pool: check(random.Random(name))], STET_MEMORY="64M")

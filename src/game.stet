@@ -46,6 +46,13 @@ pub fn Game.new(take map: Terrain, teams: [Text]) -> Game {
   Game { truth: World(map, teams), views: audiences.map(audience => View(audience)) }
 }
 
+// Fails just as `apply` would.
+pub fn Game.check(self, event: Event) {
+  claim succeeds == @truth.board.accepts(event)
+
+  if refusal(@truth, event) is some(reason) { fail reason }
+}
+
 pub fn Game.apply(edit self, event: Event) {
   // An event is carried out as the host asked if it makes sense, and otherwise changes nothing.
   claim succeeds == (old @truth.board).accepts(event)
@@ -67,7 +74,7 @@ pub fn Game.apply(edit self, event: Event) {
     @truth.has_sight_of(a, b) == are_allied and @truth.has_sight_of(b, a) == are_allied
   }
 
-  if refusal(@truth, event) is some(reason) { fail reason }
+  @check(event)
   match event {
     :spawn(name, unit) => @put(name, unit)
     :move(name, path) => {

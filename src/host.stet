@@ -101,27 +101,38 @@ pub fn serve(edit connection: Connection, setup: Setup) {
 
     event = requests.parse_event(line)
     room = reserve_room(channels, max_bytes_for(hosted, event))
-    reply = play(edit hosted, channels, event)
+    reply = play(edit hosted, channels, event, has_room: room is not none)
     _ = take room
     connection.send("{reply}\n")
     _ = tasks.yield_now()  // A burst of events mustn't keep followers and other games waiting.
   }
 }
 
-// At each step, every unit may appear to every team.
 fn max_bytes_for(hosted: Game, event: Event?) -> Size {
   step_count = if event is some(:move(_, path)) { path.size } else { 1 }
+  step_count * max_bytes_per_step(hosted, event)
+}
+
+// At each step, every unit may appear to every team.
+fn max_bytes_per_step(hosted: Game, event: Event?) -> Size {
+  unit_count = if event is some(:tell(_) | :effect(_)) {
+    0
+  } else {
+    hosted.truth.units.by_name.size
+  }
+
   team_count = hosted.views.size - 1
-  step_count * (hosted.truth.units.by_name.size + 1) * team_count * max_bytes_per_notice
+  (unit_count + 1) * team_count * max_bytes_per_notice
 }
 
 // Running out of memory partway through an event ends its game, so finished games make way first.
-// If memory is short even without them, this game is ended, since refusing just the event would
-// leave the broker judging sight from an old world.
+// Returns none if `bytes` still don't fit. If memory is short whatever gives way, this game is
+// ended, since refusing just the event would leave the broker judging sight from an old world.
 fn reserve_room(channels: [OpenChannel], bytes: Size) -> runtime.Reservation? {
   claim succeeds == hub.has_memory()
 
-  if memory.make_room(bytes) { return runtime.reserve(bytes) }
+  if memory.try_to_reserve(bytes) is some(room) { return room }
+  if memory.make_room() { return none }
 
   // All of them go, even if the first frees just enough, or the next game would be ended too.
   shared_state.change(Shared, (state, tx) => {
@@ -139,7 +150,7 @@ spec fn is_served_by(hosted: Game, channels: [OpenChannel]) -> Bool {
 }
 
 // Applies one event, publishes what each audience may know of it, and returns the host's reply.
-fn play(edit hosted: Game, channels: [OpenChannel], parsed: Event?) -> Text {
+fn play(edit hosted: Game, channels: [OpenChannel], parsed: Event?, has_room: Bool) -> Text {
   proved require is_served_by(hosted, channels)
   claim if succeeds { is_served_by(hosted, channels) }
 
@@ -165,7 +176,11 @@ fn play(edit hosted: Game, channels: [OpenChannel], parsed: Event?) -> Text {
   }
 
   event = parsed else return "error bad_line"
-  batches = trim_without_stalling(edit hosted, event) catch Refusal(reason) {
+  batches = (if has_room {
+    trim_without_stalling(edit hosted, event)
+  } else {
+    trim_while_making_room(edit hosted, event)
+  }) catch Refusal(reason) {
     return "error {reason.name}"
   }
 
@@ -247,6 +262,48 @@ fn trim(edit hosted: Game, event: Event) -> List<Frozen<List<Notice>>> {
   claim if fails Refusal(_) { not (old hosted.truth.board).accepts(event) }
 
   hosted.apply(event)
+  take_batches(edit hosted)
+}
+
+// Most moves need far less than they might, so this makes room a step at a time. Followers then
+// give way to what an event does need, and to little more.
+fn trim_while_making_room(edit hosted: Game, event: Event) -> List<Frozen<List<Notice>>> {
+  claim if succeeds {
+    is_trimmed(old hosted, event, hosted, result)
+  } else {
+    identical(hosted, old hosted)
+  }
+
+  claim if fails Refusal(_) { not (old hosted.truth.board).accepts(event) }
+
+  hosted.check(event)
+  step_bytes = max_bytes_per_step(hosted, event)
+  :move(name, path) = event else {
+    _ = memory.make_room(step_bytes)
+    return trim(edit hosted, event)
+  }
+
+  spec start = hosted.truth.board
+  for i, at in path {
+    invariant identical(hosted.truth.board, start.walked(name, path[..i]))
+    invariant hosted.truth.units.by_name.has(name)
+    invariant hosted.views.size == old hosted.views.size
+    invariant every j, each in old hosted.views {
+      hosted.views[j].audience == each.audience
+        and hosted.views[j].unsent
+          == each.unsent + report.of_move(start, each.audience, name, path[..i])
+    }
+
+    _ = tasks.yield_now()
+    notice_count = hosted.views.sum(view => view.unsent.size)
+    _ = memory.make_room(notice_count * max_bytes_per_notice + step_bytes)
+    hosted.apply(:move(name, [at]))
+  }
+
+  take_batches(edit hosted)
+}
+
+fn take_batches(edit hosted: Game) -> List<Frozen<List<Notice>>> {
   var batches = List<Frozen<List<Notice>>>()
   for notices in hosted.take_notices() { batches.push(Frozen.of(notices)) }
   batches

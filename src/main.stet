@@ -32,7 +32,7 @@ claim never uses hub.Hub.join except [follower.serve]
 
 // Nobody is turned away for lack of memory until finished games and slow followers have given way,
 // and those followers give way for nothing else.
-claim never uses config.has_memory_for_growth except [memory.make_room]
+claim never uses config.has_memory_for_growth except [memory.make_room, memory.try_to_reserve]
 claim never uses outbox.Outbox.cut_off_furthest except [memory.make_room]
 
 data Options is cli.Cli {

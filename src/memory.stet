@@ -5,19 +5,25 @@ import tasks
 import server/config
 import ./hub { Hub, Shared }
 
-// Drops unwatched games until there's room for `bytes` more, or none are left. Returns false if
-// memory is then short even without those bytes, which may be far more than the caller will need.
-// With `spare`, memory counts as short that many bytes sooner.
-pub fn make_room(bytes: Size = 0, spare: Size = 0) -> Bool {
+// Frees memory, in the order that README.md gives, until there's room for `bytes` more. Returns
+// false if that would still leave it short.
+pub fn make_room(bytes: Size = 0) -> Bool {
   claim result == hub.has_memory()
   claim result or (has_no_finished_game() and last Hub.find_furthest_behind returned none)
   claim before Hub.cut_off_furthest(_, token) {
     has_no_finished_game() and last Hub.find_furthest_behind returned some(token)
   }
 
-  while not has_room_for(bytes + spare) {
-    if next_ending() is none { return press_followers(spare) }
-    shared_state.change(Shared, (state, _) => state.drop_next_unwatched())
+  while not drop_games_for(bytes) {
+    if shared_state.read(Shared, state => state.find_untidy()) is some(token) {
+      shared_state.change(Shared, (state, _) => state.tidy(token))
+    } else if shared_state.read(Shared, state => state.find_stranded_team()) is some(token) {
+      shared_state.change(Shared, (state, tx) => state.discard(edit tx, token))
+    } else if shared_state.read(Shared, state => state.find_furthest_behind()) is some(token) {
+      shared_state.change(Shared, (state, _) => state.cut_off_furthest(token))
+    } else {
+      return config.has_memory_for_growth(bytes)
+    }
   }
 
   true
@@ -30,18 +36,18 @@ spec fn has_no_finished_game() -> Bool {
     and last Hub.find_stranded_team returned none
 }
 
-// Followers lose the rest of their streams only if memory is short already. Returns false if it
-// still is.
-fn press_followers(spare: Size) -> Bool {
-  while not config.has_memory_for_growth(spare) {
-    if shared_state.read(Shared, state => state.find_untidy()) is some(token) {
-      shared_state.change(Shared, (state, _) => state.tidy(token))
-    } else if shared_state.read(Shared, state => state.find_stranded_team()) is some(token) {
-      shared_state.change(Shared, (state, tx) => state.discard(edit tx, token))
-    } else {
-      token = shared_state.read(Shared, state => state.find_furthest_behind()) else return false
-      shared_state.change(Shared, (state, _) => state.cut_off_furthest(token))
-    }
+// For an estimate that may be far more than the caller will need, so no follower pays for it.
+pub fn try_to_reserve(bytes: Size) -> runtime.Reservation? {
+  claim result is none or hub.has_memory()
+
+  if drop_games_for(bytes) { runtime.reserve(bytes) } else { none }
+}
+
+// Drops unwatched games until there's room for `bytes` more. Returns false if they run out first.
+fn drop_games_for(bytes: Size) -> Bool {
+  while not has_room_for(bytes) {
+    if next_ending() is none { return false }
+    shared_state.change(Shared, (state, _) => state.drop_next_unwatched())
   }
 
   true

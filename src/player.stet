@@ -72,7 +72,7 @@ fn submit(token: Str, line: [u8]) -> Text {
   claim if succeeds { (result == "ok") == (last Hub.submit returned _) }
 
   order = requests.parse_order(line) else return "error bad_line"
-  has_room = memory.make_room(spare: bytes_kept_for_hosts)
+  has_room = memory.make_room(bytes_kept_for_hosts)
   shared_state.change(Shared, (state, tx) => {
     state.submit(edit tx, token, order)
     if not has_room { fail listener.EndReason.full }  // A refusal needs no room.

@@ -19,6 +19,10 @@ const entries_per_batch = 256
 // has to collect again by `next_due`, since no timer releases what's pending.
 pub data Delivery { text: Chunk, is_last: Bool, next_due: MonotonicTime? }
 
+pub fn last_words(take line: Text) -> Delivery {
+  Delivery { text: Frozen.of(line), is_last: true, next_due: none }
+}
+
 pub type Channel {
   greeting: Chunk,
   pub readonly backlog: Backlog,
@@ -213,6 +217,8 @@ pub fn Channel.unsafe_lag(self, now: MonotonicTime) -> Int? {
 
 pub fn Channel.cut_off_furthest(edit self) { @followers.outbox.cut_off_furthest() }
 
+pub fn Channel.cut_off_followers(self) -> List<FollowerId> { @followers.outbox.cut_off_followers() }
+
 // ## The host's side
 
 pub fn Channel.link(edit self, spectators_token: Str) { @spectators_token = spectators_token }
@@ -351,8 +357,7 @@ pub fn Channel.collect(
   }
 
   @release_due(now)
-  chunks = @followers.outbox.take_batch(follower, stop)
-    else return Delivery { text: Frozen.of("error too_slow\n"), is_last: true, next_due: none }
+  chunks = @followers.outbox.take_batch(follower, stop) else return last_words("error too_slow\n")
   is_last = @has_ended() and not @followers.outbox.has_more_for(follower)
   Delivery { text: joined(chunks), is_last, next_due: @backlog.next_due() }
 }

@@ -62,13 +62,12 @@ pub fn deliver(
   // The follower is sent what it collected, once, and nothing else.
   claim Connection.send.calls.size <= 1
   claim if succeeds {
-    (last hub.Hub.collect(_, token, id, _) returned some(collected) and collected == result)
+    (last hub.Hub.collect(_, token, id, _) returned collected and collected == result)
       and any Connection.send(_, bytes) returned _ { bytes == result.text.bytes }
   }
 
   memory.catch_up(token)
   delivery = shared_state.change(Shared, (state, _) => state.collect(token, id, stop))
-    else fail listener.EndReason.full
   connection.send(delivery.text.bytes)
   delivery
 }

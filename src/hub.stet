@@ -23,6 +23,10 @@ pub type Hub {
   // joins with it, so its channel has to be looked at again before it's dropped.
   endings: PriorityQueue<(MonotonicTime, Text)> = PriorityQueue(),
   is_in_endings: Table<Text, Bool> = Table(),
+
+  // Followers who were cut off before their channel was discarded, and haven't left. It's not a
+  // Table, since a discard has to work when there's no memory for new rows.
+  cut_off: Frozen<List<(Text, FollowerId)>> = Frozen.of([]),
 }
 
 fn Hub.visit_tables(edit self, edit visitor: Visitor) {
@@ -152,6 +156,10 @@ pub fn Hub.close(edit self, edit tx: Tx, token: Str) {
 
 // Gives a channel's memory back at once, along with whatever it had yet to send.
 pub fn Hub.discard(edit self, edit tx: Tx, token: Str) {
+  if @channels.get(token) is some(found) {
+    @cut_off = Frozen.of(@cut_off[..] + found.cut_off_followers().map(id => (Text(token), id)))
+  }
+
   @channels.remove(token)
   tx.wake_all(closing_of(token))
   tx.wake_all(changes_to(token))
@@ -177,23 +185,28 @@ pub fn Hub.has_news(self, token: Str, follower: FollowerId, next_due: MonotonicT
   followed.has_news(follower, next_due)
 }
 
-// Returns none if the channel has been discarded.
-pub fn Hub.collect(edit self, token: Str, follower: FollowerId, stop: Int?) -> Delivery? {
+pub fn Hub.collect(edit self, token: Str, follower: FollowerId, stop: Int?) -> Delivery {
   claim before Channel.collect(_, _, now, _) { is_the_time(now) }
   claim if (old @channels).get(token) is some(before) {
-    result is some(delivery)
-      and @channels.get(token) is some(after)
-      and after.has_delivered(before, follower, delivery)
+    @channels.get(token) is some(after) and after.has_delivered(before, follower, result)
   } else {
-    result is none
+    result.is_last and (result.text[..] == "error full\n" or result.text[..] == "error too_slow\n")
   }
 
-  edit followed = @channels.get_to_edit(token) else return none
+  edit followed = @channels.get_to_edit(token) else {
+    was_cut_off = @cut_off.has((Text(token), follower))
+    return channel.last_words(if was_cut_off { "error too_slow\n" } else { "error full\n" })
+  }
+
   followed.collect(follower, Clock.monotonic(), stop)
 }
 
 pub fn Hub.leave(edit self, edit tx: Tx, token: Str, follower: FollowerId) {
-  edit left = @channels.get_to_edit(token) else return  // It's discarded, or a cleanup ran twice.
+  edit left = @channels.get_to_edit(token) else {  // It's discarded, or a cleanup ran twice.
+    @cut_off = Frozen.of(@cut_off.filter(each => each != (Text(token), follower)))
+    return
+  }
+
   left.leave(follower)
   @expire_if_unwatched(edit tx, token)
 }

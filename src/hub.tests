@@ -65,3 +65,21 @@ test "a token stops working on time, even if its channel is dropped late" (steps
   var games = List<ModelGame>()
   for step in steps { take_step(edit games, step) }
 }
+
+test "a discarded channel's followers are told why their streams have ended" {
+  var state = Hub {}, tx = Tx.for_test()
+  state.open("t", Channel("", 0s))
+  (stalled, _) = state.join("t") else panic("the token should work")
+  message = notice.Message { team: none, text: "z".repeat(1 << 20) }
+  state.publish(edit tx, "t", Frozen.of([Notice.tell(message)]))
+  (keen, _) = state.join("t") else panic("the token should work")
+  state.cut_off_furthest("t")
+  state.discard(edit tx, "t")
+  for (follower, words) in [(stalled, "error too_slow\n"), (keen, "error full\n")] {
+    delivery = state.collect("t", follower, none)
+    expect delivery.text[..] == words and delivery.is_last
+    state.leave(edit tx, "t", follower)
+  }
+
+  expect state.cut_off.is_empty()
+}

@@ -190,6 +190,8 @@ pub fn Outbox.take_batch(edit self, follower: FollowerId, stop: Int? = none) -> 
   batch
 }
 
+pub fn Outbox.cut_off_followers(self) -> List<FollowerId> { @places.followers_before(@dropped) }
+
 // Whether it still has chunks that no follower is waiting for.
 pub fn Outbox.has_leftovers(self) -> Bool {
   not @chunks.is_empty() and not @places.has_anyone_at(@dropped)

@@ -34,6 +34,10 @@ pub fn Places.of(self, follower: FollowerId) -> Int {
   @by_follower.at(follower)
 }
 
+pub fn Places.followers_before(self, place: Int) -> List<FollowerId> {
+  @by_follower.keys_where((_, at) => at < place)
+}
+
 pub fn Places.has_anyone_at(self, place: Int) -> Bool {
   claim result == any follower: FollowerId { @all.get(follower) == place }
 

@@ -149,6 +149,9 @@ pub fn Channel.visit_tables(edit self, edit visitor: Visitor) {
 
 pub fn Channel.is_unwatched(self) -> Bool { not @has_host and @followers.outbox.places.is_empty() }
 
+// A follower who has been cut off keeps its token working, but isn't watching.
+pub fn Channel.is_deserted(self) -> Bool { not @has_host and @followers.outbox.is_deserted() }
+
 // When the stream's last line is due, if that's known yet.
 pub fn Channel.ends_at(self) -> MonotonicTime? { (try @ending).added_at + @backlog.delay }
 

@@ -284,11 +284,18 @@ pub fn Hub.drop_next_unwatched(edit self) {
   if @channels.get(token) is some(found) and found.is_unwatched() { @channels.remove(token) }
 }
 
-// The token of a team whose players are all that's left of their game.
-pub fn Hub.find_stranded_team(self) -> Text? {
+// The token of a finished game whose spectators have all been cut off, or else of a team whose
+// players are all that's left of their game.
+pub fn Hub.find_stranded(self) -> Text? {
   claim if result is some(token) { @channels.get(token) is some(found) and not found.has_host }
 
-  @channels.keys().first_where(token => {
+  tokens = @channels.keys()
+  deserted = tokens.first_where(token => {
+    found = @channels.at(token)
+    found.spectators_token is none and found.is_deserted()
+  })
+
+  deserted else tokens.first_where(token => {
     team = @channels.at(token)
     not team.has_host
       and team.spectators_token is some(spectators)

@@ -17,7 +17,7 @@ pub fn make_room(bytes: Size = 0) -> Bool {
   while not drop_games_for(bytes) {
     if shared_state.read(Shared, state => state.find_untidy()) is some(token) {
       shared_state.change(Shared, (state, _) => state.tidy(token))
-    } else if shared_state.read(Shared, state => state.find_stranded_team()) is some(token) {
+    } else if shared_state.read(Shared, state => state.find_stranded()) is some(token) {
       shared_state.change(Shared, (state, tx) => state.discard(edit tx, token))
     } else if shared_state.read(Shared, state => state.find_furthest_behind()) is some(token) {
       shared_state.change(Shared, (state, _) => state.cut_off_furthest(token))
@@ -33,7 +33,7 @@ pub fn make_room(bytes: Size = 0) -> Bool {
 spec fn has_no_finished_game() -> Bool {
   last Hub.next_unwatched_ending returned none
     and last Hub.find_untidy returned none
-    and last Hub.find_stranded_team returned none
+    and last Hub.find_stranded returned none
 }
 
 // For an estimate that may be far more than the caller will need, so no follower pays for it.

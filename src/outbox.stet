@@ -192,6 +192,16 @@ pub fn Outbox.take_batch(edit self, follower: FollowerId, stop: Int? = none) -> 
 
 pub fn Outbox.cut_off_followers(self) -> List<FollowerId> { @places.followers_before(@dropped) }
 
+// Whether it's empty, and any followers that it still has are cut off.
+pub fn Outbox.is_deserted(self) -> Bool {
+  claim result
+    == (@chunks.items.is_empty() and every follower: FollowerId {
+      @places.all.get(follower) is none or @has_cut_off(follower)
+    })
+
+  @chunks.is_empty() and not @places.has_anyone_at(@dropped)
+}
+
 // Whether it still has chunks that no follower is waiting for.
 pub fn Outbox.has_leftovers(self) -> Bool {
   not @chunks.is_empty() and not @places.has_anyone_at(@dropped)

@@ -7,7 +7,8 @@ import time
 
 sys.dont_write_bytecode = True
 from largest import LONG_EFFECT, SHORT_EFFECT, Client, Host, expect_stream, join, largest_event, run
-from terms import LONG_TELL, glimpse_crowd, leave, open_crowded_game, open_game, read_until_cut_off
+from terms import LONG_TELL, SPAWN, ask, finish_games, glimpse_crowd, leave, moves
+from terms import open_crowded_game, open_game, read_until_cut_off
 
 
 def finish_game(effect_count):
@@ -100,6 +101,22 @@ def deserted_game(_pool):
     assert read_until_cut_off(stalled, [LONG_TELL] * 32_000) == "error too_slow"
 
 
+def room_after(game_count, events):
+    """A live game has nearly the room of a fresh broker, which is about 38,000 long tells."""
+    finish_games(game_count, events)
+    host = open_game(86400)
+    for event in [SPAWN] + [LONG_TELL] * 35_000:
+        assert ask(host, event) == "ok"
+
+
+def room_after_small_games(_pool):
+    room_after(2000, [SPAWN] + moves(100))
+
+
+def room_after_empty_games(_pool):
+    room_after(20_000, [])
+
+
 def large_release(_pool):
     """Finished games make way for a backlog that falls due at once, whoever releases it."""
     for last_events in [[], [SHORT_EFFECT]]:
@@ -125,5 +142,7 @@ def largest_event_among_finished_games(pool):
 if __name__ == "__main__":
     run([restarted_games, crowded_games, large_release], STET_MEMORY="64M")
     for check in [stalled_players, stalled_players_and_a_long_move, deserted_game]:
+        run([check], STET_MEMORY="64M")
+    for check in [room_after_small_games, room_after_empty_games]:
         run([check], STET_MEMORY="64M")
     run([largest_event_among_finished_games], STET_MEMORY="512M")

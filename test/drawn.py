@@ -109,10 +109,35 @@ def room_for_events(rng):
         assert read_until_cut_off(follower, lines) in [None, "error full", "error too_slow"]
 
 
+def room_for_a_backlog(rng):
+    """A live game gets nearly all the room, whatever came and went between its events."""
+    host = open_game(86400, "abcd")
+    host.play([SPAWN])
+    stalled = [join(token) for token in host.team_tokens[: rng.choice([0, 4])]]
+    events = draw_events(rng, 0.85)
+    others = [SPAWN] + draw_events(rng, rng.choice([0.0005, 0.002]))
+    for _ in range(1000):
+        finish_games(1, others)
+        count = rng.choice([0, 2, 4])
+        host.play(events[:count])
+        del events[:count]
+    host.play(events)
+    for player in stalled:
+        player.close()
+
+
+CHECKS = [
+    falling_due,
+    stalled_followers,
+    stalled_in_large_events,
+    room_for_events,
+    room_for_a_backlog,
+]
+
 if __name__ == "__main__":
     first_seed = int(os.environ.get("SEED", 0))
     for seed in range(first_seed, first_seed + int(os.environ.get("ROUNDS", 3))):
-        for check in [falling_due, stalled_followers, stalled_in_large_events, room_for_events]:
+        for check in CHECKS:
             name = f"{check.__name__}, seed {seed}"
             print(name, flush=True)
             run([lambda _pool: check(random.Random(name))], STET_MEMORY="64M")

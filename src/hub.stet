@@ -16,7 +16,8 @@ pub const left_unwatched: tasks.Notify = tasks.Notify.new()
 pub shared port Shared = SharedState<Hub>
 
 pub type Hub {
-  channels: Table<Text, Channel> = Table(),
+  // This table doubles as it grows, and keeps its size when games go, so its rows have to be small.
+  channels: Table<Text, Box<Channel>> = Table(),
   order_count: Int = 0,
 
   // The token of each unwatched channel, by when its stream ends. A token stays here when someone
@@ -30,7 +31,7 @@ pub type Hub {
 }
 
 fn Hub.visit_tables(edit self, edit visitor: Visitor) {
-  @channels.visit_with_rows(edit visitor, Channel.visit_tables)
+  @channels.visit_with_rows(edit visitor, (each, inner) => each.visit_tables(edit inner))
   @endings.visit(edit visitor)
   @is_in_endings.visit(edit visitor)
 }
@@ -80,7 +81,9 @@ pub fn Hub.is_unwatched(self, token: Str) -> Bool { @channels.at(token).is_unwat
 
 // ## For hosts
 
-pub fn Hub.open(edit self, token: Str, take opened: Channel) { @channels.put(token, opened) }
+pub fn Hub.open(edit self, token: Str, take opened: Channel) {
+  @channels.put(token, Box.of(opened))
+}
 
 // The tokens are those of one game, and the last is the spectators'.
 pub fn Hub.link(edit self, tokens: [Text]) {

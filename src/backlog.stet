@@ -114,6 +114,21 @@ pub fn Backlog.pop_due(edit self, now: MonotonicTime) -> Content? {
   entry.content
 }
 
+// Swaps some of the waiting entries for copies, and returns the originals.
+pub fn Backlog.repack(edit self, first: Size, count: Size) -> List<Content> {
+  claim @added == old @added and @released == old @released
+
+  var originals = List<Content>()
+  for i in first..min(first + count, @pending.size()) {
+    entry = @pending.at(i)
+    originals.push(entry.content)
+    :notices(notices) = entry.content else continue
+    @pending.renew(i, Entry { ..entry, content: :notices(Frozen.of(copy notices[..])) })
+  }
+
+  originals
+}
+
 fn bytes_to_keep(content: Content) -> Int {
   claim result == size_of_content(content)
 

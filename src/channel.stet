@@ -220,6 +220,10 @@ pub fn Channel.unsafe_lag(self, now: MonotonicTime) -> Int? {
 
 pub fn Channel.cut_off_furthest(edit self) { @followers.outbox.cut_off_furthest() }
 
+pub fn Channel.repack(edit self, first: Size, count: Size) -> List<Content> {
+  @backlog.repack(first, count)
+}
+
 pub fn Channel.cut_off_followers(self) -> List<FollowerId> { @followers.outbox.cut_off_followers() }
 
 // ## The host's side

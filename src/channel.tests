@@ -114,6 +114,21 @@ test "a backlog that's released in batches arrives whole, and no sooner" (due: u
   expect channel.collect(follower, start + 30s).text.count("rain") == 3 * Int(due)
 }
 
+test "repacking changes nothing that a follower gets" (count: u8, first: u8, size: u8) {
+  var channel = Channel("", 30s), expected = ""
+  start = Clock.monotonic()
+  (follower, _) = channel.join(start)
+  for i in 0..count {
+    channel.publish(rain(1 + i % 3), start)
+    expected.add(lines.of_notices(rain(1 + i % 3)))
+  }
+
+  channel.close(start)
+  expect channel.repack(first, size).size == (Int(count) + 1 - first).clamp(0, size)
+  expect channel.collect(follower, start + 29s).text.is_empty()
+  expect channel.collect(follower, start + 30s).text[..] == expected + "end\n"
+}
+
 test "a stream ends once, even for a follower who joins after it has" {
   var channel = Channel("hello\n", 30s)
   start = Clock.monotonic()

@@ -3,8 +3,9 @@
 import shared_state { Table, Visitor }
 
 // A table doubles as it grows, and shrinks only once it's empty. With one for each page, a queue's
-// memory follows its size, and never jumps past the point where room would have been made.
-const page_size = 1024
+// memory follows its size, and never jumps past the point where room would have been made. A page
+// stops short of 1,024, since editing a table that's full would make it grow.
+const page_size = 1000
 
 pub type Fifo<T: Copy + Owned> {
   pages: Table<Int, Table<Int, T>> = Table(),
@@ -60,6 +61,14 @@ pub fn Fifo.push(edit self, take item: T) {
   @items = proof_only(@items + [item])
   @pages.get_or_insert(@back / page_size, Table()).put(@back, item)
   @back += 1
+}
+
+// Swaps an item for an equal one, which may be elsewhere in memory.
+pub fn Fifo.renew(edit self, index: Int, take item: T) {
+  proved require 0 <= index < @items.size and identical(item, @items[index])
+  claim identical(@items, old @items)
+
+  @pages.at_to_edit((@front + index) / page_size).put(@front + index, item)
 }
 
 pub fn Fifo.pop(edit self) -> T? {

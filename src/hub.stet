@@ -2,7 +2,7 @@
 import shared_state { PriorityQueue, SharedState, Table, Tx, Visitor }
 import tasks
 import server/config
-import ./backlog { Entry }
+import ./backlog { Content, Entry }
 import ./channel { Channel, Delivery }
 import ./inbox { Accepted, Order }
 import ./notice { Notice }
@@ -28,7 +28,12 @@ pub type Hub {
   // Followers who were cut off before their channel was discarded, and haven't left. It's not a
   // Table, since a discard has to work when there's no memory for new rows.
   cut_off: Frozen<List<(Text, FollowerId)>> = Frozen.of([]),
+
+  // Set if repacking last freed nothing, and no game or follower has given way since.
+  failed_repack: FailedRepack? = none,
 }
+
+type FailedRepack { retry_at: MonotonicTime, was_urgent: Bool }
 
 fn Hub.visit_tables(edit self, edit visitor: Visitor) {
   @channels.visit_with_rows(edit visitor, (each, inner) => each.visit_tables(edit inner))
@@ -164,6 +169,7 @@ pub fn Hub.discard(edit self, edit tx: Tx, token: Str) {
   }
 
   @channels.remove(token)
+  @failed_repack = none
   tx.wake_all(closing_of(token))
   tx.wake_all(changes_to(token))
 }
@@ -284,6 +290,7 @@ pub fn Hub.drop_next_unwatched(edit self) {
 
   (_, token) = @endings.pop() else return
   @is_in_endings.remove(token)
+  @failed_repack = none
   if @channels.get(token) is some(found) and found.is_unwatched() { @channels.remove(token) }
 }
 
@@ -336,4 +343,29 @@ pub fn Hub.find_furthest_behind(self) -> Text? {
 // They needn't be woken, since a follower who's behind isn't waiting for news.
 pub fn Hub.cut_off_furthest(edit self, token: Str) {
   @channels.at_to_edit(token).cut_off_furthest()
+  @failed_repack = none
+}
+
+// ## Repacking
+
+// An urgent try has more memory to work with, so it doesn't wait because another kind has failed.
+pub fn Hub.may_repack(self, is_urgent: Bool) -> Bool {
+  failure = @failed_repack else return true
+  Clock.monotonic() >= failure.retry_at or (is_urgent and not failure.was_urgent)
+}
+
+pub fn Hub.put_off_repacking(edit self, pause: Duration, was_urgent: Bool) {
+  @failed_repack = FailedRepack { retry_at: Clock.monotonic() + pause, was_urgent }
+}
+
+// Returns every token.
+pub fn Hub.shrink_channel_table(edit self) -> List<Text> {
+  var smaller = Table<Text, Box<Channel>>()
+  @channels.each((token, each) => smaller.put(token, each))
+  @channels = smaller
+  @channels.keys()
+}
+
+pub fn Hub.repack(edit self, token: Str, first: Size, count: Size) -> List<Content> {
+  @channels.at_to_edit(token).repack(first, count)
 }

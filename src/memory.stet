@@ -4,6 +4,7 @@ import shared_state
 import tasks
 import server/config
 import ./hub { Hub, Shared }
+import ./repack
 
 // Frees memory, in the order that README.md gives, until there's room for `bytes` more. Returns
 // false if that would still leave it short.
@@ -21,7 +22,7 @@ pub fn make_room(bytes: Size = 0) -> Bool {
       shared_state.change(Shared, (state, tx) => state.discard(edit tx, token))
     } else if shared_state.read(Shared, state => state.find_furthest_behind()) is some(token) {
       shared_state.change(Shared, (state, _) => state.cut_off_furthest(token))
-    } else {
+    } else if not repack.all_backlogs() {
       return config.has_memory_for_growth(bytes)
     }
   }

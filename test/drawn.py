@@ -110,11 +110,11 @@ def room_for_events(rng):
 
 
 def room_for_a_backlog(rng):
-    """A live game gets nearly all the room, whatever came and went between its events."""
+    """A live game gets the room that README.md gives, whatever came and went between its events."""
     host = open_game(86400, "abcd")
     host.play([SPAWN])
     stalled = [join(token) for token in host.team_tokens[: rng.choice([0, 4])]]
-    events = draw_events(rng, 0.85)
+    events = draw_events(rng, 0.75)
     others = [SPAWN] + draw_events(rng, rng.choice([0.0005, 0.002]))
     for _ in range(1000):
         finish_games(1, others)

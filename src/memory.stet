@@ -22,7 +22,7 @@ pub fn make_room(bytes: Size = 0) -> Bool {
       shared_state.change(Shared, (state, tx) => state.discard(edit tx, token))
     } else if shared_state.read(Shared, state => state.find_furthest_behind()) is some(token) {
       shared_state.change(Shared, (state, _) => state.cut_off_furthest(token))
-    } else if not repack.all_backlogs() {
+    } else if not repack.all_backlogs(bytes) {
       return config.has_memory_for_growth(bytes)
     }
   }

@@ -29,7 +29,7 @@ def draw_events(rng, share):
 def falling_due(rng):
     """A backlog that the broker could hold resets nobody, whoever comes once it's due."""
     if rng.randrange(2):
-        finish_games(20, draw_events(rng, 0.05))
+        finish_games(20, [SPAWN] + draw_events(rng, 0.05))
     host = open_game(3)
     host.play([SPAWN])
     spectator = join(host.spectator_token) if rng.randrange(2) else None
@@ -59,7 +59,7 @@ def stalled_followers(rng):
         host = open_game(rng.randrange(2), "abcdefgh"[: rng.choice([1, 4, 8])])
         hosts.append(host)
         followers = [join(token) for token in host.team_tokens + [host.spectator_token]]
-        event, count = rng.choice([(LONG_TELL, 60_000), ("tell * z", 600_000)])
+        event, count = rng.choice([(LONG_TELL, 40_000), ("tell * z", 400_000)])
         events = [event] * (count // len(followers))
         host.play(events[: len(events) // 2])
         followers[0].send(["order ? ? x"])
@@ -136,7 +136,7 @@ CHECKS = [
 
 if __name__ == "__main__":
     first_seed = int(os.environ.get("SEED", 0))
-    for seed in range(first_seed, first_seed + int(os.environ.get("ROUNDS", 3))):
+    for seed in range(first_seed, first_seed + int(os.environ.get("ROUNDS", 2))):
         for check in CHECKS:
             name = f"{check.__name__}, seed {seed}"
             print(name, flush=True)

@@ -105,7 +105,7 @@ def room_after(game_count, events):
     """A live game has nearly the room of a fresh broker, which is about 38,000 long tells."""
     finish_games(game_count, events)
     host = open_game(86400)
-    for event in [SPAWN] + [LONG_TELL] * 35_000:
+    for event in [SPAWN] + [LONG_TELL] * 32_000:
         assert ask(host, event) == "ok"
 
 

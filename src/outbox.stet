@@ -11,6 +11,7 @@ const safe_lag_bytes = 1 << 20
 
 // A follower holds on to what it has taken for as long as its client isn't reading.
 const max_batch_bytes = 64 << 10
+const large_chunk_bytes = 62 << 10  // With the rest of its last line, one still fits in a batch.
 
 // Dropping all that a departed follower left behind at once would stall every game.
 const max_chunks_per_trim = 4096
@@ -112,12 +113,12 @@ pub fn Outbox.add_lines(edit self, take text: Text) {
   // A follower is never cut off in the middle of a line.
   claim if is_whole(old text) and (old self).has_whole_lines() { @has_whole_lines() }
 
-  if text.size <= max_batch_bytes { return @add(Frozen.of(text)) }
+  if text.size <= large_chunk_bytes { return @add(Frozen.of(text)) }
   var start = 0
   while start < text.size {
     invariant bytes_of(@added) == bytes_of(old @added) + text.bytes[..start]
 
-    least = min(start + max_batch_bytes, text.size) - 1
+    least = min(start + large_chunk_bytes, text.size) - 1
     stop = if text.bytes[least..].find('\n') is some(at) { least + at + 1 } else { text.size }
     @add(Frozen.of(Text(text[start..stop])))
     start = stop

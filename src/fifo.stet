@@ -9,14 +9,24 @@ const page_size = 1000
 
 pub type Fifo<T: Copy + Owned> {
   pages: Table<Int, Table<Int, T>> = Table(),
+  last_page: Table<Int, T> = Table(),  // kept apart, since most queues are short and that's faster
   front: Int = 0,
   back: Int = 0,
   pub readonly items: ProofOnly<List<T>> = proof_only([]),
 }
   claim 0 <= @front and @back - @front == @items.size
   claim every at in @front..@back {
-    @pages.get(at / page_size) is some(page) and identical(page.get(at), some(@items[at - @front]))
+    identical(
+      if is_on_last_page(at, @back) { @last_page.get(at) } else { row_of(@pages, at) },
+      some(@items[at - @front]),
+    )
   }
+
+spec fn row_of<T: Copy + Owned>(pages: Table<Int, Table<Int, T>>, at: Int) -> T? {
+  (try pages.get(at / page_size)).get(at)
+}
+
+fn is_on_last_page(at: Int, back: Int) -> Bool { at / page_size == back / page_size }
 
 pub fn Fifo.new<T: Copy + Owned>() -> Fifo<T> {
   claim result.items.is_empty()
@@ -27,7 +37,14 @@ pub fn Fifo.new<T: Copy + Owned>() -> Fifo<T> {
 pub fn Fifo.visit(edit self, edit visitor: Visitor) {
   claim identical(@items, old @items)
 
-  @pages.visit_with_rows(edit visitor, Table.visit)
+  visit_pages(edit @pages, edit visitor)
+  @last_page.visit(edit visitor)
+}
+
+fn visit_pages<T: Copy + Owned>(edit pages: Table<Int, Table<Int, T>>, edit visitor: Visitor) {
+  claim every at: Int { identical(row_of(pages, at), row_of(old pages, at)) }
+
+  pages.visit_with_rows(edit visitor, Table.visit)
 }
 
 pub fn Fifo.is_empty(self) -> Bool {
@@ -46,7 +63,8 @@ pub fn Fifo.at(self, index: Int) -> read T {
   proved require 0 <= index < @items.size
   claim identical(result, @items[index])
 
-  @pages.at((@front + index) / page_size).at(@front + index)
+  at = @front + index
+  if is_on_last_page(at, @back) { @last_page.at(at) } else { @pages.at(at / page_size).at(at) }
 }
 
 pub fn Fifo.first(self) -> read T? {
@@ -59,7 +77,11 @@ pub fn Fifo.push(edit self, take item: T) {
   claim identical(@items, old @items + [item])
 
   @items = proof_only(@items + [item])
-  @pages.get_or_insert(@back / page_size, Table()).put(@back, item)
+  @last_page.put(@back, item)
+  if (@back + 1) % page_size == 0 {
+    @pages.put(@back / page_size, replace(edit @last_page, Table()))
+  }
+
   @back += 1
 }
 
@@ -68,7 +90,12 @@ pub fn Fifo.renew(edit self, index: Int, take item: T) {
   proved require 0 <= index < @items.size and identical(item, @items[index])
   claim identical(@items, old @items)
 
-  @pages.at_to_edit((@front + index) / page_size).put(@front + index, item)
+  at = @front + index
+  if is_on_last_page(at, @back) {
+    @last_page.put(at, item)
+  } else {
+    @pages.at_to_edit(at / page_size).put(at, item)
+  }
 }
 
 pub fn Fifo.pop(edit self) -> T? {
@@ -76,10 +103,15 @@ pub fn Fifo.pop(edit self) -> T? {
   claim identical(@items, (old @items)[Int(result is not none)..])
 
   item = copy try @first()
-  page = @front / page_size
-  @pages.at_to_edit(page).remove(@front)
+  if is_on_last_page(@front, @back) {
+    @last_page.remove(@front)
+  } else if (@front + 1) % page_size == 0 {
+    @pages.remove(@front / page_size)
+  } else {
+    @pages.at_to_edit(@front / page_size).remove(@front)
+  }
+
   @front += 1
-  if @front % page_size == 0 { @pages.remove(page) }
   @items = proof_only(@items[1..])
   item
 }

@@ -360,10 +360,21 @@ pub fn Hub.put_off_repacking(edit self, pause: Duration, was_urgent: Bool) {
 
 // Returns every token.
 pub fn Hub.shrink_channel_table(edit self) -> List<Text> {
+  claim every token: Text { identical(@channels.get(token), (old @channels).get(token)) }
+
+  tokens = @channels.keys()
+  prove every token: Text { tokens.has(token) == @channels.has(token) }
   var smaller = Table<Text, Box<Channel>>()
-  @channels.each((token, each) => smaller.put(token, each))
+  for i, token in tokens {
+    invariant every each: Text {
+      identical(smaller.get(each), if tokens[..i].has(each) { @channels.get(each) } else { none })
+    }
+
+    smaller.put(token, @channels.at(token))
+  }
+
   @channels = smaller
-  @channels.keys()
+  tokens
 }
 
 pub fn Hub.repack(edit self, token: Str, first: Size, count: Size) -> List<Content> {

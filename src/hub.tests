@@ -93,3 +93,35 @@ test "a repack that failed is tried again later, or sooner if that could help" {
   if each(true, false) { _ = tasks.sleep(10s) } else { state.discard(edit tx, "t") }
   expect state.may_repack(is_urgent: false)
 }
+
+type Who = Int where 0 <= it < 6
+
+// At each step a follower joins one of three streams, if it hasn't yet, or its stream grows.
+test "followers are cut off furthest first, down to 1 MiB" (steps: List<Who>) {
+  var state = Hub {}, tx = Tx.for_test(), lags = Map<(Text, FollowerId), Int>()
+  var joined = Set<Int>()
+  for token in ["0", "1", "2"] { state.open(token, Channel("", 0s)) }
+  for i, who in steps.first_items(20) {
+    token = "{who % 3}"
+    if joined.add(who) {
+      lags[(token, (state.join(token) else panic("it's open")).0)] = 0
+    }
+
+    message = notice.Message { team: none, text: "z".repeat(300_000 + i) }
+    state.publish(edit tx, token, Frozen.of([Notice.tell(message)]))
+    for key in lags.keys() {
+      if key.0 == token { lags[key] += "tell * \n".size + message.text.size + 64 }
+    }
+  }
+
+  while state.find_furthest_behind() is some(token) {
+    state.cut_off_furthest(token)
+    while state.find_untidy() is some(untidy) { state.tidy(untidy) }
+    greatest = lags.values().max() else 0
+    for id in state.channels.at(token).cut_off_followers() {
+      if lags.swap_remove((token, id)) is some(lag) { expect lag == greatest and lag > 1 << 20 }
+    }
+  }
+
+  expect lags.values().all(lag => lag <= 1 << 20)
+}

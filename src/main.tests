@@ -1179,3 +1179,26 @@ test "no line costs more once a backlog is due to followers who have stalled" wi
     expect cost_of(sender, line) < before_due * 3 / 2
   })
 }
+
+test "a host and newcomers who come at once to a large due backlog all see it whole"
+    with scenarios {
+  with_broker(() => {
+    tokens = start_match()
+    close("fan")
+    for _ in 0..2 { play(List.filled(400, "tell blue z")) }
+    play(["remove spy"])
+    wait(31s)
+    _ = simulate(
+      only: [],
+      () => tasks.all(
+        () => play(["tell * last"]),
+        () => tasks.each_index(2, i => {
+          expect join("fan-{i}", tokens.spectators) == "{guard_appears}tell blue z\nready\n"
+        }),
+      ),
+    )
+
+    wait(30s)
+    for i in 0..2 { expect receive("fan-{i}") == "tell * last\n" }
+  })
+}

@@ -10,9 +10,9 @@ import ./repack
 // false if that would still leave it short.
 pub fn make_room(bytes: Size = 0) -> Bool {
   claim result == hub.has_memory()
-  claim result or (has_no_finished_game() and last Hub.find_furthest_behind returned none)
+  claim result or (only_followers_are_left() and last Hub.find_furthest_behind returned none)
   claim before Hub.cut_off_furthest(_, token) {
-    has_no_finished_game() and last Hub.find_furthest_behind returned some(token)
+    only_followers_are_left() and last Hub.find_furthest_behind returned some(token)
   }
 
   while not drop_games_for(bytes) {
@@ -30,8 +30,8 @@ pub fn make_room(bytes: Size = 0) -> Bool {
   true
 }
 
-// Nor is anything kept for nobody.
-spec fn has_no_finished_game() -> Bool {
+// Every unwatched game has gone, with its players, and nothing is kept for nobody.
+spec fn only_followers_are_left() -> Bool {
   last Hub.next_unwatched_ending returned none
     and last Hub.find_untidy returned none
     and last Hub.find_stranded returned none

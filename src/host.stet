@@ -130,6 +130,7 @@ fn max_bytes_per_step(hosted: Game, event: Event?) -> Size {
 // ended, since refusing just the event would leave the broker judging sight from an old world.
 fn reserve_room(channels: [OpenChannel], bytes: Size) -> runtime.Reservation? {
   claim succeeds == hub.has_memory()
+  claim if fails { last memory.make_room returned false }
 
   if memory.try_to_reserve(bytes) is some(room) { return room }
   if memory.make_room() { return none }

@@ -1,7 +1,7 @@
 # Notes
 
 ## Open questions
-- Should a team's waiting orders for a unit come back if the unit is given away, and given back before the host collects? The ticket doesn't say. For now they don't: a `give` withdraws them for good, as a `disappear` does.
+- Should followers who are at most 1 MiB behind be cut off too, if that would save a live game? Many of them, on different tokens, can together hold much of a small broker's memory, which goes against rule 7. For now they're kept, as the ticket's order says.
 
 ## What must always hold
 1. My team never receives the position of an enemy that it can't see, even as the source of an effect that it can.
@@ -10,15 +10,17 @@
 4. Once an alliance has ended, my former ally sees nothing more through my units, from before the next event.
 5. Spectators get the game in order, with nothing early and no gap, and `end` means that their stream reached the end of the game.
 6. Nobody follows my team without its token, and nobody but the host changes the game.
-7. My game never waits for a player who stops reading, for its spectators or for their delay.
+7. A follower who stops reading never slows or ends a live game, and my game never waits for its spectators' delay.
 8. My team's notices, and their order, depend only on what it can see and what the host tells it.
 9. Every event that makes sense is accepted and carried out as the host asked, and any other changes nothing.
-10. A finished game that nobody is watching never costs me my live one.
+10. A finished game that nobody is watching never costs me my live one, whatever it held and whoever is still reading it.
 11. I collect each accepted order once, in order, unless it was withdrawn. It's really from the team that it names, and at that moment its unit is that team's and its target unit is in that team's sight.
 12. No reply lets a player tell a hidden unit from one that doesn't exist, and no team learns another's orders or what only that team was told.
 13. However much a player sends, it never holds up my game or shuts out another team's orders.
 14. A unit that changes sides never seems to die, or to blink out for a team that sees it throughout.
 15. Every unit that I'm shown is shown under its true team.
+16. A follower who's cut off has had the start of its stream with no gap, and never gets `end`.
+17. A backlog that the broker had room to hold never resets anyone by falling due.
 
 ## Other rules
 - An ally's ally shares no sight.
@@ -32,6 +34,7 @@
 - The host is the referee. Units may share a tile or stand on a wall, since walls only block sight.
 - A step onto the tile where the unit already stands is told to nobody, not even spectators, so it can't overflow their stream.
 - A `give` withdraws an order whose UNIT and TARGET are both that unit, though other orders aimed at it keep waiting. Rule 11 needs that.
+- Orders that a `give` withdrew stay withdrawn, even if the unit is given back.
 - A team that sees an effect's source, but not its tile, is told nothing of it.
 - A removed unit's name may be used again, but it can't be an effect's source until then.
 - A coordinate over 255 is a `bad_line`, and a smaller one outside the map is `off_map`.
@@ -39,7 +42,9 @@
 - The spectators' token works at least until their last line is due. Apart from that, once the host has left, a token works only while someone is still connected with it, and then its memory is given back.
 - A shutdown ends every game, and spectators don't get what was still delayed.
 - A client that closes its sending side has left.
-- All games share the broker's memory. When that's nearly used up, games that have no host and no spectator are dropped, as many as it takes, starting with the one whose stream would end soonest. Their tokens get `error bad_token`. They also make way for the most that an event could need, which is taken as 400 MB for the largest.
-- Players who are still reading such a game go last, and only when someone would otherwise get `error full`. They get that in place of the rest.
-- If memory is nearly used up even without those games, a host's next event ends its game with `error full`, and nobody can host or join. That game drops what it had yet to send, and its followers get `error full` in place of `end`. The same may happen to a game whose host leaves at such a time. If memory runs out altogether, or partway through an event, a connection may be reset with no error.
-- Orders never use the last of the memory, since that would end games. A player whose order would be accepted within 4 MiB of that point gets `error full`, and is disconnected.
+- Finished games also make way for the most that an event could need, which is taken as 400 MB for the largest. Followers only make way for the notices that it has made so far, and the most that one more step could need.
+- A spectator who has been cut off doesn't count as watching a finished game when memory is short.
+- Followers of one stream who are equally far behind are cut off together.
+- A follower who has been cut off gets `error too_slow`, even if its game is dropped or ended before it reads that.
+- A game that's ended for lack of memory drops what it had yet to send. The same may happen to a game whose host leaves at such a time. If memory runs out altogether, or partway through an event, a connection may be reset with no error.
+- Orders never use the last of the memory, since that would end games. A player whose order would be accepted within 4 MiB of that point, once finished games and slow followers have given way, gets `error full`, and is disconnected.

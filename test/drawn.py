@@ -90,7 +90,7 @@ def stalled_in_large_events(rng):
 
 
 def room_for_events(rng):
-    """An event that fits in a fresh broker fits whatever else is kept, and whoever it's kept for."""
+    """An event that fits in a fresh broker fits whatever is kept for those who don't read."""
     live, hosts, stalled = open_crowded_game(), [], []
     for _ in range(3):
         host = open_game(rng.choice([0, 86400]), "ab"[: rng.randrange(1, 3)])

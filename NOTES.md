@@ -1,32 +1,28 @@
 # Notes
 
-## Open questions
-- Should followers who are at most 1 MiB behind be cut off too, if that would save a live game? Many of them, on different tokens, can together hold much of a small broker's memory, which goes against rule 7. For now they're kept, as the ticket's order says.
-
 ## What must always hold
-1. My team never receives the position of an enemy that it can't see, even as the source of an effect that it can.
-2. My team is told all that its units and its allies' units can see, and nobody sees through a wall.
-3. For each unit, my appearing and disappearing notices alternate, and I hear of it only in between.
+1. My team's notices, and their order, depend only on what it can see and what the host tells it. So it never receives the position of an enemy that it can't see, even as the source of an effect that it can. Timing needn't be hidden.
+2. No reply lets a player tell a hidden unit from one that doesn't exist, and no team learns another's orders or what only that team was told.
+3. My team is told all that its units and its allies' units can see, with each unit under its true team, and nobody sees through a wall.
 4. Once an alliance has ended, my former ally sees nothing more through my units, from before the next event.
-5. Spectators get the game in order, with nothing early and no gap, and `end` means that their stream reached the end of the game.
-6. Nobody follows my team without its token, and nobody but the host changes the game.
-7. A follower who stops reading never slows or ends a live game, and my game never waits for its spectators' delay.
-8. My team's notices, and their order, depend only on what it can see and what the host tells it.
+5. For each unit, my appearing and disappearing notices alternate, and I hear of it only in between. One that changes sides never seems to die, or to blink out for a team that sees it throughout.
+6. Every follower gets its stream in order, with nothing early and no gap, even if it's cut off. `end` means that the stream reached the end of the game, so one who's cut off never gets it.
+7. Nobody else holds up my live game: not its spectators' delay, a follower who stops reading, or a player who sends without end. Nor does such a follower end it, except as "The margin on memory" allows.
+8. Nobody follows my team without its token, and nobody but the host changes the game.
 9. Every event that makes sense is accepted and carried out as the host asked, and any other changes nothing.
-10. A finished game that nobody is watching never costs me my live one, whatever it held and whoever is still reading it.
-11. I collect each accepted order once, in order, unless it was withdrawn. It's really from the team that it names, and at that moment its unit is that team's and its target unit is in that team's sight.
-12. No reply lets a player tell a hidden unit from one that doesn't exist, and no team learns another's orders or what only that team was told.
-13. However much a player sends, it never holds up my game or shuts out another team's orders.
-14. A unit that changes sides never seems to die, or to blink out for a team that sees it throughout.
-15. Every unit that I'm shown is shown under its true team.
-16. A follower who's cut off has had the start of its stream with no gap, and never gets `end`.
-17. A backlog that the broker had room to hold never resets anyone by falling due.
+10. A finished game that nobody is watching never costs me my live one, whatever it held and whoever is still reading it, except as "The margin on memory" allows.
+11. I collect each accepted order once, in order, unless it was withdrawn, and no player can shut out another team's orders. An order is really from the team that it names, and when I collect it, its unit is that team's and its target unit is in that team's sight.
+12. A backlog that the broker had room to hold never resets anyone by falling due.
+
+### The margin on memory
+Rules 7 and 10 have two exceptions, and either can end a live game that would fit in a fresh broker:
+- Followers who are at most 1 MiB behind are kept, however short memory is. Many of them, on different tokens, can together fill a small broker.
+- Not all the memory of what gave way is won back. README.md gives the margin: a live game usually has 90 to 97% of a fresh broker's room, and the worst seen was 70%.
 
 ## Other rules
 - An ally's ally shares no sight.
 - Spectators need a token of their own. One who comes late gets a recap, and no replay.
 - Anyone may host, with no quota, since the broker is for a trusted network.
-- Timing needn't be hidden.
 - Part of a line from the host doesn't end its wait for orders.
 - A line that's too long gets its reply once it has ended.
 - While a player's buffers are full because it isn't reading, its next lines wait.

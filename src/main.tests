@@ -78,6 +78,31 @@ test "a bad opening or map closes the connection" with scenarios {
   })
 }
 
+test "a first line that looks like HTTP is closed with no reply" with scenarios {
+  with_broker(() => expect_last_words("browser", "GET / HTTP/1.1\n", ""))
+}
+
+test "a team may be named `spectators` or `ok`" with scenarios {
+  with_broker(() => {
+    reply = send("host", "host 2 1 0 spectators ok\n..\n")
+    ["team", "spectators", first, "team", "ok", second, "spectators", third, "ok"] =
+      reply.words().list() else panic("the game didn't open")
+    rest = "teams spectators ok\nmap 2 1\nrow ..\nready\n"
+    expect send("first", "join {first}\n") == "welcome team spectators\n{rest}"
+    expect send("second", "join {second}\n") == "welcome team ok\n{rest}"
+    expect send("fan", "join {third}\n") == "welcome spectator 0\n{rest}"
+
+    play(["spawn u ok k 1,0 0", "tell spectators hi"])
+    expect receive("first") == "tell spectators hi\n"
+    expect receive("second") == "appear u ok k 1,0 0\n"
+    expect receive("fan") == "appear u ok k 1,0 0\ntell spectators hi\n"
+
+    expect send("first", "order ? ? x\n") == "ok\n"
+    expect_last_words("fan", "order ? ? x\n", "error only_host_sends\n")
+    expect_orders(["spectators ? ? x"])
+  })
+}
+
 test "a quiet game lasts until its host leaves, and its tokens then stop working" with scenarios {
   with_broker(() => {
     tokens = host_game()
@@ -178,6 +203,44 @@ test "a host's mistake gets an error, and the game goes on" with scenarios {
     expect send("host", "dance\n{"x".repeat(2000)}\nmove spy 4,1 9,1\nmove guard 2,0\n")
       == "error bad_line\nerror too_long\nerror off_map\nok\n"
     expect receive("red") == "move guard 2,0\n"
+  })
+}
+
+test "an event with two things wrong gets one reason" with scenarios {
+  with_broker(() => {
+    _ = send("host", "host 2 1 0 a\n..\n")
+    play(["spawn u a k 0,0 0"])
+    for (line, reason) in [
+      ("spawn u c k 2,0 0", "unknown_team"),
+      ("unally c c", "unknown_team"),
+      ("spawn u a k 2,0 0", "unit_exists"),
+      ("move v 2,0", "unknown_unit"),
+      ("effect 2,0 v x", "unknown_unit"),
+      ("move v 256,0", "bad_line"),
+    ] {
+      expect send("host", "{line}\n") == "error {reason}\n"
+    }
+
+    crowd = List.filled_by(999, i => "spawn u{i} a k 0,0 0")
+    play(crowd.map(line => line[..]))
+    expect send("host", "spawn u a k 2,0 0\n") == "error unit_exists\n"
+    expect send("host", "spawn v a k 2,0 0\n") == "error too_many_units\n"
+  })
+}
+
+test "a removed unit's name is no source until it's used again" with scenarios {
+  with_broker(() => {
+    reply = send("host", "host 3 1 0 a b\n.#.\n")
+    _ = send("a", "join {reply.words().list()[2]}\n")
+    play(["spawn u a k 0,0 2", "spawn v b k 001,00 0", "effect 2,0 v x", "remove v"])
+    expect send("host", "effect 0,0 v x\n") == "error unknown_unit\n"
+    play(["spawn v b k 2,0 0", "effect 0,0 v x"])
+    close("host")
+    expect_last_words(
+      "a",
+      "",
+      "appear u a k 0,0 2\nappear v b k 1,0 0\ndisappear v removed\neffect 0,0 ? x\nend\n",
+    )
   })
 }
 

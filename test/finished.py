@@ -101,6 +101,27 @@ def deserted_game(_pool):
     assert read_until_cut_off(stalled, [LONG_TELL] * 32_000) == "error too_slow"
 
 
+def drop_the_sooner_ending(delays):
+    """The finished game whose stream would end sooner gives way, and that's enough."""
+    tokens = {}
+    for delay in delays:
+        host = open_game(delay)
+        host.play([LONG_TELL] * 12_000)
+        leave(host)
+        tokens[delay] = host.spectator_token
+    open_game(86400).play([LONG_TELL] * 18_000)
+    assert Client(f"join {tokens[3600]}").reader.read() == "error bad_token\n"
+    assert Client(f"join {tokens[86400]}").reader.readline() == "welcome spectator 86400\n"
+
+
+def older_game_ends_sooner(_pool):
+    drop_the_sooner_ending([3600, 86400])
+
+
+def newer_game_ends_sooner(_pool):
+    drop_the_sooner_ending([86400, 3600])
+
+
 def room_after(game_count, events):
     """A live game has nearly the room of a fresh broker, which is about 38,000 long tells."""
     finish_games(game_count, events)
@@ -142,6 +163,8 @@ def largest_event_among_finished_games(pool):
 if __name__ == "__main__":
     run([restarted_games, crowded_games, large_release], STET_MEMORY="64M")
     for check in [stalled_players, stalled_players_and_a_long_move, deserted_game]:
+        run([check], STET_MEMORY="64M")
+    for check in [older_game_ends_sooner, newer_game_ends_sooner]:
         run([check], STET_MEMORY="64M")
     for check in [room_after_small_games, room_after_empty_games]:
         run([check], STET_MEMORY="64M")

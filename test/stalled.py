@@ -6,9 +6,9 @@ import sys
 import time
 
 sys.dont_write_bytecode = True
-from largest import join, run
+from largest import Client, join, run
 from terms import LONG_TELL, SPAWN, ask, glimpse_crowd, moves, open_crowded_game, open_game
-from terms import play_slowly, read_until_cut_off
+from terms import leave, play_slowly, read_until_cut_off
 
 TOO_SLOW = "error too_slow"
 
@@ -83,6 +83,24 @@ def furthest_first(_pool):
     assert not select.select([stalled[2].socket], [], [], 0)[0]
 
 
+def watched_game_outlasts_a_player(_pool):
+    """A live game's stalled player gives way, and a finished game that has a spectator doesn't."""
+    watched = open_game(86400)
+    watched.play([LONG_TELL] * 12_000)
+    leave(watched)
+    spectator = join(watched.spectator_token)
+    host = open_game(0)
+    stalled = join(host.team_tokens[0])
+    host.play([LONG_TELL] * 15_000)
+    open_game(86400).play([LONG_TELL] * 16_000)
+    assert set(stalled.lines_before(TOO_SLOW)) == {LONG_TELL}
+    join(watched.spectator_token).close()
+    host.play(["tell * x"])
+    welcome = list(Client(f"join {host.team_tokens[0]}").lines_before("ready"))
+    assert welcome == ["welcome team a", "teams a", "map 2 1", "row ..", "tell * x"]
+    spectator.close()
+
+
 def moves_that_need_little(_pool):
     """Nobody is cut off for what a move might have needed, but didn't."""
     host, live = open_game(0), open_crowded_game()
@@ -100,4 +118,5 @@ if __name__ == "__main__":
     run([stalled_spectator, players_with_memory_to_spare])
     for check in [spectator_pays, players_pay, spectator_behind_a_pause, furthest_first]:
         run([check], STET_MEMORY="64M")
-    run([moves_that_need_little], STET_MEMORY="64M")
+    for check in [watched_game_outlasts_a_player, moves_that_need_little]:
+        run([check], STET_MEMORY="64M")

@@ -150,7 +150,9 @@ pub fn Channel.visit_tables(edit self, edit visitor: Visitor) {
 pub fn Channel.is_unwatched(self) -> Bool { not @has_host and @followers.outbox.places.is_empty() }
 
 // A follower who has been cut off keeps its token working, but isn't watching.
-pub fn Channel.is_deserted(self) -> Bool { not @has_host and @followers.outbox.is_deserted() }
+pub fn Channel.has_only_cut_off_followers(self) -> Bool {
+  not @has_host and @followers.outbox.has_only_cut_off_followers()
+}
 
 // When the stream's last line is due, if that's known yet.
 pub fn Channel.ends_at(self) -> MonotonicTime? { (try @ending).added_at + @backlog.delay }
@@ -196,26 +198,27 @@ fn Channel.release_due(edit self, now: MonotonicTime) {
 
 // ## When memory is short
 
-// Whether `tidy` would do anything. What's due stays in the backlog while a follower is far behind,
-// since releasing it then would only move it.
-pub fn Channel.is_untidy(self, now: MonotonicTime) -> Bool {
-  @followers.outbox.has_leftovers()
-    or (@followers.outbox.unsafe_lag() is none and @backlog.has_more_due_than(0, now))
+// Whether `free_lines` would do anything. What's due stays in the backlog while a follower is far
+// behind, since releasing it then would only move it.
+pub fn Channel.has_lines_to_free(self, now: MonotonicTime) -> Bool {
+  @followers.outbox.has_unwanted_chunks()
+    or (not @followers.outbox.has_follower_far_behind() and @backlog.has_more_due_than(0, now))
 }
 
-// Frees some of what's kept for nobody.
-pub fn Channel.tidy(edit self, now: MonotonicTime) {
+// Frees some of the lines that nobody is waiting for.
+pub fn Channel.free_lines(edit self, now: MonotonicTime) {
   claim @backlog.added == old @backlog.added
     and @backlog.has_released_nothing_early(old @backlog, now)
 
-  @followers.outbox.trim()
+  @followers.outbox.drop_old_chunks()
   @release_batch(now)
 }
 
-// As `Outbox.unsafe_lag`, but with the lines that are due and haven't been released.
-pub fn Channel.unsafe_lag(self, now: MonotonicTime) -> Int? {
-  released = try @followers.outbox.unsafe_lag()
-  released + @backlog.sum_due(now, content => outbox.cost(lines_of(content)))
+// How far behind the furthest follower is, if that's far enough to be cut off. Lines that are due
+// count, even if they haven't been released.
+pub fn Channel.furthest_lag(self, now: MonotonicTime) -> Int? {
+  if not @followers.outbox.has_follower_far_behind() { return none }
+  @followers.outbox.bytes + @backlog.sum_due(now, content => outbox.cost(lines_of(content)))
 }
 
 pub fn Channel.cut_off_furthest(edit self) { @followers.outbox.cut_off_furthest() }
@@ -224,7 +227,9 @@ pub fn Channel.repack(edit self, first: Size, count: Size) -> List<Content> {
   @backlog.repack(first, count)
 }
 
-pub fn Channel.cut_off_followers(self) -> List<FollowerId> { @followers.outbox.cut_off_followers() }
+pub fn Channel.followers_already_cut_off(self) -> List<FollowerId> {
+  @followers.outbox.followers_already_cut_off()
+}
 
 // ## The host's side
 

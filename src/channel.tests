@@ -161,11 +161,11 @@ test "a follower is as far behind as the lines that are due, released or not" {
     channel.publish(event, start + Duration.from_seconds(second))
   }
 
-  expect not channel.is_untidy(start + 29s) and channel.unsafe_lag(start + 29s) is none
-  expect channel.is_untidy(start + 30s)
-  channel.tidy(start + 30s)
-  expect not channel.is_untidy(start + 31s)
-  expect channel.unsafe_lag(start + 31s) == 2 * (lines.of_notices(event).size + 64)
+  expect not channel.has_lines_to_free(start + 29s) and channel.furthest_lag(start + 29s) is none
+  expect channel.has_lines_to_free(start + 30s)
+  channel.free_lines(start + 30s)
+  expect not channel.has_lines_to_free(start + 31s)
+  expect channel.furthest_lag(start + 31s) == 2 * (lines.of_notices(event).size + 64)
 }
 
 // Collects until the stream ends, and returns what would be sent, a write at a time.

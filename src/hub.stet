@@ -27,7 +27,7 @@ pub type Hub {
 
   // Followers who were cut off before their channel was discarded, and haven't left. It's not a
   // Table, since a discard has to work when there's no memory for new rows.
-  cut_off: Frozen<List<(Text, FollowerId)>> = Frozen.of([]),
+  owed_too_slow: Frozen<List<(Text, FollowerId)>> = Frozen.of([]),
 
   // Set if repacking last freed nothing, and no game or follower has given way since.
   failed_repack: FailedRepack? = none,
@@ -165,7 +165,8 @@ pub fn Hub.close(edit self, edit tx: Tx, token: Str) {
 // Gives a channel's memory back at once, along with whatever it had yet to send.
 pub fn Hub.discard(edit self, edit tx: Tx, token: Str) {
   if @channels.get(token) is some(found) {
-    @cut_off = Frozen.of(@cut_off[..] + found.cut_off_followers().map(id => (Text(token), id)))
+    @owed_too_slow =
+      Frozen.of(@owed_too_slow[..] + found.followers_already_cut_off().map(id => (Text(token), id)))
   }
 
   @channels.remove(token)
@@ -203,7 +204,7 @@ pub fn Hub.collect(edit self, token: Str, follower: FollowerId, stop: Int?) -> D
   }
 
   edit followed = @channels.get_to_edit(token) else {
-    was_cut_off = @cut_off.has((Text(token), follower))
+    was_cut_off = @owed_too_slow.has((Text(token), follower))
     return channel.last_words(if was_cut_off { "error too_slow\n" } else { "error full\n" })
   }
 
@@ -212,7 +213,7 @@ pub fn Hub.collect(edit self, token: Str, follower: FollowerId, stop: Int?) -> D
 
 pub fn Hub.leave(edit self, edit tx: Tx, token: Str, follower: FollowerId) {
   edit left = @channels.get_to_edit(token) else {  // It's discarded, or a cleanup ran twice.
-    @cut_off = Frozen.of(@cut_off.filter(each => each != (Text(token), follower)))
+    @owed_too_slow = Frozen.of(@owed_too_slow.filter(each => each != (Text(token), follower)))
     return
   }
 
@@ -294,18 +295,21 @@ pub fn Hub.drop_next_unwatched(edit self) {
   if @channels.get(token) is some(found) and found.is_unwatched() { @channels.remove(token) }
 }
 
-// The token of a finished game whose spectators have all been cut off, or else of a team whose
-// players are all that's left of their game.
-pub fn Hub.find_stranded(self) -> Text? {
+// The spectators' token of a finished game whose spectators have all been cut off.
+pub fn Hub.find_game_with_cut_off_spectators(self) -> Text? {
   claim if result is some(token) { @channels.get(token) is some(found) and not found.has_host }
 
-  tokens = @channels.keys()
-  deserted = tokens.first_where(token => {
+  @channels.keys().first_where(token => {
     found = @channels.at(token)
-    found.spectators_token is none and found.is_deserted()
+    found.spectators_token is none and found.has_only_cut_off_followers()
   })
+}
 
-  deserted else tokens.first_where(token => {
+// The token of a team whose players are all that's left of their game.
+pub fn Hub.find_players_of_dropped_game(self) -> Text? {
+  claim if result is some(token) { @channels.get(token) is some(found) and not found.has_host }
+
+  @channels.keys().first_where(token => {
     team = @channels.at(token)
     not team.has_host
       and team.spectators_token is some(spectators)
@@ -315,15 +319,15 @@ pub fn Hub.find_stranded(self) -> Text? {
 
 // ## Followers who are behind
 
-pub fn Hub.find_untidy(self) -> Text? {
+pub fn Hub.find_lines_to_free(self) -> Text? {
   now = Clock.monotonic()
-  copy try @channels.keys_where((_, each) => each.is_untidy(now)).first()
+  copy try @channels.keys_where((_, each) => each.has_lines_to_free(now)).first()
 }
 
-pub fn Hub.tidy(edit self, token: Str) {
-  claim before Channel.tidy(_, now) { is_the_time(now) }
+pub fn Hub.free_lines(edit self, token: Str) {
+  claim before Channel.free_lines(_, now) { is_the_time(now) }
 
-  @channels.at_to_edit(token).tidy(Clock.monotonic())
+  @channels.at_to_edit(token).free_lines(Clock.monotonic())
 }
 
 // The token of the follower who's furthest behind, if that's far enough to be cut off.
@@ -331,7 +335,7 @@ pub fn Hub.find_furthest_behind(self) -> Text? {
   now = Clock.monotonic()
   var furthest: Text? = none, greatest_lag = 0
   for token in @channels.keys() {
-    if @channels.at(token).unsafe_lag(now) is some(lag) and lag > greatest_lag {
+    if @channels.at(token).furthest_lag(now) is some(lag) and lag > greatest_lag {
       furthest = token
       greatest_lag = lag
     }

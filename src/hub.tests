@@ -81,7 +81,7 @@ test "a discarded channel's followers are told why their streams have ended" {
     state.leave(edit tx, "t", follower)
   }
 
-  expect state.cut_off.is_empty()
+  expect state.owed_too_slow.is_empty()
 }
 
 test "a repack that failed is tried again later, or sooner if that could help" {
@@ -116,9 +116,9 @@ test "followers are cut off furthest first, down to 1 MiB" (steps: List<Who>) {
 
   while state.find_furthest_behind() is some(token) {
     state.cut_off_furthest(token)
-    while state.find_untidy() is some(untidy) { state.tidy(untidy) }
+    while state.find_lines_to_free() is some(untidy) { state.free_lines(untidy) }
     greatest = lags.values().max() else 0
-    for id in state.channels.at(token).cut_off_followers() {
+    for id in state.channels.at(token).followers_already_cut_off() {
       if lags.swap_remove((token, id)) is some(lag) { expect lag == greatest and lag > 1 << 20 }
     }
   }

@@ -6,8 +6,9 @@ import server/config
 import ./hub { Hub, Shared }
 import ./repack
 
-// Frees memory, in the order that README.md gives, until there's room for `bytes` more. Returns
-// false if that would still leave it short.
+// Frees memory until there's room for `bytes` more, by steps 1 to 3 of README.md's "When memory is
+// short". Each is taken only while those before it have nothing left to free. Returns false if
+// that would still leave it short, and step 4, which ends a live game, is then up to the caller.
 pub fn make_room(bytes: Size = 0) -> Bool {
   claim result == hub.has_memory()
   claim result or (only_followers_are_left() and last Hub.find_furthest_behind returned none)
@@ -15,12 +16,19 @@ pub fn make_room(bytes: Size = 0) -> Bool {
     only_followers_are_left() and last Hub.find_furthest_behind returned some(token)
   }
 
-  while not drop_games_for(bytes) {
-    if shared_state.read(Shared, state => state.find_untidy()) is some(token) {
-      shared_state.change(Shared, (state, _) => state.tidy(token))
-    } else if shared_state.read(Shared, state => state.find_stranded()) is some(token) {
+  // 1. Finished games that nobody is watching.
+  while not drop_unwatched_games(bytes) {
+    if shared_state.read(Shared, Hub.find_lines_to_free) is some(token) {
+      // This costs nobody anything, and the searches below count on its having been done.
+      shared_state.change(Shared, (state, _) => state.free_lines(token))
+    } else if shared_state.read(Shared, Hub.find_game_with_cut_off_spectators) is some(token) {
+      // Still 1, since a spectator who has been cut off isn't watching.
       shared_state.change(Shared, (state, tx) => state.discard(edit tx, token))
-    } else if shared_state.read(Shared, state => state.find_furthest_behind()) is some(token) {
+    } else if shared_state.read(Shared, Hub.find_players_of_dropped_game) is some(token) {
+      // 2. Players who are still reading such a game.
+      shared_state.change(Shared, (state, tx) => state.discard(edit tx, token))
+    } else if shared_state.read(Shared, Hub.find_furthest_behind) is some(token) {
+      // 3. Followers who are more than 1 MiB behind.
       shared_state.change(Shared, (state, _) => state.cut_off_furthest(token))
     } else if not repack.all_backlogs(bytes) {
       return config.has_memory_for_growth(bytes)
@@ -30,22 +38,23 @@ pub fn make_room(bytes: Size = 0) -> Bool {
   true
 }
 
-// Every unwatched game has gone, with its players, and nothing is kept for nobody.
+// Steps 1 and 2 have found nothing more to free.
 spec fn only_followers_are_left() -> Bool {
   last Hub.next_unwatched_ending returned none
-    and last Hub.find_untidy returned none
-    and last Hub.find_stranded returned none
+    and last Hub.find_lines_to_free returned none
+    and last Hub.find_game_with_cut_off_spectators returned none
+    and last Hub.find_players_of_dropped_game returned none
 }
 
 // For an estimate that may be far more than the caller will need, so no follower pays for it.
 pub fn try_to_reserve(bytes: Size) -> runtime.Reservation? {
   claim result is none or hub.has_memory()
 
-  if drop_games_for(bytes) { runtime.reserve(bytes) } else { none }
+  if drop_unwatched_games(bytes) { runtime.reserve(bytes) } else { none }
 }
 
 // Drops unwatched games until there's room for `bytes` more. Returns false if they run out first.
-fn drop_games_for(bytes: Size) -> Bool {
+fn drop_unwatched_games(bytes: Size) -> Bool {
   while not has_room_for(bytes) {
     if next_ending() is none { return false }
     shared_state.change(Shared, (state, _) => state.drop_next_unwatched())

@@ -14,7 +14,7 @@ const max_batch_bytes = 64 << 10
 const large_chunk_bytes = 62 << 10  // With the rest of its last line, one still fits in a batch.
 
 // Dropping all that a departed follower left behind at once would stall every game.
-const max_chunks_per_trim = 4096
+const max_chunks_per_drop = 4096
 
 // Whole lines of a stream.
 pub type Chunk = Frozen<Text>
@@ -24,7 +24,7 @@ pub type Outbox {
   pub readonly max_bytes: Size,  // A follower that falls further behind than this is cut off.
   chunks: Fifo<Chunk> = Fifo(),
   dropped: Int = 0,
-  bytes: Int = 0,
+  pub readonly bytes: Int = 0,
   pub readonly places: Places = Places(),
   pub readonly added: ProofOnly<List<Chunk>> = proof_only([]),
 }
@@ -139,7 +139,7 @@ fn Outbox.add(edit self, chunk: Chunk) {
   @added = proof_only(@added + [chunk])
   @bytes += cost(chunk)
   @chunks.push(chunk)
-  @trim()
+  @drop_old_chunks()
 }
 
 // Returns none if the follower has been cut off, since a gap would break the order of notices. If
@@ -187,14 +187,16 @@ pub fn Outbox.take_batch(edit self, follower: FollowerId, stop: Int? = none) -> 
   }
 
   @places.put(follower, start + batch.size)
-  @trim()
+  @drop_old_chunks()
   batch
 }
 
-pub fn Outbox.cut_off_followers(self) -> List<FollowerId> { @places.followers_before(@dropped) }
+pub fn Outbox.followers_already_cut_off(self) -> List<FollowerId> {
+  @places.followers_before(@dropped)
+}
 
 // Whether it's empty, and any followers that it still has are cut off.
-pub fn Outbox.is_deserted(self) -> Bool {
+pub fn Outbox.has_only_cut_off_followers(self) -> Bool {
   claim result
     == (@chunks.items.is_empty() and every follower: FollowerId {
       @places.all.get(follower) is none or @has_cut_off(follower)
@@ -204,15 +206,15 @@ pub fn Outbox.is_deserted(self) -> Bool {
 }
 
 // Whether it still has chunks that no follower is waiting for.
-pub fn Outbox.has_leftovers(self) -> Bool {
+pub fn Outbox.has_unwanted_chunks(self) -> Bool {
   not @chunks.is_empty() and not @places.has_anyone_at(@dropped)
 }
 
-// How far behind the furthest follower is, if that's far enough to be cut off when memory is short.
-pub fn Outbox.unsafe_lag(self) -> Int? {
-  claim (result is not none) == any follower: FollowerId { @is_first_to_go(follower) }
+// Whether a shortage may cut anyone off. If so, the furthest follower is `bytes` behind.
+pub fn Outbox.has_follower_far_behind(self) -> Bool {
+  claim result == any follower: FollowerId { @is_first_to_go(follower) }
 
-  if @bytes > safe_lag_bytes and @places.has_anyone_at(@dropped) { @bytes } else { none }
+  @bytes > safe_lag_bytes and @places.has_anyone_at(@dropped)
 }
 
 // The follower is more than 1 MiB behind, and nothing older is kept than what it's waiting for.
@@ -227,18 +229,18 @@ pub fn Outbox.cut_off_furthest(edit self) {
       == ((old self).has_cut_off(follower) or (old self).is_first_to_go(follower))
   }
 
-  if @unsafe_lag() is none { return }
+  if not @has_follower_far_behind() { return }
   chunk = @chunks.pop() else panic("a follower is behind, so there's a chunk")
   @bytes -= cost(chunk)
   @dropped += 1
 }
 
 // Drops chunks that every follower has taken, and any more that don't fit.
-pub fn Outbox.trim(edit self) {
+pub fn Outbox.drop_old_chunks(edit self) {
   claim @added == old @added and @has_moved_nobody(old self) and @bytes <= @max_bytes
   claim @has_cut_off_fairly(old self)
 
-  stop = @dropped + max_chunks_per_trim
+  stop = @dropped + max_chunks_per_drop
   while @bytes > @max_bytes or (@dropped < stop and not @places.has_anyone_at(@dropped)) {
     invariant old @dropped <= @dropped <= @added.size and @chunks.items == @added[@dropped..]
     invariant every follower: FollowerId {

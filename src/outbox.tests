@@ -40,7 +40,8 @@ test "a shortage cuts off the furthest follower, if it's more than 1 MiB behind"
   outbox.add(Frozen.of(megabyte()[..] + extra))
   outbox.cut_off_furthest()
   expect outbox.take_batch(stalled) is none
-  expect outbox.unsafe_lag() == if extra == "" { none } else { (1 << 20) + 1 }
+  expect outbox.bytes == (1 << 20) + extra.size
+  expect outbox.has_follower_far_behind() == (extra == "x")
   outbox.cut_off_furthest()
   expect (outbox.take_batch(keen) is none) == (extra == "x")
 }
@@ -59,7 +60,7 @@ test "what a follower leaves behind is dropped a little at a time" {
   var outbox = Outbox(16 << 20)
   outbox.join(stalled)
   chunk: Chunk = Frozen.of("x")
-  for _ in 0..max_chunks_per_trim + 10 { outbox.add(chunk) }
+  for _ in 0..max_chunks_per_drop + 10 { outbox.add(chunk) }
   outbox.leave(stalled)
   outbox.add(chunk)
   expect outbox.chunks.size() == 11

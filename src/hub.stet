@@ -1,4 +1,7 @@
-// What the connections share: a channel for each audience of each game, found by its token.
+// What the connections share: a channel for each audience of each game, found by its token. This
+// file takes each call to its channel, and its two parts decide when a channel goes.
+part expiry, shortage
+
 import shared_state { PriorityQueue, SharedState, Table, Tx, Visitor }
 import tasks
 import server/config
@@ -11,7 +14,6 @@ import ./places { FollowerId }
 const channel_changed = tasks.Notify.new()
 const channel_closed = tasks.Notify.new()
 const order_added = tasks.Notify.new()
-pub const left_unwatched: tasks.Notify = tasks.Notify.new()
 
 pub shared port Shared = SharedState<Hub>
 
@@ -255,132 +257,4 @@ pub fn Hub.submit(edit self, edit tx: Tx, token: Str, order: Order) {
   team.submit(order, @order_count)
   tx.wake_all(orders_for(team.spectators_token else panic("the channel isn't linked")))
   @order_count += 1
-}
-
-// ## Finished games
-
-// Removes an unwatched channel now if its last line is due, and otherwise arranges to do it then.
-fn Hub.expire_if_unwatched(edit self, edit tx: Tx, token: Str) {
-  claim every each: Text {
-    identical(@channels.get(each), (old @channels).get(each))
-      or (not @channels.has(each)
-        and (old @channels).get(each) is some(gone)
-        and last Clock.monotonic() returned now
-        and gone.has_expired(now))
-  }
-
-  left = @channels.at(token)
-  if left.has_expired(Clock.monotonic()) { return @channels.remove(token) }
-  if left.is_unwatched() and left.ends_at() is some(due) and not @is_in_endings.has(token) {
-    @endings.push((due, token))
-    @is_in_endings.put(token, true)
-    tx.wake_all(left_unwatched)
-  }
-}
-
-pub fn Hub.next_unwatched_ending(self) -> MonotonicTime? { (try @endings.first()).0 }
-
-pub fn Hub.drop_next_unwatched(edit self) {
-  claim every each: Text {
-    identical(@channels.get(each), (old @channels).get(each))
-      or (not @channels.has(each)
-        and (old @channels).get(each) is some(gone)
-        and not gone.has_host
-        and gone.is_unwatched())
-  }
-
-  (_, token) = @endings.pop() else return
-  @is_in_endings.remove(token)
-  @failed_repack = none
-  if @channels.get(token) is some(found) and found.is_unwatched() { @channels.remove(token) }
-}
-
-// The spectators' token of a finished game whose spectators have all been cut off.
-pub fn Hub.find_game_with_cut_off_spectators(self) -> Text? {
-  claim if result is some(token) { @channels.get(token) is some(found) and not found.has_host }
-
-  @channels.keys().first_where(token => {
-    found = @channels.at(token)
-    found.spectators_token is none and found.has_only_cut_off_followers()
-  })
-}
-
-// The token of a team whose players are all that's left of their game.
-pub fn Hub.find_players_of_dropped_game(self) -> Text? {
-  claim if result is some(token) { @channels.get(token) is some(found) and not found.has_host }
-
-  @channels.keys().first_where(token => {
-    team = @channels.at(token)
-    not team.has_host
-      and team.spectators_token is some(spectators)
-      and not @channels.has(spectators)
-  })
-}
-
-// ## Followers who are behind
-
-pub fn Hub.find_lines_to_free(self) -> Text? {
-  now = Clock.monotonic()
-  copy try @channels.keys_where((_, each) => each.has_lines_to_free(now)).first()
-}
-
-pub fn Hub.free_lines(edit self, token: Str) {
-  claim before Channel.free_lines(_, now) { is_the_time(now) }
-
-  @channels.at_to_edit(token).free_lines(Clock.monotonic())
-}
-
-// The token of the follower who's furthest behind, if that's far enough to be cut off.
-pub fn Hub.find_furthest_behind(self) -> Text? {
-  now = Clock.monotonic()
-  var furthest: Text? = none, greatest_lag = 0
-  for token in @channels.keys() {
-    if @channels.at(token).furthest_lag(now) is some(lag) and lag > greatest_lag {
-      furthest = token
-      greatest_lag = lag
-    }
-  }
-
-  furthest
-}
-
-// They needn't be woken, since a follower who's behind isn't waiting for news.
-pub fn Hub.cut_off_furthest(edit self, token: Str) {
-  @channels.at_to_edit(token).cut_off_furthest()
-  @failed_repack = none
-}
-
-// ## Repacking
-
-// An urgent try has more memory to work with, so it doesn't wait because another kind has failed.
-pub fn Hub.may_repack(self, is_urgent: Bool) -> Bool {
-  failure = @failed_repack else return true
-  Clock.monotonic() >= failure.retry_at or (is_urgent and not failure.was_urgent)
-}
-
-pub fn Hub.put_off_repacking(edit self, pause: Duration, was_urgent: Bool) {
-  @failed_repack = FailedRepack { retry_at: Clock.monotonic() + pause, was_urgent }
-}
-
-// Returns every token.
-pub fn Hub.shrink_channel_table(edit self) -> List<Text> {
-  claim every token: Text { identical(@channels.get(token), (old @channels).get(token)) }
-
-  tokens = @channels.keys()
-  prove every token: Text { tokens.has(token) == @channels.has(token) }
-  var smaller = Table<Text, Box<Channel>>()
-  for i, token in tokens {
-    invariant every each: Text {
-      identical(smaller.get(each), if tokens[..i].has(each) { @channels.get(each) } else { none })
-    }
-
-    smaller.put(token, @channels.at(token))
-  }
-
-  @channels = smaller
-  tokens
-}
-
-pub fn Hub.repack(edit self, token: Str, first: Size, count: Size) -> List<Content> {
-  @channels.at_to_edit(token).repack(first, count)
 }

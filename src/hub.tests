@@ -1,5 +1,3 @@
-import ./memory
-
 type Which = Int where 0 <= it < 3
 
 type Step = open(delay_seconds: u8) | close(Which) | join(Which) | leave(Which) | wait(seconds: u8)
@@ -57,7 +55,7 @@ test "a channel is kept just as long as its token works" (steps: List<Step>) wit
       expect kept_tokens() == games.filter(game => game.is_kept()).map(game => game.token).sorted()
       expect shared_state.read(Shared, state => state.endings.size()) <= kept_tokens().size
     }
-  }, memory.expire_games)
+  }, expire_games)
 }
 
 test "a token stops working on time, even if its channel is dropped late" (steps: List<Step>)

@@ -50,7 +50,7 @@ fn main() {
       port => Console.line("listening on {address.line_with_port(port)}"),
       connection => talk.handle_connection(edit connection),
       talk.send_goodbye,
-      background: memory.expire_games,
+      background: hub.expire_games,
     )
     if not has_listened { tasks.quit(1) }
   }

@@ -56,7 +56,7 @@ pub fn try_to_reserve(bytes: Size) -> runtime.Reservation? {
 // Drops unwatched games until there's room for `bytes` more. Returns false if they run out first.
 fn drop_unwatched_games(bytes: Size) -> Bool {
   while not has_room_for(bytes) {
-    if next_ending() is none { return false }
+    if shared_state.read(Shared, Hub.next_unwatched_ending) is none { return false }
     shared_state.change(Shared, (state, _) => state.drop_next_unwatched())
   }
 
@@ -79,29 +79,5 @@ pub fn catch_up(token: Str) {
     // keeps none, and making room might drop it just as its first spectator comes.
     if not shared_state.read(Shared, state => state.is_unwatched(token)) { _ = make_room() }
     _ = tasks.yield_now()
-  }
-}
-
-fn next_ending() -> MonotonicTime? {
-  shared_state.read(Shared, state => state.next_unwatched_ending())
-}
-
-// Runs until it's canceled. Any task may be stopped when memory runs out altogether, and without
-// `isolated` that would end the broker.
-pub fn expire_games() {
-  loop {
-    tasks.isolated(drop_games_as_they_end) catch why { Log.line("couldn't expire a game: {why}") }
-    if tasks.sleep(1s) is not :woke { return }
-  }
-}
-
-fn drop_games_as_they_end() {
-  while tasks.yield_now() {
-    pause = if next_ending() is some(due) { due - Clock.monotonic() } else { forever }
-    if pause > 0s {
-      _ = hub.left_unwatched.wait(pause)
-    } else {
-      shared_state.change(Shared, (state, _) => state.drop_next_unwatched())
-    }
   }
 }

@@ -35,7 +35,7 @@ pub fn Hub.drop_next_unwatched(edit self) {
 
   (_, token) = @endings.pop() else return
   @is_in_endings.remove(token)
-  @failed_repack = none
+  @repack_retry.allow()
   if @channels.get(token) is some(found) and found.is_unwatched() { @channels.remove(token) }
 }
 

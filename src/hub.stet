@@ -10,6 +10,7 @@ import ./channel { Channel, Delivery }
 import ./inbox { Accepted, Order }
 import ./notice { Notice }
 import ./places { FollowerId }
+import ./repack
 
 const channel_changed = tasks.Notify.new()
 const channel_closed = tasks.Notify.new()
@@ -31,11 +32,8 @@ pub type Hub {
   // Table, since a discard has to work when there's no memory for new rows.
   owed_too_slow: Frozen<List<(Text, FollowerId)>> = Frozen.of([]),
 
-  // Set if repacking last freed nothing, and no game or follower has given way since.
-  failed_repack: FailedRepack? = none,
+  pub repack_retry: repack.Retry = repack.Retry(),
 }
-
-type FailedRepack { retry_at: MonotonicTime, was_urgent: Bool }
 
 fn Hub.visit_tables(edit self, edit visitor: Visitor) {
   @channels.visit_with_rows(edit visitor, (each, inner) => each.visit_tables(edit inner))
@@ -172,7 +170,7 @@ pub fn Hub.discard(edit self, edit tx: Tx, token: Str) {
   }
 
   @channels.remove(token)
-  @failed_repack = none
+  @repack_retry.allow()
   tx.wake_all(closing_of(token))
   tx.wake_all(changes_to(token))
 }

@@ -82,16 +82,6 @@ test "a discarded channel's followers are told why their streams have ended" {
   expect state.owed_too_slow.is_empty()
 }
 
-test "a repack that failed is tried again later, or sooner if that could help" {
-  var state = Hub {}, tx = Tx.for_test()
-  state.put_off_repacking(10s, was_urgent: false)
-  expect not state.may_repack(is_urgent: false) and state.may_repack(is_urgent: true)
-  state.put_off_repacking(10s, was_urgent: true)
-  expect not state.may_repack(each(true, false))
-  if each(true, false) { _ = tasks.sleep(10s) } else { state.discard(edit tx, "t") }
-  expect state.may_repack(is_urgent: false)
-}
-
 type Who = Int where 0 <= it < 6
 
 // At each step a follower joins one of three streams, if it hasn't yet, or its stream grows.

@@ -58,23 +58,14 @@ pub fn Hub.find_furthest_behind(self) -> Text? {
 // They needn't be woken, since a follower who's behind isn't waiting for news.
 pub fn Hub.cut_off_furthest(edit self, token: Str) {
   @channels.at_to_edit(token).cut_off_furthest()
-  @failed_repack = none
+  @repack_retry.allow()
 }
 
 // ## Repacking
 
-// An urgent try has more memory to work with, so it doesn't wait because another kind has failed.
-pub fn Hub.may_repack(self, is_urgent: Bool) -> Bool {
-  failure = @failed_repack else return true
-  Clock.monotonic() >= failure.retry_at or (is_urgent and not failure.was_urgent)
-}
+pub fn Hub.tokens(self) -> List<Text> { @channels.keys() }
 
-pub fn Hub.put_off_repacking(edit self, pause: Duration, was_urgent: Bool) {
-  @failed_repack = FailedRepack { retry_at: Clock.monotonic() + pause, was_urgent }
-}
-
-// Returns every token.
-pub fn Hub.shrink_channel_table(edit self) -> List<Text> {
+pub fn Hub.shrink_channel_table(edit self) {
   claim every token: Text { identical(@channels.get(token), (old @channels).get(token)) }
 
   tokens = @channels.keys()
@@ -89,7 +80,6 @@ pub fn Hub.shrink_channel_table(edit self) -> List<Text> {
   }
 
   @channels = smaller
-  tokens
 }
 
 pub fn Hub.repack(edit self, token: Str, first: Size, count: Size) -> List<Content> {

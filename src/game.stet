@@ -77,21 +77,7 @@ pub fn Game.apply(edit self, event: Event) {
   @check(event)
   match event {
     :spawn(name, unit) => @put(name, unit)
-    :move(name, path) => {
-      // Sight is worked out at every step, both of the unit and by it.
-      for i, at in path {
-        invariant identical(@truth.board, (old @truth.board).walked(name, path[..i]))
-        invariant @truth.units.by_name.has(name)
-        invariant @views.size == old @views.size
-        invariant every j, each in old @views {
-          @views[j].audience == each.audience
-            and @views[j].unsent
-              == each.unsent + report.of_move(old @truth.board, each.audience, name, path[..i])
-        }
-
-        @put(name, Unit { ..@truth.units.by_name[name], at })
-      }
-    }
+    :move(name, path) => @walk(name, path, _ => {})
     :remove(name) => @put(name, none)
     :give(name, team) => {
       spec earlier = @truth
@@ -115,6 +101,30 @@ pub fn Game.apply(edit self, event: Event) {
       for edit each in @views { each.relay_message(@truth, message) }
     }
   }
+}
+
+// Carries out a move that has passed `check`, and shows `before_step` the game before each step.
+// Sight is worked out at every step, both of the unit and by it.
+pub fn Game.walk(edit self, name: Text, path: [Tile], before_step: fn(Game)) {
+  proved require @truth.units.by_name.has(name), every at in path { @truth.board.has_tile(at) }
+  claim @has_walked(old self, name, path)
+
+  for i, at in path {
+    invariant @has_walked(old self, name, path[..i]) and @truth.units.by_name.has(name)
+
+    before_step(self)
+    @put(name, Unit { ..@truth.units.by_name[name], at })
+  }
+}
+
+pub spec fn Game.has_walked(self, before: Game, name: Text, path: [Tile]) -> Bool {
+  identical(@truth.board, before.truth.board.walked(name, path))
+    and @views.size == before.views.size
+    and every i, each in before.views {
+      @views[i].audience == each.audience
+        and @views[i].unsent
+          == each.unsent + report.of_move(before.truth.board, each.audience, name, path)
+    }
 }
 
 // Returns what each view has been told since the last call.

@@ -1,8 +1,6 @@
 // A host's connection. It owns the game, so no other connection can reach what's hidden, and the
 // game lasts as long as it does.
 import codec
-import cores
-import runtime
 import shared_state
 import tasks
 import server/listener { Connection }
@@ -17,13 +15,10 @@ import ./notice { Notice }
 import ./report
 import ./requests { Setup }
 import ./terrain { Terrain }
+import ./work { Pace, Plan }
 import ./world { Audience }
 
-// Steps times units. Below this, copying the game to another thread costs more than it saves.
-pub const long_move_work = 8000
-
-const max_bytes_per_notice = 400  // to work one out and publish it, with the longest names
-const orders_per_write = 64       // All of them at once could be 17 MB.
+const orders_per_write = 64  // All of them at once could be 17 MB.
 
 // However the host's connection ends, dropping this closes the channel.
 unique type OpenChannel { audience: Audience, token: Text } cleanup close_channel(token)
@@ -74,6 +69,7 @@ fn OpenChannel.token_line(self) -> Text {
 
 pub fn serve(edit connection: Connection, setup: Setup) {
   claim before play { hub.has_memory() }
+  claim before end_for_lack_of_memory { last memory.make_room returned false }
 
   map = read_map(edit connection, setup) else return connection.send("error bad_map\n")
   if not memory.make_room() { fail listener.EndReason.full }
@@ -100,42 +96,17 @@ pub fn serve(edit connection: Connection, setup: Setup) {
     }
 
     event = requests.parse_event(line)
-    room = reserve_room(channels, max_bytes_for(hosted, event))
-    reply = play(edit hosted, channels, event, has_room: room is not none)
+    Plan { pace, room } = work.plan(hosted, event) else end_for_lack_of_memory(channels)
+    reply = play(edit hosted, channels, event, pace)
     _ = take room
     connection.send("{reply}\n")
     _ = tasks.yield_now()  // A burst of events mustn't keep followers and other games waiting.
   }
 }
 
-fn max_bytes_for(hosted: Game, event: Event?) -> Size {
-  step_count = if event is some(:move(_, path)) { path.size } else { 1 }
-  step_count * max_bytes_per_step(hosted, event)
-}
-
-// At each step, every unit may appear to every team.
-fn max_bytes_per_step(hosted: Game, event: Event?) -> Size {
-  unit_count = if event is some(:tell(_) | :effect(_)) {
-    0
-  } else {
-    hosted.truth.units.by_name.size
-  }
-
-  team_count = hosted.views.size - 1
-  (unit_count + 1) * team_count * max_bytes_per_notice
-}
-
-// Running out of memory partway through an event ends its game, so finished games make way first.
-// Returns none if `bytes` still don't fit. If memory is short whatever gives way, this game is
-// ended, since refusing just the event would leave the broker judging sight from an old world.
-fn reserve_room(channels: [OpenChannel], bytes: Size) -> runtime.Reservation? {
-  claim succeeds == hub.has_memory()
-  claim if fails { last memory.make_room returned false }
-
-  if memory.try_to_reserve(bytes) is some(room) { return room }
-  if memory.make_room() { return none }
-
-  // All of them go, even if the first frees just enough, or the next game would be ended too.
+// Refusing just the event would leave the broker judging sight from an old world. All of the
+// channels go, even if the first frees just enough, or the next game would be ended too.
+fn end_for_lack_of_memory(channels: [OpenChannel]) -> never {
   shared_state.change(Shared, (state, tx) => {
     for each in channels { state.discard(edit tx, each.token) }
   })
@@ -151,7 +122,7 @@ spec fn is_served_by(hosted: Game, channels: [OpenChannel]) -> Bool {
 }
 
 // Applies one event, publishes what each audience may know of it, and returns the host's reply.
-fn play(edit hosted: Game, channels: [OpenChannel], parsed: Event?, has_room: Bool) -> Text {
+fn play(edit hosted: Game, channels: [OpenChannel], parsed: Event?, pace: Pace) -> Text {
   proved require is_served_by(hosted, channels)
   claim if succeeds { is_served_by(hosted, channels) }
 
@@ -177,11 +148,7 @@ fn play(edit hosted: Game, channels: [OpenChannel], parsed: Event?, has_room: Bo
   }
 
   event = parsed else return "error bad_line"
-  batches = (if has_room {
-    trim_without_stalling(edit hosted, event)
-  } else {
-    trim_while_making_room(edit hosted, event)
-  }) catch Refusal(reason) {
+  batches = work.carry_out(edit hosted, event, pace) catch Refusal(reason) {
     return "error {reason.name}"
   }
 
@@ -200,114 +167,6 @@ fn publish(channels: [OpenChannel], batches: [Frozen<List<Notice>>]) {
 
     for i, each in channels { state.publish(edit tx, each.token, batches[i]) }
   })
-}
-
-// The event has been carried out, and each view's notices have been moved to its batch.
-spec fn is_trimmed(
-  before: Game,
-  event: Event,
-  after: Game,
-  batches: [Frozen<List<Notice>>],
-) -> Bool {
-  before.truth.board.accepts(event)
-    and identical(after.truth.board, before.truth.board.after(event))
-    and batches.size == before.views.size
-    and after.views.size == before.views.size
-    and every i, view in before.views {
-      batches[i] == view.unsent + report.of_event(before.truth.board, view.audience, event)
-        and after.views[i].audience == view.audience
-        and after.views[i].unsent.is_empty()
-    }
-}
-
-// A long move in a crowded game can take a second, so it's worked out on another thread.
-fn trim_without_stalling(edit hosted: Game, event: Event) -> List<Frozen<List<Notice>>> {
-  claim if succeeds {
-    is_trimmed(old hosted, event, hosted, result)
-  } else {
-    identical(hosted, old hosted)
-  }
-
-  claim if fails Refusal(_) { not (old hosted.truth.board).accepts(event) }
-
-  is_long = event is :move(_, path) and path.size * hosted.truth.units.by_name.size > long_move_work
-  if is_long { trim_on_thread(edit hosted, event) } else { trim(edit hosted, event) }
-}
-
-fn trim_on_thread(edit hosted: Game, event: Event) -> List<Frozen<List<Notice>>> {
-  claim if succeeds {
-    is_trimmed(old hosted, event, hosted, result)
-  } else {
-    identical(hosted, old hosted)
-  }
-
-  claim if fails Refusal(_) { not (old hosted.truth.board).accepts(event) }
-
-  (after, batches) = cores.compute(() => {
-    var draft = copy hosted
-    trimmed = trim(edit draft, event)
-    (draft, trimmed)
-  }) else fail listener.EndReason.aborted
-
-  hosted = after
-  batches
-}
-
-fn trim(edit hosted: Game, event: Event) -> List<Frozen<List<Notice>>> {
-  claim if succeeds {
-    is_trimmed(old hosted, event, hosted, result)
-  } else {
-    identical(hosted, old hosted)
-  }
-
-  claim if fails Refusal(_) { not (old hosted.truth.board).accepts(event) }
-
-  hosted.apply(event)
-  take_batches(edit hosted)
-}
-
-// Most moves need far less than they might, so this makes room a step at a time. Followers then
-// give way to what an event does need, and to little more.
-fn trim_while_making_room(edit hosted: Game, event: Event) -> List<Frozen<List<Notice>>> {
-  claim if succeeds {
-    is_trimmed(old hosted, event, hosted, result)
-  } else {
-    identical(hosted, old hosted)
-  }
-
-  claim if fails Refusal(_) { not (old hosted.truth.board).accepts(event) }
-
-  hosted.check(event)
-  step_bytes = max_bytes_per_step(hosted, event)
-  :move(name, path) = event else {
-    _ = memory.make_room(step_bytes)
-    return trim(edit hosted, event)
-  }
-
-  spec start = hosted.truth.board
-  for i, at in path {
-    invariant identical(hosted.truth.board, start.walked(name, path[..i]))
-    invariant hosted.truth.units.by_name.has(name)
-    invariant hosted.views.size == old hosted.views.size
-    invariant every j, each in old hosted.views {
-      hosted.views[j].audience == each.audience
-        and hosted.views[j].unsent
-          == each.unsent + report.of_move(start, each.audience, name, path[..i])
-    }
-
-    _ = tasks.yield_now()
-    notice_count = hosted.views.sum(view => view.unsent.size)
-    _ = memory.make_room(notice_count * max_bytes_per_notice + step_bytes)
-    hosted.apply(:move(name, [at]))
-  }
-
-  take_batches(edit hosted)
-}
-
-fn take_batches(edit hosted: Game) -> List<Frozen<List<Notice>>> {
-  var batches = List<Frozen<List<Notice>>>()
-  for notices in hosted.take_notices() { batches.push(Frozen.of(notices)) }
-  batches
 }
 
 fn read_map(edit connection: Connection, setup: Setup) -> Terrain? {

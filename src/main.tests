@@ -4,9 +4,9 @@ import runtime
 import tasks
 import server/scenarios { checkpoint, close, send_sigterm, wait, write_bytes }
 import ./game { Event }
-import ./host
 import ./model { Model, ModelOrder, audiences }
 import ./terrain { Terrain }
+import ./work
 
 fn with_broker(scenario: fn()) {
   scenarios.run(main, settings: ["--listen", "127.0.0.1:8090"], scenario)
@@ -285,7 +285,7 @@ fn posts_at(x: Int) -> List<Text> { ["post-{x}-a", "post-{x}-b"] }
 
 test "long moves in crowded games, made at once, are told step by step" with scenarios {
   with_broker(() => {
-    expect 64 * 2 * 65 > host.long_move_work
+    expect 64 * 2 * 65 > work.long_move_work
     var spawns = "", path = "", red_lines = ""
     for x in 0..=64 {
       for post in posts_at(x) { spawns.add("spawn {post} blue post {x},0 0\n") }

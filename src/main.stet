@@ -7,12 +7,14 @@ import net
 import tasks
 import server/config
 import server/listener
+import ./broadcast
 import ./channel
 import ./follower
 import ./host
 import ./hub { Shared }
 import ./inbox
 import ./memory
+import ./orders
 import ./outbox
 import ./player
 import ./privacy  // so that a release proves it
@@ -24,10 +26,11 @@ claim never uses channel.Channel.publish except [hub.Hub.publish]
 
 // Orders come only from players, and go only to hosts.
 claim never uses hub.Hub.submit except [player.submit]
-claim never uses inbox.Inbox.take_all except [host.send_orders]
+claim never uses inbox.Inbox.take_all except [orders.send_orders]
+claim never uses orders.send_orders except [host.serve]
 
 // These callers are proved to check that there's memory.
-claim never uses hub.Hub.close except [host.close_channel]
+claim never uses hub.Hub.close except [broadcast.close_channel]
 claim never uses hub.Hub.join except [follower.serve]
 
 // Nobody is turned away for lack of memory until finished games and slow followers have given way,

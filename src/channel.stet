@@ -29,7 +29,6 @@ pub type Channel {
   followers: Followers,
   join_count: Int = 0,
   pub readonly has_host: Bool = true,
-  pub readonly spectators_token: Text? = none,  // of the same game, if this is a team's channel
   ending: Entry? = none,  // the stream's last entry, once that has been added
   events: ProofOnly<List<Entry>> = proof_only([]),  // all that was published, even if it's left out
 }
@@ -50,7 +49,7 @@ pub type Channel {
 
   claim every event in @events { event.content is :notices(_) }
   claim @backlog.delay > 0s or not @has_overflowed()
-  claim @has_host or @followers.inbox is none
+  claim @has_host or @waiting_orders().is_empty()
 
   // Followers are told what the backlog has released, in order, and nothing else.
   claim @followers.told == @backlog.released.map(entry => entry.content)
@@ -59,7 +58,7 @@ pub type Channel {
 type Followers {
   so_far: Picture = Picture(),  // for those who join late
   outbox: Outbox,
-  inbox: Inbox?,  // for a team whose host hasn't left
+  inbox: Inbox?,  // A team's channel always has one, and the spectators' never does.
   told: ProofOnly<List<Content>> = proof_only([]),
 }
   claim @so_far.told == @told.flat_map(content => notices_in(content))
@@ -147,6 +146,11 @@ pub fn Channel.visit_tables(edit self, edit visitor: Visitor) {
   if edit @followers.inbox is some(orders) { orders.visit_tables(edit visitor) }
 }
 
+pub fn Channel.is_for_team(self) -> Bool { @followers.inbox is not none }
+
+// Returns none if this is the spectators' own channel.
+pub fn Channel.spectators_token(self) -> Str? { (try @followers.inbox).spectators_token }
+
 pub fn Channel.is_unwatched(self) -> Bool { not @has_host and @followers.outbox.places.is_empty() }
 
 // A follower who has been cut off keeps its token working, but isn't watching.
@@ -233,8 +237,6 @@ pub fn Channel.followers_already_cut_off(self) -> List<FollowerId> {
 
 // ## The host's side
 
-pub fn Channel.link(edit self, spectators_token: Str) { @spectators_token = spectators_token }
-
 // If the backlog is full, the stream ends here. Waiting for room would freeze the game, and going
 // on once there's room would leave a gap.
 pub fn Channel.publish(edit self, notices: Frozen<List<Notice>>, now: MonotonicTime) {
@@ -294,8 +296,9 @@ pub fn Channel.close(edit self, now: MonotonicTime) {
     identical(self, old self)
   }
 
+  if not @has_host { return }
   @has_host = false
-  @followers.inbox = none
+  if edit @followers.inbox is some(orders) { orders.clear() }
   if @ending is not none { return }
   @ending = Entry { added_at: now, content: :end }
   @backlog.push(:end, now)
@@ -333,7 +336,9 @@ pub fn Channel.end_of_stream(self) -> Int { @followers.outbox.end() }
 
 pub fn Channel.place_of(self, follower: FollowerId) -> Int { @followers.outbox.places.of(follower) }
 
-pub fn Channel.submit(edit self, order: Order, number: Int) {
+// Returns the spectators' token, by which the host is woken.
+pub fn Channel.submit(edit self, order: Order, number: Int) -> Text {
+  require @has_host
   claim if succeeds { @has_accepted(old self, order, number) }
 
   // No follower hears of it.
@@ -341,6 +346,7 @@ pub fn Channel.submit(edit self, order: Order, number: Int) {
 
   edit orders = @followers.inbox else panic("this channel takes no orders")
   orders.add(order, number, @followers.so_far)
+  orders.spectators_token
 }
 
 pub spec fn Channel.has_accepted(self, before: Channel, order: Order, number: Int) -> Bool {

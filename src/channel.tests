@@ -143,6 +143,14 @@ test "a stream ends once, even for a follower who joins after it has" {
   }
 }
 
+test "a team's channel is still a team's once its host has left, but has no orders" {
+  var channel = Channel("", 0s, Inbox("red", "game", 1, 1))
+  expect channel.submit(Order { unit: none, target: :nothing, text: "pass" }, 0) == "game"
+  channel.close(Clock.monotonic())
+  expect channel.is_for_team() and channel.spectators_token() == "game"
+  expect not channel.has_orders()
+}
+
 test "a follower that falls 16 MiB behind is told so, and sent away" {
   var channel = Channel("", 0s)
   now = Clock.monotonic()

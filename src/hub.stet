@@ -90,12 +90,6 @@ pub fn Hub.open(edit self, token: Str, take opened: Channel) {
   @channels.put(token, Box.of(opened))
 }
 
-// The tokens are those of one game, and the last is the spectators'.
-pub fn Hub.link(edit self, tokens: [Text]) {
-  last = tokens.size - 1
-  for token in tokens[..last] { @channels.at_to_edit(token).link(tokens[last]) }
-}
-
 pub fn Hub.publish(edit self, edit tx: Tx, token: Str, notices: Frozen<List<Notice>>) {
   claim before Channel.publish(_, _, now) { is_the_time(now) }
 
@@ -116,9 +110,7 @@ pub fn Hub.publish(edit self, edit tx: Tx, token: Str, notices: Frozen<List<Noti
   tx.wake_all(changes_to(token))
 }
 
-pub fn Hub.has_orders(self, tokens: [Text]) -> Bool {
-  tokens.any(token => @channels.at(token).has_orders())
-}
+pub fn Hub.has_orders(self, token: Str) -> Bool { @channels.at(token).has_orders() }
 
 spec fn are_distinct(tokens: [Text]) -> Bool {
   every j in 0..tokens.size { not tokens[..j].has(tokens[j]) }
@@ -224,7 +216,7 @@ pub fn Hub.leave(edit self, edit tx: Tx, token: Str, follower: FollowerId) {
 // ## For players
 
 pub fn Hub.is_for_team(self, token: Str) -> Bool {
-  @channels.get(token) is some(found) and found.spectators_token is not none
+  @channels.get(token) is some(found) and found.is_for_team()
 }
 
 pub fn Hub.has_host(self, token: Str) -> Bool {
@@ -251,8 +243,7 @@ pub fn Hub.submit(edit self, edit tx: Tx, token: Str, order: Order) {
       and (each == token or @orders_of(each) == (old self).orders_of(each))
   }
 
-  edit team = @channels.at_to_edit(token)
-  team.submit(order, @order_count)
-  tx.wake_all(orders_for(team.spectators_token else panic("the channel isn't linked")))
+  spectators_token = @channels.at_to_edit(token).submit(order, @order_count)
+  tx.wake_all(orders_for(spectators_token))
   @order_count += 1
 }

@@ -17,6 +17,7 @@ pub type Refusal = not_yours | not_in_sight | off_map | too_many_orders
 
 pub type Inbox {
   pub readonly team: Text,
+  pub readonly spectators_token: Text,  // which stands for the game, and so for its host
   pub readonly width: Side,
   pub readonly height: Side,
   pub readonly waiting: Frozen<List<Frozen<Accepted>>> = Frozen.of([]),
@@ -60,8 +61,8 @@ pub spec fn Inbox.verdict(self, order: Order, told: [Notice]) -> Refusal? {
   if @waiting.size == 1000 { :too_many_orders } else { none }
 }
 
-pub fn Inbox.new(take team: Text, width: Side, height: Side) -> Inbox {
-  Inbox { team, width, height }
+pub fn Inbox.new(take team: Text, take spectators_token: Text, width: Side, height: Side) -> Inbox {
+  Inbox { team, spectators_token, width, height }
 }
 
 pub fn Inbox.visit_tables(edit self, edit visitor: Visitor) { @named.visit(edit visitor) }
@@ -133,6 +134,14 @@ pub fn Inbox.take_all(edit self) -> Frozen<List<Frozen<Accepted>>> {
   claim result == old @waiting and @waiting.is_empty()
 
   replace(edit @waiting, Frozen.of([]))
+}
+
+// For when the host has left.
+pub fn Inbox.clear(edit self) {
+  claim @waiting.is_empty()
+
+  @waiting = Frozen.of([])
+  @named = Table()
 }
 
 pub proof fn a_kept_order_still_fits(order: Order, team: Text, told: [Notice], more: [Notice]) {

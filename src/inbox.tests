@@ -14,7 +14,7 @@ fn guard_and_spy() -> Picture {
 }
 
 test "an order is refused for the first reason that applies" {
-  var inbox = Inbox("red", 9, 3)
+  var inbox = Inbox("red", "game", 9, 3)
   seen = guard_and_spy()
   for number in 0..1000 { inbox.add(order_of("guard 8,2 walk"), number, seen) }
   expect inbox.add(
@@ -30,7 +30,7 @@ test "an order is refused for the first reason that applies" {
 }
 
 test "a unit that disappears for one step takes just the orders that name it" {
-  var inbox = Inbox("red", 9, 3)
+  var inbox = Inbox("red", "game", 9, 3)
   for number, words in ["guard spy a", "guard 1,0 b", "? spy c", "? guard d", "? ? guard spy"] {
     inbox.add(order_of(words), number, guard_and_spy())
   }
@@ -42,7 +42,7 @@ test "a unit that disappears for one step takes just the orders that name it" {
 }
 
 test "a unit that changes sides loses its own orders, and stays a target until it disappears" {
-  var inbox = Inbox("red", 9, 3)
+  var inbox = Inbox("red", "game", 9, 3)
   for number, words in ["guard spy a", "guard guard b", "? guard c", "? spy d"] {
     inbox.add(order_of(words), number, guard_and_spy())
   }

@@ -23,7 +23,7 @@ pub fn Hub.find_game_with_cut_off_spectators(self) -> Text? {
 
   @channels.keys().first_where(token => {
     found = @channels.at(token)
-    found.spectators_token is none and found.has_only_cut_off_followers()
+    not found.is_for_team() and found.has_only_cut_off_followers()
   })
 }
 
@@ -34,7 +34,7 @@ pub fn Hub.find_players_of_dropped_game(self) -> Text? {
   @channels.keys().first_where(token => {
     team = @channels.at(token)
     not team.has_host
-      and team.spectators_token is some(spectators)
+      and team.spectators_token() is some(spectators)
       and not @channels.has(spectators)
   })
 }

@@ -7,9 +7,8 @@ import sys
 import time
 
 sys.dont_write_bytecode = True
-from largest import Host, join, run
-from terms import LONG_TELL, SPAWN, ask, finish_games, glimpse_crowd, leave, moves
-from terms import open_crowded_game, open_game, read_until_cut_off
+from broker import LONG_TELL, SPAWN, Host, ask, finish_games, glimpse_crowd, join, leave, moves
+from broker import open_crowded_game, open_game, read_until_cut_off, run
 
 # Pairs of events, and about how many of each pair a fresh broker of 64 MB can delay.
 FILLERS = [

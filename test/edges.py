@@ -7,8 +7,7 @@ import subprocess
 import sys
 
 sys.dont_write_bytecode = True
-from largest import PORT, Client, expect_stream, join, run
-from terms import open_game
+from broker import PORT, Client, expect_stream, join, open_game, run_each
 
 
 def exit_code(*options):
@@ -39,5 +38,4 @@ def leaving_safely(_pool):
 
 
 if __name__ == "__main__":
-    for check in [bad_starts, bad_first_lines, leaving_safely]:
-        run([check])
+    run_each([bad_starts, bad_first_lines, leaving_safely])

@@ -5,8 +5,8 @@ import sys
 import time
 
 sys.dont_write_bytecode = True
-from largest import Client, join, run
-from terms import APPEAR, LONG_TELL, SPAWN, ask, finish_games, leave, moves, open_game
+from broker import APPEAR, LONG_TELL, SPAWN, Client, ask, finish_games, join, leave, moves
+from broker import open_game, run, run_each
 
 
 def pause_longer_than_delay(move_count):
@@ -43,5 +43,5 @@ def late_spectator(_pool):
 
 
 if __name__ == "__main__":
-    for check in [pause_among_finished_games, pause_with_large_backlog, late_spectator]:
-        run([check], STET_MEMORY="64M")
+    run_each([pause_among_finished_games, pause_with_large_backlog], STET_MEMORY="64M")
+    run([late_spectator], STET_MEMORY="64M")

@@ -1,35 +1,28 @@
 #!/usr/bin/env python3
 """Fills the built broker's memory with finished games, which mustn't cost anyone a live one."""
 
-import socket
 import sys
 import time
 
 sys.dont_write_bytecode = True
-from largest import LONG_EFFECT, SHORT_EFFECT, Client, Host, expect_stream, join, largest_event, run
-from terms import LONG_TELL, SPAWN, ask, finish_games, glimpse_crowd, leave, moves
-from terms import open_crowded_game, open_game, read_until_cut_off
+from broker import LONG_EFFECT, LONG_TELL, SHORT_EFFECT, SPAWN, Client, Host, ask, expect_stream
+from broker import finish_game, finish_games, glimpse_crowd, join, leave, moves, open_crowded_game
+from broker import open_game, read_until_cut_off, run, run_each
 
 
-def finish_game(effect_count):
-    """Leaves a game that nobody watches, and returns its spectators' token."""
-    host = Host(["."], 86400, ["red"])
-    host.play(["effect 0,0 ? " + "z" * 1000] * effect_count)
-    host.socket.shutdown(socket.SHUT_WR)
-    assert host.reader.read() == ""
-    host.close()
-    return host.spectator_token
+def effects(count):
+    return ["effect 0,0 ? " + "z" * 1000] * count
 
 
 def restarted_games(_pool):
     """Finished games make way for live ones, but not if they're watched or there's room."""
     live = Host(["."], 0, ["red"])
     live.play(["spawn a red pawn 0,0 0"])
-    watched = finish_game(1)
+    watched = finish_game(effects(1))
     spectator = join(watched)
     tokens = []
     for _ in range(50):
-        tokens.append(finish_game(5000))
+        tokens.append(finish_game(effects(5000)))
         player = join(live.team_tokens[0])
         live.play([SHORT_EFFECT])
         assert player.reader.readline() == SHORT_EFFECT + "\n"
@@ -46,8 +39,7 @@ def crowded_games(_pool):
     spawns = [f"spawn {i:040} {teams[i % 16]} k {i % 250},{i // 250} 0" for i in range(1000)]
     hosts = []
     for _ in range(16):  # With no finished games, 19 fit.
-        for _ in range(4):
-            finish_game(500)
+        finish_games(4, effects(500))
         hosts.append(Host(["." * 256] * 256, 0, teams))
         hosts[-1].play(spawns)
     for host in hosts:
@@ -65,7 +57,7 @@ def stalled_players(_pool):
         players.append(join(host.team_tokens[0]))
         host.play([LONG_EFFECT] * count)
         host.close()
-    finish_game(17_000)
+    finish_game(effects(17_000))
     assert Client(f"join {hosts[1].team_tokens[0]}").reader.read() == "error bad_token\n"
     assert set(players[1].lines_before("error full")) == {LONG_EFFECT}
     expect_stream(players[0], [LONG_EFFECT + "\n"] * 8000)
@@ -103,12 +95,7 @@ def deserted_game(_pool):
 
 def drop_the_sooner_ending(delays):
     """The finished game whose stream would end sooner gives way, and that's enough."""
-    tokens = {}
-    for delay in delays:
-        host = open_game(delay)
-        host.play([LONG_TELL] * 12_000)
-        leave(host)
-        tokens[delay] = host.spectator_token
+    tokens = {delay: finish_game([LONG_TELL] * 12_000, delay) for delay in delays}
     open_game(86400).play([LONG_TELL] * 18_000)
     assert Client(f"join {tokens[3600]}").reader.read() == "error bad_token\n"
     assert Client(f"join {tokens[86400]}").reader.readline() == "welcome spectator 86400\n"
@@ -146,26 +133,15 @@ def large_release(_pool):
         events = [LONG_EFFECT] * 15_000
         host.play(events)
         due_at = time.monotonic() + 3
-        for _ in range(60):
-            finish_game(500)
+        finish_games(60, effects(500))
         time.sleep(max(0, due_at - time.monotonic()))
         host.play(last_events)
         host.close()
         expect_stream(stalled, [event + "\n" for event in events + last_events])
 
 
-def largest_event_among_finished_games(pool):
-    for _ in range(65):
-        finish_game(5000)
-    largest_event(pool)
-
-
 if __name__ == "__main__":
     run([restarted_games, crowded_games, large_release], STET_MEMORY="64M")
-    for check in [stalled_players, stalled_players_and_a_long_move, deserted_game]:
-        run([check], STET_MEMORY="64M")
-    for check in [older_game_ends_sooner, newer_game_ends_sooner]:
-        run([check], STET_MEMORY="64M")
-    for check in [room_after_small_games, room_after_empty_games]:
-        run([check], STET_MEMORY="64M")
-    run([largest_event_among_finished_games], STET_MEMORY="512M")
+    run_each([stalled_players, stalled_players_and_a_long_move, deserted_game], STET_MEMORY="64M")
+    run_each([older_game_ends_sooner, newer_game_ends_sooner], STET_MEMORY="64M")
+    run_each([room_after_small_games, room_after_empty_games], STET_MEMORY="64M")

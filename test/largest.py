@@ -1,59 +1,13 @@
 #!/usr/bin/env python3
 """Runs the built broker at its limits, over real sockets."""
 
-import os
 import random
 import select
-import socket
-import subprocess
+import sys
 import time
-from concurrent.futures import ThreadPoolExecutor
 
-PORT = int(os.environ["PORT"])
-LONG_EFFECT = "effect 0,0 ? ".ljust(1024, "z")
-SHORT_EFFECT = "effect 0,0 ? z"
-
-
-class Client:
-    def __init__(self, *lines):
-        self.socket = socket.create_connection(("127.0.0.1", PORT), timeout=60)
-        self.reader = self.socket.makefile()
-        self.send(lines)
-
-    def send(self, lines):
-        self.socket.sendall("".join(line + "\n" for line in lines).encode())
-
-    def lines_before(self, last):
-        for line in self.reader:
-            if line == last + "\n":
-                return
-            yield line[:-1]
-        raise EOFError(f"the connection closed before {last!r}")
-
-    def close(self):
-        self.reader.close()
-        self.socket.close()
-
-
-class Host(Client):
-    def __init__(self, rows, delay, teams):
-        super().__init__(f"host {len(rows[0])} {len(rows)} {delay} {' '.join(teams)}", *rows)
-        *self.team_tokens, self.spectator_token = [
-            line.split()[-1] for line in self.lines_before("ok")
-        ]
-
-    def play(self, events):
-        for start in range(0, len(events), 100):
-            batch = events[start : start + 100]
-            self.send(batch)
-            for _ in batch:
-                assert self.reader.readline() == "ok\n"
-
-
-def join(token):
-    follower = Client(f"join {token}")
-    list(follower.lines_before("ready"))
-    return follower
+sys.dont_write_bytecode = True
+from broker import LONG_EFFECT, SHORT_EFFECT, Client, Host, expect_stream, finish_games, join, run
 
 
 def count_appearances(follower):
@@ -72,68 +26,70 @@ def count_appearances(follower):
     return count
 
 
-def expect_stream(follower, chunks):
-    """Reads a whole stream, which has to be exactly these chunks of lines."""
-    for chunk in [*chunks, "end\n"]:
-        assert follower.reader.read(len(chunk)) == chunk, f"expected {chunk[:200]!r}"
+# The first 15 teams are allied, and the last has a crowd of 999 units. All have the longest names.
+TEAMS = [f"team-{i}".ljust(40, "x") for i in range(16)]
+ALLIANCES = [f"ally {TEAMS[0]} {team}\n" for team in TEAMS[1:15]]
+CROWD_DISAPPEARS = "".join(f"disappear {i:040} fog\n" for i in range(999))
+
+
+def crowd_at(tile):
+    """Returns the events that spawn the crowd, and its notices on coming into sight."""
+    units = [f"{i:040} {TEAMS[15]} {'k' * 40} {tile} 400" for i in range(999)]
+    return [f"spawn {unit}" for unit in units], "".join(f"appear {unit}\n" for unit in units)
+
+
+def play_largest_game(pool, rows, events, allies_get, crowd_gets, spectators_get):
+    """Makes the alliances and plays the events, and checks every stream to its end."""
+    streams = [ALLIANCES + allies_get] + [[alliance] + allies_get for alliance in ALLIANCES]
+    streams += [crowd_gets, ALLIANCES + spectators_get]
+    host = Host(rows, 0, TEAMS)
+    tokens = host.team_tokens + [host.spectator_token]
+    checks = pool.map(expect_stream, [join(token) for token in tokens], streams)
+    host.play([alliance.strip() for alliance in ALLIANCES] + events)
+    host.close()
+    assert len(list(checks)) == 17
 
 
 def largest_event(pool):
     """A scout that 15 teams see through steps in and out of sight of 999 units, 64 times."""
-    rows = [".#" + "." * 254, "##" + "." * 254] + ["." * 256] * 254
-    teams = [f"team-{i}".ljust(40, "x") for i in range(16)]
-    alliances = [f"ally {teams[0]} {team}\n" for team in teams[1:15]]
-    crowd = [f"{i:040} {teams[15]} {'k' * 40} 255,254 400" for i in range(999)]
-    crowd_appears = "".join(f"appear {unit}\n" for unit in crowd)
-    crowd_disappears = "".join(f"disappear {i:040} fog\n" for i in range(999))
-    scout_in_corner = f"appear scout {teams[0]} scout 0,0 400\n"
-    scout_outside = f"appear scout {teams[0]} scout 2,2 400\n"
+    spawns, crowd_appears = crowd_at("255,254")
+    in_corner, outside = [f"appear scout {TEAMS[0]} scout {tile} 400\n" for tile in ("0,0", "2,2")]
+    longest_move = "move scout" + " 2,2 0,0" * 32
+    last_moves = ["move scout" + " 2,2" * 64, "move scout 0,0", "move scout 2,2"]
 
     # The scout comes out of its walled corner 34 times, and goes back 33 times.
-    out = ["move scout 2,2\n", crowd_appears]
-    with_scout = [scout_in_corner] + (out + ["move scout 0,0\n", crowd_disappears]) * 33 + out
-    streams = [alliances + with_scout] + [[alliance] + with_scout for alliance in alliances]
-    streams.append([crowd_appears] + [scout_outside, "disappear scout fog\n"] * 33 + [scout_outside])
-    streams.append(
-        alliances
-        + [crowd_appears, scout_in_corner, "move scout" + " 2,2 0,0" * 32 + "\n"]
-        + ["move scout 2,2\n", "move scout 0,0\n", "move scout 2,2\n"]
+    out, back = ["move scout 2,2\n", crowd_appears], ["move scout 0,0\n", CROWD_DISAPPEARS]
+    play_largest_game(
+        pool,
+        rows=[".#" + "." * 254, "##" + "." * 254] + ["." * 256] * 254,
+        events=spawns + [f"spawn scout {TEAMS[0]} scout 0,0 400", longest_move] + last_moves,
+        allies_get=[in_corner] + (out + back) * 33 + out,
+        crowd_gets=[crowd_appears] + [outside, "disappear scout fog\n"] * 33 + [outside],
+        spectators_get=[crowd_appears, in_corner, longest_move + "\n", out[0], back[0], out[0]],
     )
 
-    host = Host(rows, 0, teams)
-    tokens = host.team_tokens + [host.spectator_token]
-    checks = pool.map(expect_stream, [join(token) for token in tokens], streams)
-    host.play([alliance.strip() for alliance in alliances])
-    host.play([f"spawn {unit}" for unit in crowd])
-    host.play([f"spawn scout {teams[0]} scout 0,0 400", "move scout" + " 2,2 0,0" * 32])
-    host.play(["move scout" + " 2,2" * 64, "move scout 0,0", "move scout 2,2"])
-    host.close()
-    assert len(list(checks)) == 17
+
+def largest_event_among_finished_games(pool):
+    finish_games(65, ["effect 0,0 ? " + "z" * 1000] * 5000)
+    largest_event(pool)
 
 
 def largest_give(pool):
     """A scout that sees 999 units is passed to and fro between their team and an alliance of 15."""
-    teams = [f"team-{i}".ljust(40, "x") for i in range(16)]
-    alliances = [f"ally {teams[0]} {team}\n" for team in teams[1:15]]
-    crowd = [f"{i:040} {teams[15]} {'k' * 40} 255,255 400" for i in range(999)]
-    crowd_appears = "".join(f"appear {unit}\n" for unit in crowd)
-    crowd_disappears = "".join(f"disappear {i:040} fog\n" for i in range(999))
+    spawns, crowd_appears = crowd_at("255,255")
     scout = "s" * 40
-    ours, theirs = [f"appear {scout} {team} scout 0,0 400\n" for team in (teams[0], teams[15])]
-    gives = [f"give {scout} {team}\n" for team in (teams[0], teams[15])] * 30
-
-    allied = [ours, crowd_appears, gives[1], f"disappear {scout} fog\n", crowd_disappears] * 30
-    streams = [alliances + allied] + [[alliance] + allied for alliance in alliances]
-    streams += [[crowd_appears, theirs] + gives, alliances + [crowd_appears, theirs] + gives]
-
-    host = Host(["." * 256] * 256, 0, teams)
-    tokens = host.team_tokens + [host.spectator_token]
-    checks = pool.map(expect_stream, [join(token) for token in tokens], streams)
-    host.play([alliance.strip() for alliance in alliances])
-    host.play([f"spawn {unit}" for unit in crowd] + [f"spawn {scout} {teams[15]} scout 0,0 400"])
-    host.play([give.strip() for give in gives])
-    host.close()
-    assert len(list(checks)) == 17
+    ours, theirs = [f"appear {scout} {team} scout 0,0 400\n" for team in (TEAMS[0], TEAMS[15])]
+    gives = [f"give {scout} {team}\n" for team in (TEAMS[0], TEAMS[15])] * 30
+    spawns.append(f"spawn {scout} {TEAMS[15]} scout 0,0 400")
+    lost = [gives[1], f"disappear {scout} fog\n", CROWD_DISAPPEARS]
+    play_largest_game(
+        pool,
+        rows=["." * 256] * 256,
+        events=spawns + [give.strip() for give in gives],
+        allies_get=([ours, crowd_appears] + lost) * 30,
+        crowd_gets=[crowd_appears, theirs] + gives,
+        spectators_get=[crowd_appears, theirs] + gives,
+    )
 
 
 def many_followers(_pool):
@@ -198,15 +154,15 @@ def draining_backlog(pool):
     """Spectators miss nothing of a long game that never has 128 MiB waiting."""
     host = Host(["." * 256], 3, ["red"])
     step_count = (128 << 20) // 256 * 3 // 2
-    moves = [
+    long_moves = [
         "move a " + " ".join(f"{step % 251},0" for step in range(first, first + 64))
         for first in range(1, step_count, 64)
     ]
-    stream = ["appear a red pawn 0,0 0\n"] + [move + "\n" for move in moves]
+    stream = ["appear a red pawn 0,0 0\n"] + [move + "\n" for move in long_moves]
     check = pool.submit(expect_stream, join(host.spectator_token), stream)
-    host.play(["spawn a red pawn 0,0 0"] + moves[:8192])
+    host.play(["spawn a red pawn 0,0 0"] + long_moves[:8192])
     time.sleep(3)
-    host.play(moves[8192:])
+    host.play(long_moves[8192:])
     host.close()
     check.result()
 
@@ -279,24 +235,10 @@ def unruly_followers(_pool):
             chosen.socket.recv(4 << 20)
 
 
-def run(checks, **settings):
-    command = [os.environ["PROGRAM"], "--listen", f"127.0.0.1:{PORT}"]
-    broker = subprocess.Popen(command, stdout=subprocess.PIPE, env=os.environ | settings)
-    with ThreadPoolExecutor(17) as pool, broker:
-        try:
-            assert broker.stdout.readline().startswith(b"listening on")
-            for check in checks:
-                start = time.monotonic()
-                check(pool)
-                print(f"{check.__name__}: {time.monotonic() - start:.1f} s")
-        finally:
-            broker.terminate()
-        assert broker.wait(10) == 0
-
-
 if __name__ == "__main__":
     run([largest_event, many_followers, stalled_follower, stalled_player, hasty_host])
     run([largest_give])
+    run([largest_event_among_finished_games], STET_MEMORY="512M")
     run([full_backlog, draining_backlog])
     run([out_of_memory, out_of_connections], STET_MEMORY="64M")
     run([stalled_crowd, unruly_followers], STET_MEMORY="128M")

@@ -2,13 +2,12 @@
 """Gives the built broker as many orders as it will take, and far more."""
 
 import random
-import socket
 import sys
 import threading
 import time
 
 sys.dont_write_bytecode = True
-from largest import LONG_EFFECT, SHORT_EFFECT, Host, join, run
+from broker import LONG_EFFECT, SHORT_EFFECT, Host, join, leave, run
 
 SHORT_ORDER = "order ? ? n"
 LONG_ORDER = "order ? ? ".ljust(1024, "z")
@@ -19,12 +18,6 @@ def host_pawn():
     host = Host(["."], 0, ["red", "blue"])
     host.play(["spawn a red pawn 0,0 0"])
     return host
-
-
-def leave(host):
-    host.socket.shutdown(socket.SHUT_WR)
-    assert host.reader.read() == ""
-    host.close()
 
 
 def notices_in(text):

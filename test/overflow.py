@@ -8,7 +8,7 @@ import sys
 import time
 
 sys.dont_write_bytecode = True
-from largest import Client, Host, expect_stream, join, run
+from broker import Client, Host, expect_stream, join, run
 
 SPEED = 4
 DELAY = 60 // SPEED

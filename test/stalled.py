@@ -6,9 +6,8 @@ import sys
 import time
 
 sys.dont_write_bytecode = True
-from largest import Client, join, run
-from terms import LONG_TELL, SPAWN, ask, glimpse_crowd, moves, open_crowded_game, open_game
-from terms import leave, play_slowly, read_until_cut_off
+from broker import LONG_TELL, SPAWN, Client, ask, finish_game, glimpse_crowd, join, moves
+from broker import open_crowded_game, open_game, play_slowly, read_until_cut_off, run, run_each
 
 TOO_SLOW = "error too_slow"
 
@@ -85,16 +84,14 @@ def furthest_first(_pool):
 
 def watched_game_outlasts_a_player(_pool):
     """A live game's stalled player gives way, and a finished game that has a spectator doesn't."""
-    watched = open_game(86400)
-    watched.play([LONG_TELL] * 12_000)
-    leave(watched)
-    spectator = join(watched.spectator_token)
+    watched = finish_game([LONG_TELL] * 12_000)
+    spectator = join(watched)
     host = open_game(0)
     stalled = join(host.team_tokens[0])
     host.play([LONG_TELL] * 15_000)
     open_game(86400).play([LONG_TELL] * 16_000)
     assert set(stalled.lines_before(TOO_SLOW)) == {LONG_TELL}
-    join(watched.spectator_token).close()
+    join(watched).close()
     host.play(["tell * x"])
     welcome = list(Client(f"join {host.team_tokens[0]}").lines_before("ready"))
     assert welcome == ["welcome team a", "teams a", "map 2 1", "row ..", "tell * x"]
@@ -116,7 +113,6 @@ def moves_that_need_little(_pool):
 
 if __name__ == "__main__":
     run([stalled_spectator, players_with_memory_to_spare])
-    for check in [spectator_pays, players_pay, spectator_behind_a_pause, furthest_first]:
-        run([check], STET_MEMORY="64M")
-    for check in [watched_game_outlasts_a_player, moves_that_need_little]:
-        run([check], STET_MEMORY="64M")
+    run_each([spectator_pays, players_pay, spectator_behind_a_pause], STET_MEMORY="64M")
+    run_each([furthest_first, watched_game_outlasts_a_player], STET_MEMORY="64M")
+    run([moves_that_need_little], STET_MEMORY="64M")

@@ -1,6 +1,7 @@
 """What the scripts share: a way to run the built broker, its clients, and some games to play."""
 
 import os
+import random
 import socket
 import subprocess
 import time
@@ -37,6 +38,19 @@ def run_each(checks, **settings):
     """Runs each check on a fresh broker."""
     for check in checks:
         run([check], **settings)
+
+
+def run_drawn(checks):
+    """Runs checks that draw their games, each on a fresh broker of 64 MB.
+
+    The draw depends on the check's name. SEED and ROUNDS in the environment draw others.
+    """
+    first_seed = int(os.environ.get("SEED", 0))
+    for seed in range(first_seed, first_seed + int(os.environ.get("ROUNDS", 2))):
+        for check in checks:
+            name = f"{check.__name__}, seed {seed}"
+            print(name, flush=True)
+            run([lambda _pool: check(random.Random(name))], STET_MEMORY="64M")
 
 
 # ## Clients
@@ -120,6 +134,10 @@ def moves(count):
     return ["move a 1,0", "move a 0,0"] * (count // 2)
 
 
+def long_effects(count):
+    return ["effect 0,0 ? " + "z" * 1000] * count
+
+
 def open_game(delay, teams="a"):
     return Host([".."], delay, list(teams))
 
@@ -159,3 +177,18 @@ def glimpse_crowd(host, count):
     glimpses = "appear s a k 1,0 0\ndisappear s fog\n" * count
     assert player.reader.read(len(glimpses)) == glimpses
     player.close()
+
+
+# Pairs of events, and about how many of each pair a fresh broker of 64 MB can delay.
+FILLERS = [
+    ([LONG_TELL] * 2, 19_000),
+    (["effect 0,0 ? " + "z" * 300] * 2, 42_000),
+    (moves(2), 120_000),
+    (["move a" + " 1,0 0,0" * 32] * 2, 3000),
+]
+
+
+def draw_events(rng, share):
+    """Events that take this share of the broker's room while they're delayed."""
+    chosen = rng.sample(FILLERS, rng.choice([1, 1, 2]))
+    return [event for pair, count in chosen for event in pair * int(count * share / len(chosen))]

@@ -5,8 +5,8 @@ import sys
 import time
 
 sys.dont_write_bytecode = True
-from broker import APPEAR, LONG_TELL, SPAWN, Client, ask, finish_games, join, leave, moves
-from broker import open_game, run, run_each
+from broker import APPEAR, LONG_TELL, SPAWN, Client, ask, draw_events, finish_games, join, leave
+from broker import moves, open_game, read_until_cut_off, run_drawn, run_each
 
 
 def pause_longer_than_delay(move_count):
@@ -42,6 +42,43 @@ def late_spectator(_pool):
     assert 8 <= time.monotonic() - left_at < 11
 
 
+def spectator_behind_a_pause(_pool):
+    host = open_game(8)
+    stalled = join(host.spectator_token)
+    tells = [LONG_TELL] * 25_000
+    host.play(tells)
+    time.sleep(9)
+    host.play(["tell * x"])
+    assert read_until_cut_off(stalled, tells) in [None, "error too_slow"]
+
+
+def falling_due(rng):
+    """A backlog that the broker could hold resets nobody, whoever comes once it's due."""
+    if rng.randrange(2):
+        finish_games(20, [SPAWN] + draw_events(rng, 0.05))
+    host = open_game(3)
+    host.play([SPAWN])
+    spectator = join(host.spectator_token) if rng.randrange(2) else None
+    events = draw_events(rng, rng.uniform(0.6, 0.9))
+    host.play(events)
+    player = join(host.team_tokens[0])
+    time.sleep(3)
+    turns = ["host", "newcomer", "spectator"]
+    rng.shuffle(turns)
+    for turn in turns:
+        if turn == "host":
+            assert ask(host, "tell * x") == "ok"
+            assert player.reader.readline() == "tell * x\n"
+        elif turn == "newcomer":
+            join(host.spectator_token).close()
+        elif spectator:
+            spectator.reader.readline()  # the spawn
+            assert all(spectator.reader.readline() == event + "\n" for event in events)
+    leave(host)
+    assert player.reader.read() == "end\n"
+
+
 if __name__ == "__main__":
     run_each([pause_among_finished_games, pause_with_large_backlog], STET_MEMORY="64M")
-    run([late_spectator], STET_MEMORY="64M")
+    run_each([late_spectator, spectator_behind_a_pause], STET_MEMORY="64M")
+    run_drawn([falling_due])

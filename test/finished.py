@@ -5,24 +5,21 @@ import sys
 import time
 
 sys.dont_write_bytecode = True
-from broker import LONG_EFFECT, LONG_TELL, SHORT_EFFECT, SPAWN, Client, Host, ask, expect_stream
-from broker import finish_game, finish_games, glimpse_crowd, join, leave, moves, open_crowded_game
-from broker import open_game, read_until_cut_off, run, run_each
-
-
-def effects(count):
-    return ["effect 0,0 ? " + "z" * 1000] * count
+from broker import LONG_EFFECT, LONG_TELL, SHORT_EFFECT, SPAWN, Client, Host, ask, draw_events
+from broker import expect_stream, finish_game, finish_games, glimpse_crowd, join, leave
+from broker import long_effects, moves, open_crowded_game, open_game, read_until_cut_off, run
+from broker import run_drawn, run_each
 
 
 def restarted_games(_pool):
     """Finished games make way for live ones, but not if they're watched or there's room."""
     live = Host(["."], 0, ["red"])
     live.play(["spawn a red pawn 0,0 0"])
-    watched = finish_game(effects(1))
+    watched = finish_game(long_effects(1))
     spectator = join(watched)
     tokens = []
     for _ in range(50):
-        tokens.append(finish_game(effects(5000)))
+        tokens.append(finish_game(long_effects(5000)))
         player = join(live.team_tokens[0])
         live.play([SHORT_EFFECT])
         assert player.reader.readline() == SHORT_EFFECT + "\n"
@@ -39,58 +36,12 @@ def crowded_games(_pool):
     spawns = [f"spawn {i:040} {teams[i % 16]} k {i % 250},{i // 250} 0" for i in range(1000)]
     hosts = []
     for _ in range(16):  # With no finished games, 19 fit.
-        finish_games(4, effects(500))
+        finish_games(4, long_effects(500))
         hosts.append(Host(["." * 256] * 256, 0, teams))
         hosts[-1].play(spawns)
     for host in hosts:
         host.play([SHORT_EFFECT])
         host.close()
-
-
-def stalled_players(_pool):
-    """What a finished game holds for a stalled player goes too, unless it has a spectator."""
-    hosts = [Host(["."], 60, ["red"]), Host(["."], 0, ["red"])]
-    spectator = join(hosts[0].spectator_token)
-    players = []
-    for host, count in zip(hosts, [8000, 15_000]):
-        host.play(["spawn a red pawn 0,0 0"])
-        players.append(join(host.team_tokens[0]))
-        host.play([LONG_EFFECT] * count)
-        host.close()
-    finish_game(effects(17_000))
-    assert Client(f"join {hosts[1].team_tokens[0]}").reader.read() == "error bad_token\n"
-    assert set(players[1].lines_before("error full")) == {LONG_EFFECT}
-    expect_stream(players[0], [LONG_EFFECT + "\n"] * 8000)
-    spectator.close()
-
-
-def stalled_players_and_a_long_move(_pool):
-    """They give way to a live game's event, and are told so even if they've sent an order."""
-    live = open_crowded_game()
-    host = open_game(0, "ab")
-    players = [join(token) for token in host.team_tokens]
-    tells = [LONG_TELL] * 15_000
-    host.play(tells)
-    players[0].send(["order ? ? x"])
-    assert read_until_cut_off(players[0], tells[:1000]) is None
-    time.sleep(0.5)
-    leave(host)
-    time.sleep(0.5)
-    glimpse_crowd(live, 16)
-    for player, unread in zip(players, [tells[1000:], tells]):
-        assert read_until_cut_off(player, unread + ["end"]) in [None, "error full"]
-
-
-def deserted_game(_pool):
-    """A spectator who has been cut off isn't watching, so it doesn't keep a finished game."""
-    host = open_game(5)
-    stalled = join(host.spectator_token)
-    host.play([LONG_TELL] * 10_000)
-    time.sleep(5)
-    host.play([LONG_TELL] * 22_000)
-    leave(host)
-    open_game(86400).play([LONG_TELL] * 30_000)
-    assert read_until_cut_off(stalled, [LONG_TELL] * 32_000) == "error too_slow"
 
 
 def drop_the_sooner_ending(delays):
@@ -133,15 +84,55 @@ def large_release(_pool):
         events = [LONG_EFFECT] * 15_000
         host.play(events)
         due_at = time.monotonic() + 3
-        finish_games(60, effects(500))
+        finish_games(60, long_effects(500))
         time.sleep(max(0, due_at - time.monotonic()))
         host.play(last_events)
         host.close()
         expect_stream(stalled, [event + "\n" for event in events + last_events])
 
 
+# ## Drawn mixtures
+
+
+def room_for_events(rng):
+    """An event that fits in a fresh broker fits whatever is kept for those who don't read."""
+    live, hosts, stalled = open_crowded_game(), [], []
+    for _ in range(3):
+        host = open_game(rng.choice([0, 86400]), "ab"[: rng.randrange(1, 3)])
+        tells = [LONG_TELL] * rng.randrange(5000, 12_000)
+        players = [join(token) for token in host.team_tokens]
+        host.play(tells)
+        leave(host)
+        stalled += [(player, tells + ["end"]) for player in players]
+    if rng.randrange(2):
+        hosts.append(open_game(0))
+        stalled.append((join(hosts[0].spectator_token), tells))
+        hosts[0].play(tells)
+    for _ in range(3):
+        glimpse_crowd(live, rng.choice([4, 12, 16]))
+    for follower, lines in stalled:
+        assert read_until_cut_off(follower, lines) in [None, "error full", "error too_slow"]
+
+
+def room_for_a_backlog(rng):
+    """A live game gets the room that README.md gives, whatever came and went between its events."""
+    host = open_game(86400, "abcd")
+    host.play([SPAWN])
+    stalled = [join(token) for token in host.team_tokens[: rng.choice([0, 4])]]
+    events = draw_events(rng, 0.75)
+    others = [SPAWN] + draw_events(rng, rng.choice([0.0005, 0.002]))
+    for _ in range(1000):
+        finish_games(1, others)
+        count = rng.choice([0, 2, 4])
+        host.play(events[:count])
+        del events[:count]
+    host.play(events)
+    for player in stalled:
+        player.close()
+
+
 if __name__ == "__main__":
     run([restarted_games, crowded_games, large_release], STET_MEMORY="64M")
-    run_each([stalled_players, stalled_players_and_a_long_move, deserted_game], STET_MEMORY="64M")
     run_each([older_game_ends_sooner, newer_game_ends_sooner], STET_MEMORY="64M")
     run_each([room_after_small_games, room_after_empty_games], STET_MEMORY="64M")
+    run_drawn([room_for_events, room_for_a_backlog])

@@ -1,13 +1,12 @@
 #!/usr/bin/env python3
 """Runs the built broker at its limits, over real sockets."""
 
-import random
-import select
 import sys
 import time
 
 sys.dont_write_bytecode = True
-from broker import LONG_EFFECT, SHORT_EFFECT, Client, Host, expect_stream, finish_games, join, run
+from broker import LONG_EFFECT, SHORT_EFFECT, Client, Host, expect_stream, finish_games, join
+from broker import long_effects, run
 
 
 def count_appearances(follower):
@@ -70,7 +69,7 @@ def largest_event(pool):
 
 
 def largest_event_among_finished_games(pool):
-    finish_games(65, ["effect 0,0 ? " + "z" * 1000] * 5000)
+    finish_games(65, long_effects(5000))
     largest_event(pool)
 
 
@@ -98,30 +97,6 @@ def many_followers(_pool):
     host.play(["spawn a red pawn 0,0 0", "remove a"] * 50)
     host.close()
     assert all(count_appearances(follower) == 50 for follower in followers)
-
-
-def stalled_follower(pool):
-    host = Host(["."], 0, ["red"])
-    stalled, keen = join(host.spectator_token), join(host.spectator_token)
-    received = pool.submit(lambda: sum(line == LONG_EFFECT for line in keen.lines_before("end")))
-    host.play([LONG_EFFECT] * 40_000)
-    host.close()
-    assert received.result() == 40_000
-    assert set(stalled.lines_before("error too_slow")) == {LONG_EFFECT}
-    assert stalled.reader.read() == ""
-
-
-def stalled_player(_pool):
-    """A player who's cut off gets an unbroken start of its stream, an error, and no `end`."""
-    host = Host(["."], 60, ["red"])
-    host.play(["spawn a red pawn 0,0 0"])
-    player = join(host.team_tokens[0])
-    events = [f"effect 0,0 ? {i:01000}" for i in range(40_000)]
-    host.play(events)
-    host.close()
-    *lines, last = player.reader.readlines()
-    assert last == "error too_slow\n"
-    assert lines and lines == [event + "\n" for event in events[: len(lines)]]
 
 
 def hasty_host(pool):
@@ -207,38 +182,9 @@ def out_of_connections(_pool):
         expect_stream(follower, [SHORT_EFFECT + "\n"])
 
 
-def stalled_crowd(_pool):
-    """Many players stop reading at once. Their game goes on, and they can catch up."""
-    host = Host(["."], 0, ["red"])
-    host.play(["spawn a red pawn 0,0 0"])
-    crowd = [join(host.team_tokens[0]) for _ in range(40)]
-    events = [LONG_EFFECT] * 5000 + [SHORT_EFFECT] * 60_000  # The long ones fill the sockets.
-    host.play(events)
-    host.close()
-    expect_stream(crowd[0], [event + "\n" for event in events])
-
-
-def unruly_followers(_pool):
-    """Whenever followers join, read, stall and leave, a game's memory stays bounded."""
-    rng = random.Random(1)
-    host = Host(["."], 0, ["red"])
-    followers = []
-    for _ in range(50):
-        followers.append(join(host.spectator_token))
-        size = rng.choice([len(SHORT_EFFECT), 100, len(LONG_EFFECT)])
-        host.play([LONG_EFFECT[:size]] * rng.randrange(15_000))
-        chosen = rng.choice(followers)
-        if rng.randrange(4) == 0:
-            chosen.close()
-            followers.remove(chosen)
-        elif select.select([chosen.socket], [], [], 0)[0]:
-            chosen.socket.recv(4 << 20)
-
-
 if __name__ == "__main__":
-    run([largest_event, many_followers, stalled_follower, stalled_player, hasty_host])
+    run([largest_event, many_followers, hasty_host])
     run([largest_give])
     run([largest_event_among_finished_games], STET_MEMORY="512M")
     run([full_backlog, draining_backlog])
     run([out_of_memory, out_of_connections], STET_MEMORY="64M")
-    run([stalled_crowd, unruly_followers], STET_MEMORY="128M")

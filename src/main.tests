@@ -7,6 +7,7 @@ import ./game { Event }
 import ./model { Model, ModelOrder, audiences }
 import ./terrain { Terrain }
 import ./work
+import ./world { Audience }
 
 fn with_broker(scenario: fn()) {
   scenarios.run(main, settings: ["--listen", "127.0.0.1:8090"], scenario)
@@ -25,21 +26,55 @@ fn expect_last_words(connection: Str, text: Str, expected: Str) {
   expect reply.is_closed()
 }
 
-data Tokens { red: Text, blue: Text, spectators: Text }
+const red: Audience = :team("red")
+const blue: Audience = :team("blue")
+const green: Audience = :team("green")
 
-// Two rooms, with a door at 4,1. Spectators are `delay` seconds behind.
-fn host_game(connection: Str = "host", delay: Int = 90) -> Tokens {
-  reply = send(connection, "host 9 3 {delay} red blue\n....#....\n.........\n....#....\n")
-  ["team", "red", red, "team", "blue", blue, "spectators", spectators, "ok"] =
-    reply.words().list() else panic("the game didn't open")
-  Tokens { red, blue, spectators }
+const two_rooms = "....#....\n.........\n....#...."  // with a door at 4,1
+
+// A game that was opened at `start_ms`. Every follower is sent `map_lines` after its welcome.
+data Hosted { tokens: Map<Audience, Text>, delay: Int, map_lines: Text, start_ms: Int }
+
+// Spectators are `delay` seconds behind.
+fn host_game(
+  connection: Str = "host",
+  delay: Int = 90,
+  teams: Str = "red blue",
+  map: Str = two_rooms,
+) -> Hosted {
+  rows = map.lines()
+  size = "{rows[0].size} {rows.size}"
+  reply = send(connection, "host {size} {delay} {teams}\n{map}\n")
+  lines = reply.lines()
+  listed = teams.words().map(team => Audience.team(team)) + [Audience.spectators]
+  expect lines.size == listed.size + 1 and lines.last() == "ok"
+
+  var tokens = Map<Audience, Text>()
+  for i, audience in listed {
+    label = if audience is :team(team) { "team {team} " } else { "spectators " }
+    tokens[audience] = lines[i].strip_prefix(label) else panic("the game didn't open")
+  }
+
+  map_lines = "teams {teams}\nmap {size}\n" + rows.map(row => "row {row}\n").join("")
+  Hosted { tokens, delay, map_lines, start_ms: checkpoint().at }
 }
 
-const map_lines = "teams red blue\nmap 9 3\nrow ....#....\nrow .........\nrow ....#....\n"
+fn Hosted.join_line(self, audience: Audience) -> Text { "join {@tokens[audience]}\n" }
 
-// Returns what follows the map.
-fn join(connection: Str, token: Str) -> Text {
-  send(connection, "join {token}\n").cut_text(map_lines).1 else panic("no map was sent")
+// Checks the greeting, and returns what follows the map.
+fn Hosted.join(self, connection: Str, audience: Audience) -> Text {
+  role = if audience is :team(team) { "team {team}" } else { "spectator {@delay}" }
+  reply = send(connection, @join_line(audience))
+  reply.strip_prefix("welcome {role}\n{@map_lines}") else panic("the greeting was {reply}")
+}
+
+fn Hosted.wait_until(self, second: Int) {
+  wait(Duration.from_ms(@start_ms + second * 1000 - checkpoint().at))
+}
+
+// Expects `expected` to be the next thing that arrives, at the start of that second.
+fn Hosted.expect_at(self, connection: Str, second: Int, expected: Str) {
+  expect_arrival(connection, @start_ms + second * 1000, expected)
 }
 
 // Sends events that should all be accepted.
@@ -48,25 +83,27 @@ fn play(events: [Str], connection: Str = "host") {
 }
 
 // Red's guard in the west room sees the door, and none of the east room, where blue's spy is.
-fn start_guard_and_spy() -> Tokens {
-  tokens = host_game()
-  expect join("red", tokens.red) == "ready\n"
-  expect join("blue", tokens.blue) == "ready\n"
+fn start_guard_and_spy() -> Hosted {
+  game = host_game()
+  expect game.join("red", red) == "ready\n"
+  expect game.join("blue", blue) == "ready\n"
   play(["spawn guard red tower 3,0 2", "spawn spy blue thief 5,0 0"])
   expect receive("red") == "appear guard red tower 3,0 2\n"
   expect receive("blue") == "appear spy blue thief 5,0 0\n"
-  tokens
+  game
 }
 
 // ## Connections
 
 test "a token admits a player to its team, and nothing else does" with scenarios {
   with_broker(() => {
-    tokens = host_game()
-    expect send("red", "join {tokens.red}\n") == "welcome team red\n{map_lines}ready\n"
-    expect send("blue", "join {tokens.blue}\r\n") == "welcome team blue\n{map_lines}ready\n"
+    game = host_game()
+    (red_token, blue_token) = (game.tokens[red], game.tokens[blue])
+    rest = "teams red blue\nmap 9 3\nrow ....#....\nrow .........\nrow ....#....\nready\n"
+    expect send("red", "join {red_token}\n") == "welcome team red\n{rest}"
+    expect send("blue", "join {blue_token}\r\n") == "welcome team blue\n{rest}"
     expect_last_words("spy", "join red\n", "error bad_token\n")
-    expect_last_words("guesser", "join {tokens.red[..31]}\n", "error bad_token\n")
+    expect_last_words("guesser", "join {red_token[..31]}\n", "error bad_token\n")
   })
 }
 
@@ -84,13 +121,10 @@ test "a first line that looks like HTTP is closed with no reply" with scenarios 
 
 test "a team may be named `spectators` or `ok`" with scenarios {
   with_broker(() => {
-    reply = send("host", "host 2 1 0 spectators ok\n..\n")
-    ["team", "spectators", first, "team", "ok", second, "spectators", third, "ok"] =
-      reply.words().list() else panic("the game didn't open")
-    rest = "teams spectators ok\nmap 2 1\nrow ..\nready\n"
-    expect send("first", "join {first}\n") == "welcome team spectators\n{rest}"
-    expect send("second", "join {second}\n") == "welcome team ok\n{rest}"
-    expect send("fan", "join {third}\n") == "welcome spectator 0\n{rest}"
+    game = host_game(delay: 0, teams: "spectators ok", map: "..")
+    expect game.join("first", :team("spectators")) == "ready\n"
+    expect game.join("second", :team("ok")) == "ready\n"
+    expect game.join("fan", :spectators) == "ready\n"
 
     play(["spawn u ok k 1,0 0", "tell spectators hi"])
     expect receive("first") == "tell spectators hi\n"
@@ -105,14 +139,14 @@ test "a team may be named `spectators` or `ok`" with scenarios {
 
 test "a quiet game lasts until its host leaves, and its tokens then stop working" with scenarios {
   with_broker(() => {
-    tokens = host_game()
-    expect join("red", tokens.red) == "ready\n"
+    game = host_game()
+    expect game.join("red", red) == "ready\n"
     wait(10m)
     expect receive("red") == ""
     close("host")
     expect_last_words("red", "", "end\n")
-    expect_last_words("late-red", "join {tokens.red}\n", "error bad_token\n")
-    expect_last_words("late-blue", "join {tokens.blue}\n", "error bad_token\n")
+    expect_last_words("late-red", game.join_line(red), "error bad_token\n")
+    expect_last_words("late-blue", game.join_line(blue), "error bad_token\n")
   })
 }
 
@@ -128,7 +162,7 @@ test "a connection that never finishes its opening is closed" with scenarios {
 
 test "a player can't send events" with scenarios {
   with_broker(() => {
-    _ = join("red", host_game().red)
+    _ = host_game().join("red", red)
     expect send("red", "ally red blue\n") == "error bad_line\n"
     expect send("host", "unally red blue\n") == "error not_allied\n"
   })
@@ -136,7 +170,7 @@ test "a player can't send events" with scenarios {
 
 test "a shutdown tells everyone, and doesn't wait for them" with scenarios {
   with_broker(() => {
-    _ = join("red", host_game().red)
+    _ = host_game().join("red", red)
     since = checkpoint()
     send_sigterm()
     expect since.exit_codes() == [0]
@@ -208,7 +242,7 @@ test "a host's mistake gets an error, and the game goes on" with scenarios {
 
 test "an event with two things wrong gets one reason" with scenarios {
   with_broker(() => {
-    _ = send("host", "host 2 1 0 a\n..\n")
+    _ = host_game(delay: 0, teams: "a", map: "..")
     play(["spawn u a k 0,0 0"])
     for (line, reason) in [
       ("spawn u c k 2,0 0", "unknown_team"),
@@ -230,8 +264,7 @@ test "an event with two things wrong gets one reason" with scenarios {
 
 test "a removed unit's name is no source until it's used again" with scenarios {
   with_broker(() => {
-    reply = send("host", "host 3 1 0 a b\n.#.\n")
-    _ = send("a", "join {reply.words().list()[2]}\n")
+    _ = host_game(delay: 0, teams: "a b", map: ".#.").join("a", :team("a"))
     play(["spawn u a k 0,0 2", "spawn v b k 001,00 0", "effect 2,0 v x", "remove v"])
     expect send("host", "effect 0,0 v x\n") == "error unknown_unit\n"
     play(["spawn v b k 2,0 0", "effect 0,0 v x"])
@@ -246,7 +279,7 @@ test "a removed unit's name is no source until it's used again" with scenarios {
 
 test "games that are played at once stay apart" with scenarios {
   with_broker(() => {
-    for i in 0..3 { _ = join("red-{i}", host_game("host-{i}").red) }
+    for i in 0..3 { _ = host_game("host-{i}").join("red-{i}", red) }
     simulate(
       only: [],
       () => tasks.each_index(3, i => play(["spawn a red pawn {i},0 9"], "host-{i}")),
@@ -257,7 +290,7 @@ test "games that are played at once stay apart" with scenarios {
 
 test "a player who stops reading holds up nobody, and can catch up" with scenarios {
   with_broker(() => {
-    _ = join("sleeper", start_guard_and_spy().red)
+    _ = start_guard_and_spy().join("sleeper", red)
     events = List.filled(20, "effect 3,0 ? {"z".repeat(1000)}")
     round = "{events.join("\n")}\n"
     for _ in 0..10 {
@@ -271,12 +304,12 @@ test "a player who stops reading holds up nobody, and can catch up" with scenari
 
 test "a player whose connection takes nothing for a minute is dropped" with scenarios {
   with_broker(() => {
-    tokens = start_guard_and_spy()
+    game = start_guard_and_spy()
     event = "effect 3,0 ? {"z".repeat(1000)}"
     for _ in 0..5 { play(List.filled(40, event[..])) }
     wait(2m)
     expect write_bytes("red", "", 1s).is_closed()
-    expect join("again", tokens.red) == "appear guard red tower 3,0 2\nready\n"
+    expect game.join("again", red) == "appear guard red tower 3,0 2\nready\n"
   })
 }
 
@@ -303,11 +336,10 @@ test "long moves in crowded games, made at once, are told step by step" with sce
     }
 
     for i in 0..2 {
-      reply =
-        send("host-{i}", "host 65 1 0 red blue\n{".".repeat(65)}\n").words().map(word => Text(word))
+      game = host_game("host-{i}", delay: 0, map: ".".repeat(65))
       play((spawns + "spawn scout red scout 0,0 0").lines(), "host-{i}")
-      _ = send("red-{i}", "join {reply[2]}\n")
-      _ = send("blue-{i}", "join {reply[5]}\n")
+      _ = game.join("red-{i}", red)
+      _ = game.join("blue-{i}", blue)
     }
 
     // The refused move has to change nothing, and the last one has to start where the long one
@@ -326,26 +358,26 @@ test "long moves in crowded games, made at once, are told step by step" with sce
 
 test "a player who joins late is shown only what the team sees now" with scenarios {
   with_broker(() => {
-    tokens = start_guard_and_spy()
+    game = start_guard_and_spy()
     close("red")
     play(["ally red blue", "move guard 2,0", "effect 2,0 ? rain"])
-    expect join("second", tokens.red)
+    expect game.join("second", red)
       == "ally blue red\nappear guard red tower 2,0 2\nappear spy blue thief 5,0 0\nready\n"
 
     play(["unally blue red"])
-    expect join("third", tokens.red) == "appear guard red tower 2,0 2\nready\n"
+    expect game.join("third", red) == "appear guard red tower 2,0 2\nready\n"
     expect receive("second") == "unally blue red\ndisappear spy fog\n"
   })
 }
 
 test "notices alternate for players who join while the host is sending" with scenarios {
   with_broker(() => {
-    tokens = start_guard_and_spy()
+    game = start_guard_and_spy()
     events = "move spy 4,1\nmove spy 5,0\n".repeat(3) + "move spy 4,1\n"
     (streams, _) = simulate(
       only: [],
       () => tasks.all(
-        () => tasks.map_index(2, i => join("late-{i}", tokens.red)),
+        () => tasks.map_index(2, i => game.join("late-{i}", red)),
         () => send("host", events),
       ),
     )
@@ -380,8 +412,7 @@ fn expect_arrival(connection: Str, due_at_ms: Int, expected: Str) {
 
 test "spectators get everything after the delay, even once the host has left" with scenarios {
   with_broker(() => {
-    expect send("fan", "join {host_game().spectators}\n")
-      == "welcome spectator 90\n{map_lines}ready\n"
+    expect host_game().join("fan", :spectators) == "ready\n"
     spawned_at = checkpoint().at
     play(["spawn spy blue thief 5,0 0"])
     wait(20s)
@@ -403,27 +434,27 @@ test "spectators get everything after the delay, even once the host has left" wi
 
 test "a spectator who joins late sees the game as it was a delay ago" with scenarios {
   with_broker(() => {
-    tokens = host_game()
+    game = host_game()
     play(["spawn spy blue thief 5,0 0", "move spy 6,0"])
     wait(60s)
     moved_at = checkpoint().at
     play(["move spy 7,0"])
     wait(60s)
-    expect join("fan", tokens.spectators) == "appear spy blue thief 6,0 0\nready\n"
+    expect game.join("fan", :spectators) == "appear spy blue thief 6,0 0\nready\n"
     expect_delayed("fan", moved_at, "move spy 7,0\n")
   })
 }
 
 test "a spectator who joins after the host has left still has to wait" with scenarios {
   with_broker(() => {
-    tokens = host_game()
-    expect join("fan", tokens.spectators) == "ready\n"
+    game = host_game()
+    expect game.join("fan", :spectators) == "ready\n"
     spawned_at = checkpoint().at
     play(["spawn spy blue thief 5,0 0"])
     wait(20s)
     close("host")
     wait(1s)
-    expect join("late-fan", tokens.spectators) == "ready\n"
+    expect game.join("late-fan", :spectators) == "ready\n"
     close("fan")
     expect_delayed("late-fan", spawned_at, "appear spy blue thief 5,0 0\n")
   })
@@ -431,7 +462,7 @@ test "a spectator who joins after the host has left still has to wait" with scen
 
 test "a shutdown doesn't release the spectators' stream early" with scenarios {
   with_broker(() => {
-    expect join("fan", start_guard_and_spy().spectators) == "ready\n"
+    expect start_guard_and_spy().join("fan", :spectators) == "ready\n"
     send_sigterm()
     expect_last_words("fan", "", "error shutdown\n")
   })
@@ -439,17 +470,11 @@ test "a shutdown doesn't release the spectators' stream early" with scenarios {
 
 // ## The spectators' token, once the host has left
 
-// A game with a delay of 60 seconds, whose one unit was spawned at second 0.
-data Corridor { red: Text, spectators: Text, start_ms: Int }
-
 const a_appears = "appear a red k 0,0 1\n"
 
-// The host moves its unit at second 10, and leaves at 20.
-fn play_corridor() -> Corridor {
-  reply = send("host", "host 3 1 60 red\n...\n")
-  ["team", "red", red, "spectators", spectators, "ok"] =
-    reply.words().list() else panic("the game didn't open")
-  game = Corridor { red, spectators, start_ms: checkpoint().at }
+// Spectators are 60 seconds behind. The host spawns a unit, moves it at second 10 and leaves at 20.
+fn play_corridor() -> Hosted {
+  game = host_game(delay: 60, teams: "red", map: "...")
   play(["spawn a red k 0,0 1"])
   game.wait_until(10)
   play(["move a 1,0"])
@@ -458,57 +483,47 @@ fn play_corridor() -> Corridor {
   game
 }
 
-fn Corridor.ms_past(self, second: Int) -> Int { checkpoint().at - @start_ms - second * 1000 }
-
-fn Corridor.wait_until(self, second: Int) { wait(Duration.from_ms(-@ms_past(second))) }
-
-fn Corridor.join_at(self, second: Int, recap: Str) {
-  @wait_until(second)
-  expect send("fan", "join {@spectators}\n")
-    == "welcome spectator 60\nteams red\nmap 3 1\nrow ...\n{recap}ready\n"
-}
-
-// Expects `expected` to be the next thing that the spectator gets, at the start of that second.
-fn Corridor.expect_at(self, second: Int, expected: Str) {
-  expect_arrival("fan", @start_ms + second * 1000, expected)
+fn watch_from(game: Hosted, second: Int, recap: Str) {
+  game.wait_until(second)
+  expect game.join("fan", :spectators) == "{recap}ready\n"
 }
 
 test "the first spectator may come after the host has left" with scenarios {
   with_broker(() => {
     game = play_corridor()
-    game.join_at(30, recap: "")
-    game.expect_at(60, a_appears)
-    game.expect_at(70, "move a 1,0\n")
-    game.expect_at(80, "end\n")
-    expect_last_words("late-fan", "join {game.spectators}\n", "error bad_token\n")
+    watch_from(game, 30, recap: "")
+    game.expect_at("fan", 60, a_appears)
+    game.expect_at("fan", 70, "move a 1,0\n")
+    game.expect_at("fan", 80, "end\n")
+    expect_last_words("late-fan", game.join_line(:spectators), "error bad_token\n")
   })
 }
 
 test "the only spectator may drop out and come back for the ending" with scenarios {
   with_broker(() => {
     game = play_corridor()
-    game.join_at(30, recap: "")
-    game.expect_at(60, a_appears)
+    watch_from(game, 30, recap: "")
+    game.expect_at("fan", 60, a_appears)
     game.wait_until(62)
     close("fan")
-    game.join_at(65, recap: a_appears)
-    game.expect_at(70, "move a 1,0\n")
-    game.expect_at(80, "end\n")
+    watch_from(game, 65, recap: a_appears)
+    game.expect_at("fan", 70, "move a 1,0\n")
+    game.expect_at("fan", 80, "end\n")
   })
 }
 
 test "spectators who come and go as the host leaves all get the ending" with scenarios {
   with_broker(() => {
-    token = host_game().spectators
+    game = host_game()
     play(["spawn spy blue thief 5,0 0"])
     _ = simulate(
       only: [],
       () => tasks.all(
         () => close("host"),
         () => tasks.each_index(2, i => {
-          expect join("fan-{i}", token) == "ready\n"
+          expect game.join("fan-{i}", :spectators) == "ready\n"
           close("fan-{i}")
-          expect join("fan-{i}", token) == "ready\n"
+          expect game.join("fan-{i}", :spectators) == "ready\n"
         }),
       ),
     )
@@ -523,8 +538,8 @@ test "spectators who come and go as the host leaves all get the ending" with sce
 test "an unused spectators' token works until just before `end` is due" with scenarios {
   with_broker(() => {
     game = play_corridor()
-    game.join_at(79, recap: "appear a red k 1,0 1\n")
-    game.expect_at(80, "end\n")
+    watch_from(game, 79, recap: "appear a red k 1,0 1\n")
+    game.expect_at("fan", 80, "end\n")
   })
 }
 
@@ -532,9 +547,9 @@ test "an unused token stops working once its last line is due" with scenarios {
   with_broker(() => {
     game = play_corridor()
     game.wait_until(30)
-    expect_last_words("red", "join {game.red}\n", "error bad_token\n")
+    expect_last_words("red", game.join_line(red), "error bad_token\n")
     game.wait_until(81)
-    expect_last_words("fan", "join {game.spectators}\n", "error bad_token\n")
+    expect_last_words("fan", game.join_line(:spectators), "error bad_token\n")
   })
 }
 
@@ -542,16 +557,16 @@ test "a shortage of memory drops a finished game, unless it's watched" with scen
   is_watched = each(true, false)
   with_broker(() => {
     game = play_corridor()
-    game.join_at(30, recap: "")
+    watch_from(game, 30, recap: "")
     if not is_watched { close("fan") }
     game.wait_until(40)
     runtime.simulate_memory_shortage(true)
     expect_last_words("newcomer", each("join nobody\n", "host 1 1 0 red\n.\n"), "error full\n")
     runtime.simulate_memory_shortage(false)
     if is_watched {
-      game.expect_at(60, a_appears)
+      game.expect_at("fan", 60, a_appears)
     } else {
-      expect_last_words("fan", "join {game.spectators}\n", "error bad_token\n")
+      expect_last_words("fan", game.join_line(:spectators), "error bad_token\n")
     }
   })
 }
@@ -559,13 +574,13 @@ test "a shortage of memory drops a finished game, unless it's watched" with scen
 // ## Orders and answers
 
 // Neither unit sees the other. The spectator is 30 seconds behind, and has been told nothing yet.
-fn start_match() -> Tokens {
-  tokens = host_game(delay: 30)
+fn start_match() -> Hosted {
+  game = host_game(delay: 30)
   play(["spawn guard red tower 3,0 2", "spawn spy blue thief 5,0 1"])
-  expect join("red", tokens.red) == "{guard_appears}ready\n"
-  expect join("blue", tokens.blue) == "{spy_appears}ready\n"
-  expect join("fan", tokens.spectators) == "ready\n"
-  tokens
+  expect game.join("red", red) == "{guard_appears}ready\n"
+  expect game.join("blue", blue) == "{spy_appears}ready\n"
+  expect game.join("fan", :spectators) == "ready\n"
+  game
 }
 
 const guard_appears = "appear guard red tower 3,0 2\n"
@@ -573,7 +588,7 @@ const spy_appears = "appear spy blue thief 5,0 1\n"
 
 test "a tell reaches its team and the spectators but no ally, and ends a recap" with scenarios {
   with_broker(() => {
-    tokens = start_match()
+    game = start_match()
     wait(1s)
     told_at = checkpoint().at
     expect send("host", "ally red blue\ntell * turn 1\ntell red gold 40\ntell green hi\n")
@@ -583,19 +598,19 @@ test "a tell reaches its team and the spectators but no ally, and ends a recap" 
 
     wait(5s)
     so_far = "ally blue red\n{guard_appears}{spy_appears}"
-    expect join("late-red", tokens.red) == "{so_far}tell red gold 40\nready\n"
-    expect join("late-blue", tokens.blue) == "{so_far}tell * turn 1\nready\n"
-    expect join("late-fan", tokens.spectators) == "ready\n"
+    expect game.join("late-red", red) == "{so_far}tell red gold 40\nready\n"
+    expect game.join("late-blue", blue) == "{so_far}tell * turn 1\nready\n"
+    expect game.join("late-fan", :spectators) == "ready\n"
 
     expect write_bytes("fan", "", 1m).bytes().utf8_lossy() == guard_appears + spy_appears
     expect_arrival("fan", told_at + 30_000, "ally red blue\ntell * turn 1\ntell red gold 40\n")
     wait(5s)
-    expect join("later-fan", tokens.spectators) == "{so_far}tell red gold 40\nready\n"
+    expect game.join("later-fan", :spectators) == "{so_far}tell red gold 40\nready\n"
   })
 }
 
 // Sends orders that should all be accepted.
-fn give(connection: Str, orders: [Str]) {
+fn send_orders(connection: Str, orders: [Str]) {
   expect send(connection, orders.map(order => "order {order}\n").join(""))
     == "ok\n".repeat(orders.size)
 }
@@ -610,7 +625,7 @@ test "a whole turn goes as README.md shows" with scenarios {
     play(["move spy 0,1"])
     expect send("host", "tell * red to move\norders 60\n") == "ok\n"
     expect receive("red") == "tell * red to move\n"
-    give("red", ["guard 2,1 chase"])
+    send_orders("red", ["guard 2,1 chase"])
     expect receive("host") == "order red guard 2,1 chase\nok\n"
     play(["move guard 2,1"])
     expect receive("red") == "move guard 2,1\nappear spy blue thief 0,1 1\n"
@@ -619,10 +634,10 @@ test "a whole turn goes as README.md shows" with scenarios {
 
 test "the host collects each order once, and nobody else hears of it" with scenarios {
   with_broker(() => {
-    _ = join("second", start_match().red)
-    give("blue", ["spy 0,1 sneak"])
+    _ = start_match().join("second", red)
+    send_orders("blue", ["spy 0,1 sneak"])
     close("blue")
-    give("red", ["? ? end turn"])
+    send_orders("red", ["? ? end turn"])
     expect_orders(["blue spy 0,1 sneak", "red ? ? end turn"])
     expect_orders([])
     wait(1m)
@@ -652,7 +667,7 @@ test "each of a player's lines gets one reply, and a spectator may send none" wi
     }
 
     expect send("red", "{"x".repeat(2000)}\n") == "error too_long\n"
-    give("red", ["guard ? wait"])
+    send_orders("red", ["guard ? wait"])
     expect_orders(["red guard ? wait"])
     expect_last_words("fan", "order guard ? wait\n", "error only_host_sends\n")
   })
@@ -664,12 +679,12 @@ test "an order is withdrawn when a unit that it names disappears, even for a ste
     play(["move spy 5,1 4,1"])
     expect receive("red") == "appear spy blue thief 4,1 1\n"
     expect receive("blue") == "move spy 5,1 4,1\n"
-    give("red", ["guard spy shoot", "guard 4,1 burn"])
-    give("blue", ["spy ? hide"])
+    send_orders("red", ["guard spy shoot", "guard 4,1 burn"])
+    send_orders("blue", ["spy ? hide"])
     play(["move spy 5,1 4,1"])
     expect receive("red") == "disappear spy fog\nappear spy blue thief 4,1 1\n"
     expect_orders(["red guard 4,1 burn", "blue spy ? hide"])
-    give("red", ["guard ? wait"])
+    send_orders("red", ["guard ? wait"])
     play(["remove guard", "spawn guard red tower 3,0 2"])
     expect_orders([])
   })
@@ -681,7 +696,7 @@ test "an ally's unit can be a target while the alliance lasts, but takes no orde
     play(["ally red blue"])
     expect receive("red") == "ally red blue\n{spy_appears}"
     expect send("red", "order spy ? flee\n") == "error not_yours\n"
-    give("red", ["guard spy heal"])
+    send_orders("red", ["guard spy heal"])
     play(["unally red blue"])
     expect_orders([])
     expect send("red", "order guard spy heal\n")
@@ -699,7 +714,7 @@ test "a host waits until there's an order, its time is up, it sends more or it l
     expect_arrival("host", asked_at + 3000, "ok\n")
 
     expect write_bytes("host", "orders 60\n", 2s).bytes().is_empty()
-    give("red", ["? ? pass"])
+    send_orders("red", ["? ? pass"])
     expect receive("host") == "order red ? ? pass\nok\n"
 
     expect write_bytes("host", "orders 60\n", 2s).bytes().is_empty()
@@ -715,7 +730,7 @@ test "half of a host's line neither ends its wait nor holds up its replies" with
   with_broker(() => {
     _ = start_match()
     expect send("host", "remove spy\norders 60\norders") == "ok\n"
-    give("red", ["? ? pass"])
+    send_orders("red", ["? ? pass"])
     expect receive("host") == "order red ? ? pass\nok\n"
     asked_at = checkpoint().at
     expect send("host", " 3\n{"z".repeat(5000)}") == ""
@@ -727,7 +742,7 @@ test "half of a host's line neither ends its wait nor holds up its replies" with
 test "a host can wait for a whole hour, and a shutdown doesn't wait with it" with scenarios {
   with_broker(() => {
     _ = start_match()
-    give("red", ["? ? pass"])
+    send_orders("red", ["? ? pass"])
     expect send("host", "orders 3600\norders 3600\n") == "order red ? ? pass\nok\n"
     wait(59m)
     expect receive("host") == ""
@@ -744,14 +759,14 @@ test "a host can wait for a whole hour, and a shutdown doesn't wait with it" wit
 test "a team's connections share its 1,000 waiting orders, and another team has its own"
     with scenarios {
   with_broker(() => {
-    _ = join("second", start_match().red)
-    give("red", List.filled(600, "? ? n"[..]))
+    _ = start_match().join("second", red)
+    send_orders("red", List.filled(600, "? ? n"[..]))
     expect send("second", "order ? ? n\n".repeat(401))
       == "ok\n".repeat(400) + "error too_many_orders\n"
-    give("blue", ["? ? pass"])
+    send_orders("blue", ["? ? pass"])
     expect send("host", "orders 0\n")
       == "order red ? ? n\n".repeat(1000) + "order blue ? ? pass\nok\n"
-    give("red", ["? ? n"])
+    send_orders("red", ["? ? n"])
   })
 }
 
@@ -767,7 +782,7 @@ test "an order may come in pieces, but can't hold a line break" with scenarios {
       expect send("host", "effect 2,0 ? {text}\ntell * {text}\n") == "error bad_line\n".repeat(2)
     }
 
-    give("red", ["? ? café"])
+    send_orders("red", ["? ? café"])
     expect_orders(["red guard ? wait", "red ? ? café"])
   })
 }
@@ -814,7 +829,7 @@ test "an order that there's no memory for closes only its own connection" with s
     expect send("red", "order spy ? flee\n") == "error not_yours\n"
     expect_last_words("red", "order ? ? pass\n", "error full\n")
     runtime.simulate_memory_shortage(false)
-    give("blue", ["? ? pass"])
+    send_orders("blue", ["? ? pass"])
     expect_orders(["blue ? ? pass"])
   })
 }
@@ -823,7 +838,7 @@ test "a player that's still sending when the host leaves gets its notices and `e
     with scenarios {
   (round_count, unfinished) = (each(0, 1, 6), each("", "order ? ? ha"))
   with_broker(() => {
-    tokens = start_match()
+    game = start_match()
     expect send("red", "order ? ? pass\n{unfinished}") == "ok\n"
     event = "effect 3,0 ? {"z".repeat(1000)}"
     for _ in 0..round_count { play(List.filled(40, event[..])) }
@@ -834,22 +849,22 @@ test "a player that's still sending when the host leaves gets its notices and `e
       "order ? ? n\n".repeat(100),
       "{event}\n".repeat(40 * round_count) + "end\n",
     )
-    expect_last_words("late", "join {tokens.red}\n", "error bad_token\n")
+    expect_last_words("late", game.join_line(red), "error bad_token\n")
   })
 }
 
 test "orders that race each other reach their own game's host, once and in order" with scenarios {
   with_broker(() => {
-    tokens = start_match()
-    _ = join("second", tokens.red)
-    _ = join("stranger", host_game("other-host").red)
+    game = start_match()
+    _ = game.join("second", red)
+    _ = host_game("other-host").join("stranger", red)
     senders = [("red", "red"), ("second", "red"), ("blue", "blue"), ("stranger", "red")]
     (early, _) = simulate(
       only: [],
       () => tasks.all(
         () => send("host", "orders 0\norders 60\n"),
         () => tasks.each_index(senders.size, i => {
-          for n in 0..2 { give(senders[i].0, ["? ? {i}-{n}"]) }
+          for n in 0..2 { send_orders(senders[i].0, ["? ? {i}-{n}"]) }
         }),
       ),
     )
@@ -880,19 +895,14 @@ test "a shutdown doesn't wait for a player who stays after `end`" with scenarios
 
 // ## Changing sides
 
-data Sides { red: Text, spectators: Text, start_ms: Int }
-
 // Red sees its guard and blue's spy, blue sees its spy and its mule, and green sees its owl. The
 // spectator is 30 seconds behind.
-fn start_three_sides() -> Sides {
-  reply = send("host", "host 9 3 30 red blue green\n....#....\n.........\n....#....\n")
-  ["team", "red", red, "team", "blue", blue, "team", "green", green, "spectators", all, "ok"] =
-    reply.words().list() else panic("the game didn't open")
-  for (name, token) in [("red", red), ("blue", blue), ("green", green), ("fan", all)] {
-    expect recap(name, token) == ""
+fn start_three_sides() -> Hosted {
+  game = host_game(delay: 30, teams: "red blue green")
+  for (name, audience) in [("red", red), ("blue", blue), ("green", green), ("fan", :spectators)] {
+    expect game.join(name, audience) == "ready\n"
   }
 
-  start_ms = checkpoint().at
   play([
     "spawn guard red tower 3,0 2",
     "spawn spy blue thief 4,1 1",
@@ -901,7 +911,7 @@ fn start_three_sides() -> Sides {
   ])
 
   expect_told(guard_appears + spy_of("blue"), spy_of("blue") + mule_appears, owl_appears)
-  Sides { red, spectators: all, start_ms }
+  game
 }
 
 const mule_appears = "appear mule blue cart 5,1 0\n"
@@ -909,21 +919,10 @@ const owl_appears = "appear owl green bird 8,1 0\n"
 
 fn spy_of(team: Str) -> Text { "appear spy {team} thief 4,1 1\n" }
 
-// Joins, and returns the lines between the map and `ready`.
-fn recap(connection: Str, token: Str) -> Text {
-  welcome = send(connection, "join {token}\n")
-  rest = welcome.cut_text("row .........\nrow ....#....\n").1 else panic("no map was sent")
-  rest.strip_suffix("ready\n") else panic("the recap didn't end")
-}
-
-fn expect_told(red: Str, blue: Str, green: Str) {
-  expect receive("red") == red
-  expect receive("blue") == blue
-  expect receive("green") == green
-}
-
-fn Sides.wait_until(self, second: Int) {
-  wait(Duration.from_ms(@start_ms + second * 1000 - checkpoint().at))
+fn expect_told(to_red: Str, to_blue: Str, to_green: Str) {
+  expect receive("red") == to_red
+  expect receive("blue") == to_blue
+  expect receive("green") == to_green
 }
 
 test "a unit that's given away sees for its new team, and no longer for its old" with scenarios {
@@ -1053,29 +1052,24 @@ test "a recap has the team that its own stream last gave a unit" with scenarios 
     game.wait_until(10)
     play(["give spy green"])
     game.wait_until(15)
-    expect recap("late-red", game.red) == guard_appears + spy_of("green")
+    expect game.join("late-red", red) == guard_appears + spy_of("green") + "ready\n"
 
     game.wait_until(35)
     others = guard_appears + mule_appears + owl_appears
-    expect recap("late-fan", game.spectators) == others + spy_of("blue")
+    expect game.join("late-fan", :spectators) == others + spy_of("blue") + "ready\n"
     expect receive("fan") == guard_appears + spy_of("blue") + mule_appears + owl_appears
-    expect_arrival(each("fan", "late-fan"), game.start_ms + 40_000, "give spy green\n")
+    game.expect_at(each("fan", "late-fan"), 40, "give spy green\n")
 
     game.wait_until(45)
-    expect recap("later-fan", game.spectators) == others + spy_of("green")
+    expect game.join("later-fan", :spectators) == others + spy_of("green") + "ready\n"
     expect receive("later-fan") == ""
   })
 }
 
 // ## Random games
 
-// Returns the tokens in the order of the model's audiences.
-fn host_model_game(connection: Str, map: Terrain, delay: Duration) -> List<Text> {
-  opening = "host {map.width} {map.height} {delay.seconds()} red green blue"
-  reply = send(connection, "{opening}\n{model.rows_of(map).join("\n")}\n")
-  ["team", "red", red, "team", "green", green, "team", "blue", blue, "spectators", all, "ok"] =
-    reply.words().list() else panic("the game didn't open")
-  [red, green, blue, all]
+fn host_model_game(connection: Str, map: Terrain, delay: Duration) -> Hosted {
+  host_game(connection, delay.seconds(), model.teams.join(" "), model.rows_of(map).join("\n"))
 }
 
 fn play_events(connection: Str, events: [Event]) {
@@ -1098,12 +1092,11 @@ test "every follower gets the model's lines on time, whenever it joins" (seed: u
     (round_count, delay) = (8, 90s)
     var rng = random.new(seed)
     map = model.random_map(edit rng)
-    tokens = host_model_game("host", map, delay)
+    game = host_model_game("host", map, delay)
     var truth = Model { map }, models = List.filled(audiences.size, Model { map })
     var rounds = List<List<Event>>(), followers = List<(Text, Size)>()
-    start = checkpoint().at
     for round in 0..round_count {
-      wait(Duration.from_ms(start + round * 60_000 - checkpoint().at))
+      game.wait_until(round * 60)
       rounds.push(truth.random_events(edit rng, 5))
       play_events("host", rounds[round])
 
@@ -1120,7 +1113,7 @@ test "every follower gets the model's lines on time, whenever it joins" (seed: u
 
         if round == round_count - 1 or rng.below(3) == 0 {
           name = "follower-{followers.size}"
-          expect send(name, "join {tokens[i]}\n") == welcome(models[i], i, delay)
+          expect send(name, game.join_line(audience)) == welcome(models[i], i, delay)
           followers.push((name, i))
         }
       }
@@ -1157,11 +1150,11 @@ test "red can't tell apart two games that differ only in the fog" (seed: u32) wi
 
     var streams = List<Text>()
     for i, events in [quiet, busy] {
-      token = host_model_game("host-{i}", map, 0s)[0]
-      var stream = send("early-{i}", "join {token}\n")
+      game = host_model_game("host-{i}", map, 0s)
+      var stream = send("early-{i}", game.join_line(red))
       play_events("host-{i}", events)
       stream.add(receive("early-{i}"))
-      stream.add(send("late-{i}", "join {token}\n"))
+      stream.add(send("late-{i}", game.join_line(red)))
       streams.push(stream)
     }
 
@@ -1173,9 +1166,9 @@ test "orders are judged, withdrawn and collected as the model says" (seed: u32) 
   with_broker(() => {
     var rng = random.new(seed)
     map = model.random_map(edit rng)
-    tokens = host_model_game("host", map, 0s)
+    game = host_model_game("host", map, 0s)
     var truth = Model { map }, waiting = List<ModelOrder>()
-    for i, team in model.teams { _ = send(team, "join {tokens[i]}\n") }
+    for team in model.teams { _ = game.join(team, :team(team)) }
     for round in 0..8 {
       var events = List<Event>()
       for _ in 0..5 {
@@ -1246,7 +1239,7 @@ test "no line costs more once a backlog is due to followers who have stalled" wi
 test "a host and newcomers who come at once to a large due backlog all see it whole"
     with scenarios {
   with_broker(() => {
-    tokens = start_match()
+    game = start_match()
     close("fan")
     for _ in 0..2 { play(List.filled(400, "tell blue z")) }
     play(["remove spy"])
@@ -1256,7 +1249,7 @@ test "a host and newcomers who come at once to a large due backlog all see it wh
       () => tasks.all(
         () => play(["tell * last"]),
         () => tasks.each_index(2, i => {
-          expect join("fan-{i}", tokens.spectators) == "{guard_appears}tell blue z\nready\n"
+          expect game.join("fan-{i}", :spectators) == "{guard_appears}tell blue z\nready\n"
         }),
       ),
     )

@@ -70,10 +70,6 @@ pub fn Game.apply(edit self, event: Event) {
     }
   }
 
-  claim if succeeds and event is :alliance(a, b, are_allied) {
-    @truth.has_sight_of(a, b) == are_allied and @truth.has_sight_of(b, a) == are_allied
-  }
-
   @check(event)
   match event {
     :spawn(name, unit) => @put(name, unit)

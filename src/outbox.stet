@@ -38,7 +38,7 @@ spec fn cost_of(chunks: [Chunk]) -> Int { chunks.sum(chunk => chunk.size + bytes
 
 pub spec fn bytes_of(chunks: [Chunk]) -> [u8] { chunks.flat_map(chunk => chunk.bytes) }
 
-pub spec fn Outbox.is_within_limit(self) -> Bool { @bytes <= @max_bytes }
+pub spec fn Outbox.is_within_limit(self) -> Bool { cost_of(@chunks.items) <= @max_bytes }
 
 // What has been added since the follower joined, and that it hasn't taken.
 pub spec fn Outbox.owed_to(self, follower: FollowerId) -> [Chunk] {
@@ -132,8 +132,7 @@ pub spec fn Outbox.has_whole_lines(self) -> Bool {
 spec fn is_whole(text: Str) -> Bool { text.is_empty() or text.bytes.last() == '\n' }
 
 fn Outbox.add(edit self, chunk: Chunk) {
-  claim @added == old @added + [chunk] and @has_moved_nobody(old self)
-  claim cost_of(@chunks.items) <= @max_bytes
+  claim @added == old @added + [chunk] and @has_moved_nobody(old self) and @is_within_limit()
   claim @has_cut_off_fairly(old self)
 
   @added = proof_only(@added + [chunk])
@@ -237,7 +236,7 @@ pub fn Outbox.cut_off_furthest(edit self) {
 
 // Drops chunks that every follower has taken, and any more that don't fit.
 pub fn Outbox.drop_old_chunks(edit self) {
-  claim @added == old @added and @has_moved_nobody(old self) and @bytes <= @max_bytes
+  claim @added == old @added and @has_moved_nobody(old self) and @is_within_limit()
   claim @has_cut_off_fairly(old self)
 
   stop = @dropped + max_chunks_per_drop

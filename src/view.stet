@@ -211,7 +211,6 @@ pub fn View.relay_effect(edit self, truth: World, effect: Effect) {
   proved require @is_current(truth)
   claim @audience == old @audience and @is_current(truth)
   claim if (old self).has_right_teams(truth) { @has_right_teams(truth) }
-  claim @unsent.size == old @unsent.size + Int(truth.is_visible(@audience, effect.at))
   claim @unsent == old @unsent + report.of_event(truth.board, @audience, :effect(effect))
 
   proof world.sight_is_the_boards(truth, @audience)

@@ -62,7 +62,7 @@ fn open_channel(
   claim before Hub.open(_, _, opened) {
     if opened.inbox() is some(orders) {
       audience == :team(orders.team)
-        and orders.spectators_token == spectators_token
+        and orders.spectators_token[..] == spectators_token
         and orders.width == map.width
         and orders.height == map.height
     } else {

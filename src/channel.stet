@@ -149,7 +149,7 @@ pub fn Channel.visit_tables(edit self, edit visitor: Visitor) {
 pub fn Channel.is_for_team(self) -> Bool { @followers.inbox is not none }
 
 // Returns none if this is the spectators' own channel.
-pub fn Channel.spectators_token(self) -> Str? { (try @followers.inbox).spectators_token }
+pub fn Channel.spectators_token(self) -> Str? { (try @followers.inbox).spectators_token[..] }
 
 pub fn Channel.is_unwatched(self) -> Bool { not @has_host and @followers.outbox.places.is_empty() }
 
@@ -337,7 +337,7 @@ pub fn Channel.end_of_stream(self) -> Int { @followers.outbox.end() }
 pub fn Channel.place_of(self, follower: FollowerId) -> Int { @followers.outbox.places.of(follower) }
 
 // Returns the spectators' token, by which the host is woken.
-pub fn Channel.submit(edit self, order: Order, number: Int) -> Text {
+pub fn Channel.submit(edit self, order: Order, number: Int) -> Frozen<Text> {
   require @has_host
   claim if succeeds { @has_accepted(old self, order, number) }
 

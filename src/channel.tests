@@ -145,7 +145,7 @@ test "a stream ends once, even for a follower who joins after it has" {
 
 test "a team's channel is still a team's once its host has left, but has no orders" {
   var channel = Channel("", 0s, Inbox("red", "game", 1, 1))
-  expect channel.submit(Order { unit: none, target: :nothing, text: "pass" }, 0) == "game"
+  expect channel.submit(Order { unit: none, target: :nothing, text: "pass" }, 0)[..] == "game"
   channel.close(Clock.monotonic())
   expect channel.is_for_team() and channel.spectators_token() == "game"
   expect not channel.has_orders()

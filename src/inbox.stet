@@ -17,7 +17,7 @@ pub type Refusal = not_yours | not_in_sight | off_map | too_many_orders
 
 pub type Inbox {
   pub readonly team: Text,
-  pub readonly spectators_token: Text,  // which stands for the game, and so for its host
+  pub readonly spectators_token: Frozen<Text>,  // which stands for the game, and so for its host
   pub readonly width: Side,
   pub readonly height: Side,
   pub readonly waiting: Frozen<List<Frozen<Accepted>>> = Frozen.of([]),
@@ -62,7 +62,7 @@ pub spec fn Inbox.verdict(self, order: Order, told: [Notice]) -> Refusal? {
 }
 
 pub fn Inbox.new(take team: Text, take spectators_token: Text, width: Side, height: Side) -> Inbox {
-  Inbox { team, spectators_token, width, height }
+  Inbox { team, spectators_token: Frozen.of(spectators_token), width, height }
 }
 
 pub fn Inbox.visit_tables(edit self, edit visitor: Visitor) { @named.visit(edit visitor) }

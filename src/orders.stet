@@ -22,14 +22,14 @@ fn wait_for_orders(edit connection: Connection, broadcast: Broadcast, patience: 
   order_added = hub.orders_for(broadcast.spectators_token)
   while not has_orders(broadcast) {
     left = deadline - Clock.monotonic()
-    if left <= 0s { break }
+    if left <= 0s { return false }
     connection.mark_idle()  // A shutdown needn't wait for this reply.
     if input.wait_for_line_or(edit connection, order_added, left, () => has_orders(broadcast)) {
-      break
+      return has_orders(broadcast)
     }
   }
 
-  has_orders(broadcast)
+  true
 }
 
 fn has_orders(broadcast: Broadcast) -> Bool {

@@ -21,26 +21,16 @@ Rules 7 and 10 have two exceptions, and either can end a live game that would fi
 
 ## Other rules
 - An ally's ally shares no sight.
-- Spectators need a token of their own. One who comes late gets a recap, and no replay.
-- Anyone may host, with no quota, since the broker is for a trusted network.
+- The host is the referee. Units may share a tile or stand on a wall, since walls only block sight.
+- A step onto the tile where the unit already stands is told to nobody, not even spectators, so it can't overflow their stream.
+- A removed unit's name may be used again, but it can't be an effect's source until then.
+- A coordinate over 255 is a `bad_line`, and a smaller one outside the map is `off_map`.
+- A `give` withdraws an order whose UNIT and TARGET are both that unit, as rule 11 needs. Orders that it withdrew stay withdrawn, even if the unit is given back.
 - Part of a line from the host doesn't end its wait for orders.
 - A line that's too long gets its reply once it has ended.
 - While a player's buffers are full because it isn't reading, its next lines wait.
-- After a player's last line, the broker closes its own side, and ignores input until the player closes or is silent for a minute. That doesn't keep its token working.
-- The host is the referee. Units may share a tile or stand on a wall, since walls only block sight.
-- A step onto the tile where the unit already stands is told to nobody, not even spectators, so it can't overflow their stream.
-- A `give` withdraws an order whose UNIT and TARGET are both that unit, though other orders aimed at it keep waiting. Rule 11 needs that.
-- Orders that a `give` withdrew stay withdrawn, even if the unit is given back.
-- A team that sees an effect's source, but not its tile, is told nothing of it.
-- A removed unit's name may be used again, but it can't be an effect's source until then.
-- A coordinate over 255 is a `bad_line`, and a smaller one outside the map is `off_map`.
-- The spectators' stream overflows if they should hear of an event while 128 MiB of it isn't due yet. That event and all later ones are left out, and the stream ends with `error overflow` when that event would have been due. From then on, that line is all that a newcomer gets, for as long as the token works.
-- The spectators' token works at least until their last line is due. Apart from that, once the host has left, a token works only while someone is still connected with it, and then its memory is given back.
+- A player who stays connected after its last line doesn't keep its token working.
 - A shutdown ends every game, and spectators don't get what was still delayed.
-- A client that closes its sending side has left.
-- Finished games also make way for the most that an event could need, which is taken as 400 MB for the largest. Followers only make way for the notices that it has made so far, and the most that one more step could need.
-- A spectator who has been cut off doesn't count as watching a finished game when memory is short.
-- Followers of one stream who are equally far behind are cut off together.
+- Followers make way only for the notices that an event has made so far, and the most that one more step could need. Those of one stream who are equally far behind are cut off together.
 - A follower who has been cut off gets `error too_slow`, even if its game is dropped or ended before it reads that.
 - A game that's ended for lack of memory drops what it had yet to send. The same may happen to a game whose host leaves at such a time. If memory runs out altogether, or partway through an event, a connection may be reset with no error.
-- Orders never use the last of the memory, since that would end games. A player whose order would be accepted within 4 MiB of that point, once finished games and slow followers have given way, gets `error full`, and is disconnected.

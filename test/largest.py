@@ -184,6 +184,7 @@ def out_of_connections(_pool):
 
 if __name__ == "__main__":
     run([largest_event, many_followers, hasty_host])
+    run([largest_event], STET_MEMORY="384M")
     run([largest_give])
     run([largest_event_among_finished_games], STET_MEMORY="512M")
     run([full_backlog, draining_backlog])

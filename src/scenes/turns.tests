@@ -34,7 +34,7 @@ test "a whole turn goes as README.md shows" with scenarios {
   with_broker(() => {
     _ = start_match()
     play(["move spy 0,1"])
-    expect send("host", "tell * red to move\norders 60\n") == "ok\n"
+    expect send("host", "tell * red to move\norders 600\n") == "ok\n"
     expect receive("red") == "tell * red to move\n"
     send_orders("red", ["guard 2,1 chase"])
     expect receive("host") == "order red guard 2,1 chase\nok\n"
